@@ -1,0 +1,11 @@
+// The short texts that the office chooses.
+
+const id_bytes = ascii_set_where(c => c is 'a'..='z' | '0'..='9' | '-' | '_')
+
+// Identifies a room, a section, a pupil or a group. It has no capitals, so that one thing can't be
+// entered twice under two spellings.
+pub type Id = Text
+  where 1 <= it.size <= 40 and it.skip(0, id_bytes) == it.size,
+    "must be 1 to 40 lower-case letters, digits, - or _"
+
+pub type Name = Text where 1 <= it.size <= 200
