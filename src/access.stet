@@ -1,8 +1,29 @@
-// Who may do what. A route for the office takes an `http.Staff`, which also admits the principal.
+// Who may do what.
+import error
+import server/http { SignedIn }
+import server/verbs
+import ./state { Room, State }
 
 // Each role may do all that the ones before it may. Accounts are saved with the rank.
 pub table Role | rank: Int {
   proctor      | 0
   office       | 1
   principal    | 2
+}
+
+// A handler takes one of these to say who may call it. The library's staff are those who manage
+// accounts, which here is the principal.
+pub type Office = verbs.HasRole<Text, 1>
+pub type Principal = http.Staff<Text>
+
+// The office may stand in for any room's proctor.
+pub fn may_proctor(user_id: Str, rank: Int, room: Room) -> Bool {
+  rank >= Role.office.rank or room.proctors.has(user_id)
+}
+
+// Returns a room that the caller may proctor. Any other gets 404, as if it didn't exist.
+pub fn room(state: State, user_id: Str, rank: Int, id: Str) -> Room {
+  found = error.found(state.rooms.get(id))
+  if not may_proctor(user_id, rank, found) { fail error.not_found() }
+  found
 }

@@ -1,25 +1,60 @@
 // The routes for rooms.
 import error
 import json { Json }
-import server/http { Request, Response, Staff }
+import server/http { Request, Response, SignedIn }
+import server/members { Members }
 import server/verbs { Verbs }
+import ./access { Office }
 import ./names { Id, Name }
 import ./state { Room, database }
 
 const max_rooms = 500
 
-pub fn add_routes(edit router: http.Router<Text>) { router.write("PUT /rooms/:room", save) }
+pub fn add_routes(edit router: http.Router<Text>) {
+  router.read("GET /rooms", list)
+  router.write("PUT /rooms/:room", save)
+}
 
-data RoomForm is Json { name: Name }
-data RoomView is Json { id: Text, name: Text }
+data RoomView is Json { id: Text, name: Text, proctors: List<Text> }
+data RoomList is Json { rooms: List<RoomView> }
 
-fn save(caller: Staff<Text>, request: Request, room: Id, form: RoomForm) -> Response {
-  database.write(request, caller, (state, _) => {
+fn view(id: Str, room: Room, staff: Members) -> RoomView {
+  // A proctor who has been dismissed has no account, and is left out.
+  RoomView {
+    id,
+    name: room.name,
+    proctors: room.proctors.filter_map(proctor => staff.get(proctor)?.name),
+  }
+}
+
+fn list(caller: SignedIn<Text>, request: Request) -> RoomList {
+  staff = database.members()
+  database.read(request, state => {
+    own = state.rooms.all()
+      .to_list()
+      .filter(((_, room)) => access.may_proctor(caller.id, caller.role, room))
+    RoomList { rooms: own.map(((id, room)) => view(id, room, staff)) }
+  })
+}
+
+type ProctorNames = List<Text> where it.size <= 20
+data RoomForm is Json { name: Name, proctors: ProctorNames }
+
+fn save(office: Office, request: Request, room: Id, form: RoomForm) -> Response {
+  database.write(request, office.caller, (state, tx) => {
     if not state.rooms.has(room) and state.rooms.size() >= max_rooms {
       fail error.conflict("a school has at most {max_rooms} rooms", code: "too_many")
     }
 
-    state.rooms.put(room, Room { name: form.name })
-    http.json_of(200, RoomView { id: room, name: form.name })
+    var proctors = List<Text>()
+    for at, name in form.proctors {
+      member = tx.members.by_name(name)
+        else fail error.bad_request("proctors[{at}] has no account", code: "unknown_proctor")
+      proctors.push_unique(member.id)
+    }
+
+    saved = Room { name: form.name, proctors }
+    state.rooms.put(room, saved)
+    http.json_of(200, view(room, saved, tx.members))
   })
 }

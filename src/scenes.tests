@@ -1,4 +1,5 @@
 // What the scenario tests share. Each scene begins just after 09:00 on 2027-03-01.
+import json
 import server/scenarios { TestClient, anonymous, as_user }
 import ./main
 
@@ -11,3 +12,23 @@ pub fn log_in(name: Str) -> TestClient {
   as_user(name)
     .with_login(anonymous().post("/login", "name={name}&password={name}+password", :form))
 }
+
+pub fn hire(principal: TestClient, name: Str, role: Str) -> TestClient {
+  form = json.object().put("name", name).put("password", "{name} password").put("role", role)
+  expect principal.post("/staff", form.finish()).status() == 201
+  log_in(name)
+}
+
+// `gym` and `lab` are the proctors of the rooms with those ids.
+pub data School { principal: TestClient, office: TestClient, gym: TestClient, lab: TestClient }
+
+pub fn open_school() -> School {
+  principal = log_in("principal")
+  office = hire(principal, "olive", "office")
+  (gym, lab) = (hire(principal, "gus", "proctor"), hire(principal, "lena", "proctor"))
+  expect office.put("/rooms/gym", `{"name":"Gym","proctors":["gus"]}`).status() == 200
+  expect office.put("/rooms/lab", `{"name":"Lab","proctors":["lena"]}`).status() == 200
+  School { principal, office, gym, lab }
+}
+
+pub fn with_school(scene: fn(School)) { with_server(() => scene(open_school())) }

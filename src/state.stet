@@ -4,7 +4,8 @@ import server/store
 import ./access { Role }
 import ./names { Name }
 
-pub data Room { name: Name }
+// `proctors` has the ids of their accounts.
+pub data Room { name: Name, proctors: List<Text> }
 
 pub type State { pub rooms: store.Table<Text, Room> = store.Table() }
 pub State is store.Tables

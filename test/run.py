@@ -35,7 +35,7 @@ token = None
 server = start()
 try:
     token = call("POST", "/login", {"name": "principal", "password": PASSWORD})["token"]
-    call("PUT", "/rooms/gym", {"name": "The gym"})
+    call("PUT", "/rooms/gym", {"name": "The gym", "proctors": []})
     server.terminate()
     assert server.wait(30) == 0, "the server didn't stop cleanly"
 finally:
