@@ -12,11 +12,13 @@ import server/saved_state
 import ./access { Role }
 import ./accounts
 import ./rooms
+import ./pupils
 import ./state { database }
 
 fn add_routes(edit router: http.Router<Text>) {
   accounts.add_routes(edit router)
   rooms.add_routes(edit router)
+  pupils.add_routes(edit router)
   router.health("/healthz", () => true)
 }
 

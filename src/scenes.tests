@@ -22,12 +22,21 @@ pub fn hire(principal: TestClient, name: Str, role: Str) -> TestClient {
 // `gym` and `lab` are the proctors of the rooms with those ids.
 pub data School { principal: TestClient, office: TestClient, gym: TestClient, lab: TestClient }
 
+// Ann and Cy have the standard time, and Bo has time and a half. Ann and Bo take the bus.
 pub fn open_school() -> School {
   principal = log_in("principal")
   office = hire(principal, "olive", "office")
   (gym, lab) = (hire(principal, "gus", "proctor"), hire(principal, "lena", "proctor"))
   expect office.put("/rooms/gym", `{"name":"Gym","proctors":["gus"]}`).status() == 200
   expect office.put("/rooms/lab", `{"name":"Lab","proctors":["lena"]}`).status() == 200
+  for (id, form) in [
+    ("ann", `{"name":"Ann","groups":["bus"]}`),
+    ("bo", `{"name":"Bo","groups":["bus"],"extra_percent":50}`),
+    ("cy", `{"name":"Cy"}`),
+  ] {
+    expect office.put("/pupils/{id}", form).status() == 200
+  }
+
   School { principal, office, gym, lab }
 }
 

@@ -2,12 +2,28 @@
 import server/saved_state { Tx }
 import server/store
 import ./access { Role }
-import ./names { Name }
+import ./names { Id, Name }
 
 // `proctors` has the ids of their accounts.
 pub data Room { name: Name, proctors: List<Text> }
 
-pub type State { pub rooms: store.Table<Text, Room> = store.Table() }
+// 50 is time and a half.
+pub type ExtraPercent = Int where 0 <= it <= 300
+
+pub data Pupil { name: Name, extra_percent: ExtraPercent, groups: List<Id> }
+pub data PupilIndexes { group: store.Index<Text> }
+
+pub PupilIndexes is store.Indexes<Text, Pupil> {
+  fn add_keys(edit self, _id: Text, pupil: Pupil) {
+    for group in pupil.groups { @group.add(group) }
+  }
+}
+
+pub type State {
+  pub rooms: store.Table<Text, Room> = store.Table(),
+  pub pupils: store.Table<Text, Pupil, store.InMemory, PupilIndexes> = store.Table(),
+}
+
 pub State is store.Tables
 
 pub const database = saved_state.Database<State>.new()
@@ -17,12 +33,13 @@ pub State is saved_state.Stored {
 
   fn rules(before: State, after: State, edit tx: Tx) {
     // A new table won't compile until it's listed here.
-    State { rooms } = after
+    State { rooms, pupils } = after
 
-    is_office = tx.role >= Role.office.rank
+    keeps_roster = rooms.all_changes(before.rooms, (_, _, _) => false)
+      and pupils.all_changes(before.pupils, (_, _, _) => false)
     tx.guard_rule(
-      "only the office changes rooms",
-      rooms.all_changes(before.rooms, (_, _, _) => is_office),
+      "only the office changes rooms and pupils",
+      keeps_roster or tx.role >= Role.office.rank,
     )
   }
 }

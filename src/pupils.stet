@@ -1,0 +1,48 @@
+// The routes for pupils. A group is just a label that its pupils share.
+import error
+import json { Json }
+import server/http { Request, Response }
+import server/verbs { Verbs }
+import ./access { Office }
+import ./names { Id, Name }
+import ./paging { Page, Wanted }
+import ./state { ExtraPercent, Pupil, database }
+
+const max_pupils = 5_000
+
+pub fn add_routes(edit router: http.Router<Text>) {
+  router.read("GET /pupils", list)
+  router.write("PUT /pupils/:pupil", save)
+}
+
+data PupilView is Json { id: Text, name: Text, extra_percent: Int, groups: List<Id> }
+
+fn view(id: Str, pupil: Pupil) -> PupilView {
+  PupilView { id, name: pupil.name, extra_percent: pupil.extra_percent, groups: pupil.groups }
+}
+
+fn list(_: Office, request: Request, wanted: Wanted) -> Page<PupilView> {
+  database.read(request, state => {
+    paging.of(state.pupils.all().page(wanted.from, wanted.limit, (id, pupil) => view(id, pupil)))
+  })
+}
+
+type Groups = List<Id> where it.size <= 20
+data PupilForm is Json { name: Name, extra_percent: ExtraPercent = 0, groups: Groups = [] }
+
+fn save(office: Office, request: Request, pupil: Id, form: PupilForm) -> Response {
+  database.write(request, office.caller, (state, _) => {
+    if not state.pupils.has(pupil) and state.pupils.size() >= max_pupils {
+      fail error.conflict("a school has at most {max_pupils} pupils", code: "too_many")
+    }
+
+    saved = Pupil {
+      name: form.name,
+      extra_percent: form.extra_percent,
+      groups: Set.of(form.groups).keys(),
+    }
+
+    state.pupils.put(pupil, saved)
+    http.json_of(200, view(pupil, saved))
+  })
+}
