@@ -13,12 +13,14 @@ import ./access { Role }
 import ./accounts
 import ./rooms
 import ./pupils
+import ./sections
 import ./state { database }
 
 fn add_routes(edit router: http.Router<Text>) {
   accounts.add_routes(edit router)
   rooms.add_routes(edit router)
   pupils.add_routes(edit router)
+  sections.add_routes(edit router)
   router.health("/healthz", () => true)
 }
 

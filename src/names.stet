@@ -1,4 +1,4 @@
-// The short texts that the office chooses.
+// The plain values that the office enters.
 
 const id_bytes = ascii_set_where(c => c is 'a'..='z' | '0'..='9' | '-' | '_')
 
@@ -9,3 +9,7 @@ pub type Id = Text
     "must be 1 to 40 lower-case letters, digits, - or _"
 
 pub type Name = Text where 1 <= it.size <= 200
+
+// A time in the years 2000 to 2999, so that whatever is projected from it can be written as a date.
+pub type Time = Moment
+  where 946_684_800 <= it.seconds() < 32_503_680_000, "must be in the years 2000 to 2999"

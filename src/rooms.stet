@@ -6,12 +6,14 @@ import server/members { Members }
 import server/verbs { Verbs }
 import ./access { Office }
 import ./names { Id, Name }
-import ./state { Room, database }
+import ./section { Plan, Section }
+import ./state { Pupil, Room, State, database }
 
 const max_rooms = 500
 
 pub fn add_routes(edit router: http.Router<Text>) {
   router.read("GET /rooms", list)
+  router.read("GET /rooms/:room", show)
   router.write("PUT /rooms/:room", save)
 }
 
@@ -34,6 +36,38 @@ fn list(caller: SignedIn<Text>, request: Request) -> RoomList {
       .to_list()
       .filter(((_, room)) => access.may_proctor(caller.id, caller.role, room))
     RoomList { rooms: own.map(((id, room)) => view(id, room, staff)) }
+  })
+}
+
+data SeatView is Json { pupil: Text, name: Text, extra_percent: Int }
+
+data SectionView is Json {
+  id: Text,
+  title: Text,
+  planned_start: Moment,
+  minutes: Int,
+  break_minutes: Int,
+  seats: List<SeatView>,
+}
+
+data Timetable is Json { sections: List<SectionView> }
+
+fn section_view(state: State, id: Str, section: Section) -> SectionView {
+  seats = section.seats.map((pupil, _) => {
+    Pupil { name, extra_percent, .. } = state.pupil(pupil)
+    SeatView { pupil, name, extra_percent }
+  })
+
+  Plan { title, start, minutes, break_minutes } = section.plan
+  SectionView { id, title, planned_start: start, minutes, break_minutes, seats }
+}
+
+fn show(caller: SignedIn<Text>, request: Request, room: Id) -> Timetable {
+  database.read(request, state => {
+    _ = access.room(state, caller.id, caller.role, room)
+    sections =
+      state.sections.all().under(room).map(row => section_view(state, row.key().1, row.value()))
+    Timetable { sections: sections.sorted_by(section => section.planned_start) }
   })
 }
 

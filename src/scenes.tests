@@ -41,3 +41,29 @@ pub fn open_school() -> School {
 }
 
 pub fn with_school(scene: fn(School)) { with_server(() => scene(open_school())) }
+
+// Turns "09:30" into that time on the scene's day, as the API writes it.
+pub fn at(time: Str) -> Text { "2027-03-01T{time}:00.000Z" }
+
+pub fn section_form(start: Str, minutes: Int, pupils: List<Text>, break_minutes: Int = 0) -> Text {
+  json.object()
+    .put("title", "A test")
+    .put("start", at(start))
+    .put("minutes", minutes)
+    .put("break_minutes", break_minutes)
+    .put("pupils", pupils)
+    .finish()
+}
+
+// `path` is a room and a section, as in "gym/math".
+pub fn School.plan(
+  self,
+  path: Str,
+  start: Str,
+  minutes: Int,
+  pupils: List<Text>,
+  break_minutes: Int = 0,
+) {
+  form = section_form(start, minutes, pupils, break_minutes)
+  expect @office.put("/rooms/{path.replace("/", "/sections/")}", form).status() == 204
+}

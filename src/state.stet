@@ -3,6 +3,7 @@ import server/saved_state { Tx }
 import server/store
 import ./access { Role }
 import ./names { Id, Name }
+import ./section { Section }
 
 // `proctors` has the ids of their accounts.
 pub data Room { name: Name, proctors: List<Text> }
@@ -19,12 +20,29 @@ pub PupilIndexes is store.Indexes<Text, Pupil> {
   }
 }
 
+// A room's id, and the section's id within that room.
+pub type SectionKey = (Text, Text)
+
+pub data SectionIndexes { pupil: store.Index<Text> }
+
+pub SectionIndexes is store.Indexes<SectionKey, Section> {
+  fn add_keys(edit self, _key: SectionKey, section: Section) {
+    for pupil, _ in section.seats { @pupil.add(pupil) }
+  }
+}
+
 pub type State {
   pub rooms: store.Table<Text, Room> = store.Table(),
   pub pupils: store.Table<Text, Pupil, store.InMemory, PupilIndexes> = store.Table(),
+  pub sections: store.Table<SectionKey, Section, store.InMemory, SectionIndexes> = store.Table(),
 }
 
 pub State is store.Tables
+
+// For an id that another row holds.
+pub fn State.pupil(self, id: Str) -> Pupil {
+  @pupils.get(id) else panic("pupils are never removed")
+}
 
 pub const database = saved_state.Database<State>.new()
 
@@ -33,7 +51,7 @@ pub State is saved_state.Stored {
 
   fn rules(before: State, after: State, edit tx: Tx) {
     // A new table won't compile until it's listed here.
-    State { rooms, pupils } = after
+    State { rooms, pupils, sections } = after
 
     keeps_roster = rooms.all_changes(before.rooms, (_, _, _) => false)
       and pupils.all_changes(before.pupils, (_, _, _) => false)
@@ -41,5 +59,11 @@ pub State is saved_state.Stored {
       "only the office changes rooms and pupils",
       keeps_roster or tx.role >= Role.office.rank,
     )
+
+    by_own_proctor = sections.all_changes(before.sections, ((room, _), _, _) => {
+      before.rooms.get(room) is some(found) and access.may_proctor(tx.user_id, tx.role, found)
+    })
+
+    tx.guard_rule("only a room's proctor or the office changes its sections", by_own_proctor)
   }
 }

@@ -1,0 +1,63 @@
+// The routes by which the office plans sections.
+import error
+import json { Json }
+import server/http { Request, Response }
+import server/verbs { Verbs }
+import ./access { Office }
+import ./names { Id, Name, Time }
+import ./section { BreakMinutes, Minutes, Plan, Section }
+import ./state { State, database }
+
+const max_sections_per_room = 100
+const max_sections_per_pupil = 50
+
+pub fn add_routes(edit router: http.Router<Text>) {
+  router.write("PUT /rooms/:room/sections/:section", plan)
+  router.write("DELETE /rooms/:room/sections/:section", remove)
+}
+
+type Seated = List<Id> where 1 <= it.size <= 500
+
+data PlanForm is Json {
+  title: Name,
+  start: Time,
+  minutes: Minutes,
+  break_minutes: BreakMinutes = 0,
+  pupils: Seated,
+}
+
+fn plan(office: Office, request: Request, room: Id, section: Id, form: PlanForm) -> Response {
+  database.write(request, office.caller, (state, _) => {
+    if not state.rooms.has(room) { fail error.not_found() }
+    for at, pupil in form.pupils {
+      error.check(state.pupils.has(pupil), "pupils[{at}] isn't a pupil", code: "unknown_pupil")
+    }
+
+    PlanForm { title, start, minutes, break_minutes, pupils } = form
+    state.sections.put(
+      (room, section),
+      Section(Plan { title, start, minutes, break_minutes }, pupils),
+    )
+    check_quotas(state, room, pupils)
+    http.empty(204)
+  })
+}
+
+// These bound the work of projecting the whole school.
+fn check_quotas(state: State, room: Str, pupils: [Id]) {
+  if state.sections.count_under(room) > max_sections_per_room {
+    fail error.conflict("a room has at most {max_sections_per_room} sections", code: "too_many")
+  }
+
+  if pupils.any(pupil => state.sections.count_by(it => it.pupil, pupil) > max_sections_per_pupil) {
+    fail error.conflict("a pupil has at most {max_sections_per_pupil} sections", code: "too_many")
+  }
+}
+
+fn remove(office: Office, request: Request, room: Id, section: Id) -> Response {
+  database.write(request, office.caller, (state, _) => {
+    _ = error.found(state.sections.get((room, section)))
+    state.sections.remove((room, section))
+    http.empty(204)
+  })
+}
