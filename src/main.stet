@@ -14,6 +14,7 @@ import ./accounts
 import ./rooms
 import ./pupils
 import ./sections
+import ./clocks
 import ./state { database }
 
 fn add_routes(edit router: http.Router<Text>) {
@@ -21,6 +22,7 @@ fn add_routes(edit router: http.Router<Text>) {
   rooms.add_routes(edit router)
   pupils.add_routes(edit router)
   sections.add_routes(edit router)
+  clocks.add_routes(edit router)
   router.health("/healthz", () => true)
 }
 

@@ -1,6 +1,6 @@
 // What the scenario tests share. Each scene begins just after 09:00 on 2027-03-01.
 import json
-import server/scenarios { TestClient, anonymous, as_user }
+import server/scenarios { Reply, TestClient, anonymous, as_user }
 import ./main
 
 pub fn with_server(scene: fn()) {
@@ -66,4 +66,16 @@ pub fn School.plan(
 ) {
   form = section_form(start, minutes, pupils, break_minutes)
   expect @office.put("/rooms/{path.replace("/", "/sections/")}", form).status() == 204
+}
+
+// Has the room's own proctor record an event, such as "pause".
+pub fn School.record(self, path: Str, event: Str, body: Str = `{}`) -> Reply {
+  proctor = if path.starts_with("gym/") { @gym } else { @lab }
+  proctor.post("/rooms/{path.replace("/", "/sections/")}/{event}", body)
+}
+
+pub fn School.start(self, path: Str) { expect @record(path, "start").status() == 204 }
+
+pub fn School.finish(self, path: Str, who: Str = "everyone") {
+  expect @record(path, "finish", json.object().put("who", who).finish()).status() == 204
 }

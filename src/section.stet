@@ -10,12 +10,74 @@ pub data Plan { title: Name, start: Time, minutes: Minutes, break_minutes: Break
 
 pub type Seat = expected | testing | finished(Moment) | absent
 
+// A running section holds the time at which it would have started if it had never been paused. A
+// paused one holds how long it had run.
+pub type Phase = planned | running(Moment) | paused(Duration) | finished(Moment)
+
+// A pause isn't a break, since the papers are still open.
+pub fn Phase.is_under_way(self) -> Bool { self is :running(_) | :paused(_) }
+
 // `seats` is by pupil.
-pub type Section { pub readonly plan: Plan, pub readonly seats: Map<Text, Seat> }
+pub type Section {
+  pub readonly plan: Plan,
+  pub readonly seats: Map<Text, Seat>,
+  pub readonly phase: Phase = :planned,
+}
+  // A section is under way for just as long as anyone is testing, extra time included.
+  claim @phase.is_under_way() == any _, seat in @seats { seat is :testing }
+
 pub Section is store.Row
+
+pub type Refusal =
+  | already_started
+  | not_running
+  | not_paused
+  | not_under_way
+  | not_seated
+  | not_testing
 
 pub fn Section.new(plan: Plan, pupils: [Text]) -> Section {
   var seats = Map<Text, Seat>()
   for pupil in pupils { seats[pupil] = :expected }
   Section { plan, seats }
+}
+
+pub fn Section.is_testing(self, pupil: Str) -> Bool { @seats.get(pupil) is some(:testing) }
+
+pub fn Section.start(edit self, absent: [Text], now: Moment) {
+  if @phase is not :planned { fail Refusal.already_started }
+  if not absent.all(pupil => @seats.has(pupil)) { fail Refusal.not_seated }
+
+  for pupil, edit seat in @seats {
+    seat = if absent.has(pupil) { :absent } else { :testing }
+  }
+
+  @phase = if @seats.any((_, seat) => seat is :testing) { :running(now) } else { :finished(now) }
+}
+
+pub fn Section.pause(edit self, now: Moment) {
+  :running(since) = @phase else fail Refusal.not_running
+  @phase = :paused(max(now - since, 0s))  // The machine's clock may have been set back.
+}
+
+pub fn Section.resume(edit self, now: Moment) {
+  :paused(worked) = @phase else fail Refusal.not_paused
+  @phase = :running(now - worked)
+}
+
+// The section finishes with its last pupil.
+pub fn Section.finish(edit self, pupils: [Text], now: Moment) {
+  // Whoever isn't named goes on testing.
+  claim every pupil: Text {
+    if (old self).is_testing(pupil) and not pupils.has(pupil) { @is_testing(pupil) }
+  }
+
+  if not @phase.is_under_way() { fail Refusal.not_under_way }
+  if pupils.is_empty() or not pupils.all(pupil => @is_testing(pupil)) { fail Refusal.not_testing }
+
+  for pupil, edit seat in @seats {
+    if pupils.has(pupil) { seat = :finished(now) }
+  }
+
+  if not @seats.any((_, seat) => seat is :testing) { @phase = :finished(now) }
 }

@@ -33,6 +33,10 @@ fn plan(office: Office, request: Request, room: Id, section: Id, form: PlanForm)
       error.check(state.pupils.has(pupil), "pupils[{at}] isn't a pupil", code: "unknown_pupil")
     }
 
+    if state.sections.get((room, section)) is some(earlier) and earlier.phase is not :planned {
+      fail error.conflict("it has already started", code: "already_started")
+    }
+
     PlanForm { title, start, minutes, break_minutes, pupils } = form
     state.sections.put(
       (room, section),
@@ -56,7 +60,10 @@ fn check_quotas(state: State, room: Str, pupils: [Id]) {
 
 fn remove(office: Office, request: Request, room: Id, section: Id) -> Response {
   database.write(request, office.caller, (state, _) => {
-    _ = error.found(state.sections.get((room, section)))
+    if error.found(state.sections.get((room, section))).phase.is_under_way() {
+      fail error.conflict("it's under way", code: "under_way")
+    }
+
     state.sections.remove((room, section))
     http.empty(204)
   })

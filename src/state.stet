@@ -44,6 +44,22 @@ pub fn State.pupil(self, id: Str) -> Pupil {
   @pupils.get(id) else panic("pupils are never removed")
 }
 
+pub fn State.is_testing_in(self, room: Str) -> Bool {
+  for row in @sections.all().under(room) {
+    if row.value().phase.is_under_way() { return true }
+  }
+
+  false
+}
+
+pub fn State.is_pupil_testing(self, pupil: Str) -> Bool {
+  for row in @sections.all_with_key(it => it.pupil, pupil) {
+    if row.value().is_testing(pupil) { return true }
+  }
+
+  false
+}
+
 pub const database = saved_state.Database<State>.new()
 
 pub State is saved_state.Stored {

@@ -1,0 +1,55 @@
+import server/scenarios
+import ./scenes { section_form, with_school }
+
+test "a room is testing until its last pupil finishes" with scenarios {
+  with_school(school => {
+    school.plan("gym/math", "09:00", 60, ["ann", "bo", "cy"])
+    expect school.gym.get("/rooms/gym").json_at("is_testing") == "false"
+
+    school.start("gym/math")
+    expect school.record("gym/math", "finish", `{"who":{"pupils":["cy"]}}`).status() == 204
+    school.finish("gym/math", "standard_time")
+    expect school.record("gym/math", "pause").status() == 204
+    room = school.gym.get("/rooms/gym")
+    expect room.json_at("is_testing") == "true" and room.text_at("sections.0.status") == "paused"
+    expect [0, 1, 2].map(n => room.text_at("sections.0.seats.{n}.status"))
+      == ["finished", "testing", "finished"]
+
+    school.finish("gym/math")
+    expect school.gym.get("/rooms/gym").json_at("is_testing") == "false"
+  })
+}
+
+test "events that can't have happened are refused" with scenarios {
+  with_school(school => {
+    school.plan("gym/math", "09:00", 60, ["bo"])
+    school.plan("gym/art", "11:00", 30, ["cy"])
+    school.plan("lab/physics", "10:00", 30, ["ann", "bo"])
+    expect school.lab.post("/rooms/gym/sections/math/start", `{}`).status() == 404
+    expect school.record("gym/math", "pause").text_at("error") == "not_running"
+    expect school.record("gym/math", "finish", `{"who":"everyone"}`).text_at("error")
+      == "not_under_way"
+    expect school.record("gym/math", "start", `{"absent":["cy"]}`).text_at("error") == "not_seated"
+
+    school.start("gym/math")
+    expect school.record("gym/math", "start").text_at("error") == "already_started"
+    expect school.record("gym/math", "resume").text_at("error") == "not_paused"
+    expect school.record("gym/math", "finish").status() == 400
+    expect school.record("gym/math", "finish", `{"who":"standard_time"}`).text_at("error")
+      == "not_testing"
+    expect school.record("gym/art", "start").text_at("error") == "room_busy"
+    expect school.record("lab/physics", "start").text_at("error") == "pupil_busy"
+    expect school.record("lab/physics", "start", `{"absent":["bo"]}`).status() == 204
+  })
+}
+
+test "the office can't plan away a section that's under way" with scenarios {
+  with_school(school => {
+    school.plan("gym/math", "09:00", 60, ["ann"])
+    school.start("gym/math")
+    expect school.office.put("/rooms/gym/sections/math", section_form("10:00", 60, ["ann"]))
+        .status()
+      == 409
+    expect school.office.delete("/rooms/gym/sections/math").status() == 409
+  })
+}
