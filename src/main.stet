@@ -15,6 +15,7 @@ import ./rooms
 import ./pupils
 import ./sections
 import ./clocks
+import ./timetables
 import ./state { database }
 
 fn add_routes(edit router: http.Router<Text>) {
@@ -23,6 +24,7 @@ fn add_routes(edit router: http.Router<Text>) {
   pupils.add_routes(edit router)
   sections.add_routes(edit router)
   clocks.add_routes(edit router)
+  timetables.add_routes(edit router)
   router.health("/healthz", () => true)
 }
 

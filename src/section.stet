@@ -8,6 +8,8 @@ pub type BreakMinutes = Int where 0 <= it <= 120
 // `minutes` is the standard time. `break_minutes` is the rest that follows however late it runs.
 pub data Plan { title: Name, start: Time, minutes: Minutes, break_minutes: BreakMinutes }
 
+pub fn Plan.rest(self) -> Duration { 1m * @break_minutes }
+
 pub type Seat = expected | testing | finished(Moment) | absent
 
 // A running section holds the time at which it would have started if it had never been paused. A

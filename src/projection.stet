@@ -1,0 +1,137 @@
+// Works out how the rest of the week will go, from what the proctors have recorded so far. Nothing
+// here is stored, since a paused or overdue room slips with every minute.
+import ./section { Phase, Seat, Section }
+import ./state { ExtraPercent, SectionKey, State }
+
+// A gap that's shorter than this leaves no time to hand anything over.
+pub const shortest_break = 2m
+
+const longest_overrun = 15m
+
+// When a room's last break ends.
+pub const end_of_time = Moment.from_seconds(576_460_752_303)
+
+pub data Span { from: Moment, until: Moment }
+
+// `starts` has only the sections that haven't started.
+pub type Projection {
+  pub readonly now: Moment,
+  pub readonly starts: Map<SectionKey, Moment> = Map(),
+  pub readonly ends: Map<SectionKey, Moment> = Map(),
+  rooms: Map<Text, RoomTrack> = Map(),
+  pupils: Map<Text, PupilTrack> = Map(),
+}
+
+// A room as of the sections that have been placed so far. `gaps` ends before `quiet_from`, and
+// `ready_at` is the soonest that it can start another section.
+type RoomTrack { gaps: List<Span> = [], quiet_from: Moment, ready_at: Moment }
+
+type PupilTrack { extra_percent: ExtraPercent, ready_at: Moment }
+
+fn allowance(section: Section, extra_percent: ExtraPercent) -> Duration {
+  1m * section.plan.minutes * (100 + extra_percent) / 100
+}
+
+// Someone who is past their time is expected to overrun by as much again. If they were always
+// expected to finish at once, no deadline would look doubtful until it had passed.
+fn time_left(allowed: Duration, worked: Duration) -> Duration {
+  claim result > 0s
+
+  if worked < allowed { allowed - worked } else { (worked - allowed).clamp(1ms, longest_overrun) }
+}
+
+// A paused section is expected to resume at once.
+fn time_worked(phase: Phase, now: Moment) -> Duration {
+  match phase {
+    :running(since) => max(now - since, 0s)
+    :paused(worked) => worked
+    :planned | :finished(_) => panic("only a section that's under way has anyone testing")
+  }
+}
+
+pub fn project(state: State, now: Moment) -> Projection {
+  var projection = Projection { now }, planned = List<(Moment, SectionKey)>()
+  for room in state.rooms.all().keys() {
+    projection.rooms[room] = RoomTrack { quiet_from: now, ready_at: now }
+  }
+
+  for row in state.pupils.all() {
+    projection.pupils[row.key()] = PupilTrack {
+      extra_percent: row.value().extra_percent,
+      ready_at: now,
+    }
+  }
+
+  for row in state.sections.all() {
+    section = row.value()
+    if section.phase is :planned {
+      planned.push((section.plan.start, row.key()))
+    } else {
+      projection.place_started(row.key(), section)
+    }
+  }
+
+  // In this order, everything that a section waits for has been placed before it.
+  planned.sort()
+  for (_, key) in planned {
+    projection.place_planned(key, state.sections.get(key) else panic("it was just listed"))
+  }
+
+  projection
+}
+
+fn Projection.place_started(edit self, key: SectionKey, section: Section) {
+  now = @now
+  var end = if section.phase is :finished(at) { min(at, now) } else { now }
+  for id, seat in section.seats {
+    edit pupil = @pupils.get(id) else panic("pupils are never removed")
+    done = match seat {
+      :testing =>
+        now + time_left(allowance(section, pupil.extra_percent), time_worked(section.phase, now))
+      :finished(at) => min(at, now)
+      :expected | :absent => continue
+    }
+
+    pupil.ready_at = max(pupil.ready_at, done + section.plan.rest())
+    end = max(end, done)
+  }
+
+  @end_section(key, section, end)
+}
+
+// A section starts when it's planned to, or once its room and all its pupils have had their break.
+fn Projection.place_planned(edit self, key: SectionKey, section: Section) {
+  edit room = @rooms.get(key.0) else panic("rooms are never removed")
+  var start = max(section.plan.start, room.ready_at)
+  for id, _ in section.seats {
+    start = max(start, (@pupils.get(id) else panic("pupils are never removed")).ready_at)
+  }
+
+  if start - room.quiet_from >= shortest_break {
+    room.gaps.push(Span { from: room.quiet_from, until: start })
+  }
+
+  var end = start
+  for id, _ in section.seats {
+    edit pupil = @pupils.get(id) else panic("pupils are never removed")
+    done = start + allowance(section, pupil.extra_percent)
+    pupil.ready_at = done + section.plan.rest()
+    end = max(end, done)
+  }
+
+  @starts[key] = start
+  @end_section(key, section, end)
+}
+
+fn Projection.end_section(edit self, key: SectionKey, section: Section, end: Moment) {
+  edit room = @rooms.get(key.0) else panic("rooms are never removed")
+  room.quiet_from = max(room.quiet_from, end)
+  room.ready_at = max(room.ready_at, end + section.plan.rest())
+  @ends[key] = end
+}
+
+// Returns the room's breaks from now on, in order. The last one never ends.
+pub fn Projection.breaks(self, room: Str) -> List<Span> {
+  track = @rooms.get(room) else panic("rooms are never removed")
+  track.gaps + [Span { from: track.quiet_from, until: end_of_time }]
+}

@@ -1,0 +1,86 @@
+// The routes that show how the day is projected to go.
+import json { Json }
+import server/http { Request, SignedIn }
+import server/verbs { Verbs }
+import ./access
+import ./names { Id }
+import ./projection { Projection, end_of_time }
+import ./section { Phase, Plan, Seat, Section }
+import ./state { Pupil, SectionKey, State, database }
+
+pub fn add_routes(edit router: http.Router<Text>) { router.read("GET /rooms/:room", show_room) }
+
+table phase_word(phase: Phase) -> Str {
+  :planned     => "planned"
+  :running(_)  => "running"
+  :paused(_)   => "paused"
+  :finished(_) => "finished"
+}
+
+table seat_word(seat: Seat) -> Str {
+  :expected    => "expected"
+  :testing     => "testing"
+  :finished(_) => "finished"
+  :absent      => "absent"
+}
+
+data SeatView is Json { pupil: Text, name: Text, extra_percent: Int, status: Text }
+
+// A section has a `projected_start` until it starts. Once it has finished, `end` is when it did.
+data SectionView is Json {
+  id: Text,
+  title: Text,
+  status: Text,
+  planned_start: Moment,
+  minutes: Int,
+  break_minutes: Int,
+  projected_start: Moment?,
+  end: Moment,
+  seats: List<SeatView>,
+}
+
+data BreakView is Json { from: Moment, until: Moment? }
+
+data RoomTimetable is Json {
+  is_testing: Bool,
+  sections: List<SectionView>,
+  breaks: List<BreakView>,
+}
+
+fn section_view(state: State, week: Projection, key: SectionKey, section: Section) -> SectionView {
+  seats = section.seats.map((pupil, seat) => {
+    Pupil { name, extra_percent, .. } = state.pupil(pupil)
+    SeatView { pupil, name, extra_percent, status: seat_word(seat) }
+  })
+
+  Plan { title, start, minutes, break_minutes } = section.plan
+  SectionView {
+    id: key.1,
+    title,
+    status: phase_word(section.phase),
+    planned_start: start,
+    minutes,
+    break_minutes,
+    projected_start: week.starts.get(key),
+    end: week.ends.get(key) else panic("every section is projected"),
+    seats,
+  }
+}
+
+fn show_room(caller: SignedIn<Text>, request: Request, room: Id) -> RoomTimetable {
+  now = Clock.now()
+  database.read(request, state => {
+    _ = access.room(state, caller.id, caller.role, room)
+    week = projection.project(state, now)
+    sections =
+      state.sections.all().under(room).map(row => section_view(state, week, row.key(), row.value()))
+    RoomTimetable {
+      is_testing: state.is_testing_in(room),
+      sections: sections.sorted_by(section => section.planned_start),
+      breaks: week.breaks(room).map(gap => BreakView {
+        from: gap.from,
+        until: if gap.until == end_of_time { none } else { gap.until },
+      }),
+    }
+  })
+}
