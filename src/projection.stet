@@ -1,6 +1,6 @@
 // Works out how the rest of the week will go, from what the proctors have recorded so far. Nothing
 // here is stored, since a paused or overdue room slips with every minute.
-import ./section { Phase, Seat, Section }
+import ./section { Minutes, Phase, Section }
 import ./state { ExtraPercent, SectionKey, State }
 
 // A gap that's shorter than this leaves no time to hand anything over.
@@ -17,7 +17,7 @@ pub data Span { from: Moment, until: Moment }
 pub type Projection {
   pub readonly now: Moment,
   pub readonly starts: Map<SectionKey, Moment> = Map(),
-  pub readonly ends: Map<SectionKey, Moment> = Map(),
+  ends: Map<SectionKey, Moment> = Map(),
   rooms: Map<Text, RoomTrack> = Map(),
   pupils: Map<Text, PupilTrack> = Map(),
 }
@@ -28,8 +28,8 @@ type RoomTrack { gaps: List<Span> = [], quiet_from: Moment, ready_at: Moment }
 
 type PupilTrack { extra_percent: ExtraPercent, ready_at: Moment }
 
-fn allowance(section: Section, extra_percent: ExtraPercent) -> Duration {
-  1m * section.plan.minutes * (100 + extra_percent) / 100
+pub fn allowance(minutes: Minutes, extra_percent: ExtraPercent) -> Duration {
+  1m * minutes * (100 + extra_percent) / 100
 }
 
 // Someone who is past their time is expected to overrun by as much again. If they were always
@@ -86,8 +86,10 @@ fn Projection.place_started(edit self, key: SectionKey, section: Section) {
   for id, seat in section.seats {
     edit pupil = @pupils.get(id) else panic("pupils are never removed")
     done = match seat {
-      :testing =>
-        now + time_left(allowance(section, pupil.extra_percent), time_worked(section.phase, now))
+      :testing => now + time_left(
+        allowance(section.plan.minutes, pupil.extra_percent),
+        time_worked(section.phase, now),
+      )
       :finished(at) => min(at, now)
       :expected | :absent => continue
     }
@@ -114,7 +116,7 @@ fn Projection.place_planned(edit self, key: SectionKey, section: Section) {
   var end = start
   for id, _ in section.seats {
     edit pupil = @pupils.get(id) else panic("pupils are never removed")
-    done = start + allowance(section, pupil.extra_percent)
+    done = start + allowance(section.plan.minutes, pupil.extra_percent)
     pupil.ready_at = done + section.plan.rest()
     end = max(end, done)
   }
@@ -134,4 +136,15 @@ fn Projection.end_section(edit self, key: SectionKey, section: Section, end: Mom
 pub fn Projection.breaks(self, room: Str) -> List<Span> {
   track = @rooms.get(room) else panic("rooms are never removed")
   track.gaps + [Span { from: track.quiet_from, until: end_of_time }]
+}
+
+// Returns when the section's last pupil finishes, or finished.
+pub fn Projection.end(self, key: SectionKey) -> Moment {
+  @ends.get(key) else panic("every section is projected")
+}
+
+// Returns when a pupil who is allowed this long will finish a section that they haven't yet.
+pub fn Projection.time_up(self, key: SectionKey, phase: Phase, allowed: Duration) -> Moment {
+  if @starts.get(key) is some(start) { return start + allowed }
+  @now + time_left(allowed, time_worked(phase, @now))
 }

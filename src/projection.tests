@@ -32,18 +32,18 @@ test "a pause moves the end by as long as it lasts" {
   plan(edit state, math, 0, 60, ["ann"])
   record(edit state, math, section => section.start([], minute(0)))
   record(edit state, math, section => section.pause(minute(20)))
-  expect project(state, minute(25)).ends.get(math) == minute(65)
+  expect project(state, minute(25)).end(math) == minute(65)
 
   record(edit state, math, section => section.resume(minute(30)))
-  expect project(state, minute(45)).ends.get(math) == minute(70)
+  expect project(state, minute(45)).end(math) == minute(70)
 }
 
 test "a room that overruns is expected to overrun by as much again, up to 15 minutes" {
   var state = sample.school()
   plan(edit state, math, 0, 60, ["ann"])
   record(edit state, math, section => section.start([], minute(0)))
-  expect project(state, minute(63)).ends.get(math) == minute(66)
-  expect project(state, minute(100)).ends.get(math) == minute(115)
+  expect project(state, minute(63)).end(math) == minute(66)
+  expect project(state, minute(100)).end(math) == minute(115)
 }
 
 test "a room waits for a pupil who has extra time elsewhere, unless they're absent there" {
@@ -54,7 +54,7 @@ test "a room waits for a pupil who has extra time elsewhere, unless they're abse
 
   record(edit state, math, section => section.start(["bo"], minute(0)))
   expect project(state, minute(0)).starts.get(physics) == minute(70)
-  expect project(state, minute(0)).ends.get(math) == minute(60)
+  expect project(state, minute(0)).end(math) == minute(60)
 }
 
 test "a break is kept after a section that has finished" {

@@ -32,3 +32,68 @@ pub fn plan(
 pub fn record(edit state: State, key: SectionKey, event: fn(edit Section)) {
   expect state.sections.update(key, event)
 }
+
+// A generated morning: a few sections, and then what the proctors record of them.
+pub type RoomId = gym | lab
+pub type PupilId = ann | bo | cy
+pub type Few = Int where 0 <= it <= 40
+
+pub data Planned {
+  room: RoomId,
+  start: Few,
+  minutes: Few,
+  break_minutes: Few,
+  first: PupilId,
+  second: PupilId,
+}
+
+pub type Event = start(Few, PupilId?) | pause(Few) | resume(Few) | finish(Few, PupilId) | wait(Few)
+pub type Plans = List<Planned> where 1 <= it.size <= 6
+
+// Returns the school after those events, and the time by then. An event's number picks a section,
+// and an event that the server would refuse is skipped.
+pub fn morning(plans: Plans, events: [Event]) -> (State, Moment) {
+  var state = school(), now = minute(0)
+  for n, it in plans {
+    plan(
+      edit state,
+      (it.room.name, "{n}"),
+      it.start * 3,
+      it.minutes + 1,
+      [it.first.name, it.second.name],
+      it.break_minutes % 8,
+    )
+  }
+
+  keys = state.sections.all().keys()
+  for event in events {
+    match event {
+      :start(n, absent) => try_start(
+        edit state,
+        keys[n % keys.size],
+        if absent is some(pupil) { [pupil.name] } else { [] },
+        now,
+      )
+      :pause(n) => record(edit state, keys[n % keys.size], section => {
+        section.pause(now) catch _ {}
+      })
+      :resume(n) => record(edit state, keys[n % keys.size], section => {
+        section.resume(now) catch _ {}
+      })
+      :finish(n, pupil) => record(edit state, keys[n % keys.size], section => {
+        section.finish([pupil.name], now) catch _ {}
+      })
+      :wait(minutes) => now += 1m * minutes
+    }
+  }
+
+  (state, now)
+}
+
+fn try_start(edit state: State, key: SectionKey, absent: List<Text>, now: Moment) {
+  var section = state.sections.get(key) else panic("it was planned")
+  section.start(absent, now) catch _ { return }
+  is_anyone_busy =
+    section.seats.any((pupil, seat) => seat is :testing and state.is_pupil_testing(pupil))
+  if not state.is_testing_in(key.0) and not is_anyone_busy { state.sections.put(key, section) }
+}

@@ -1,14 +1,19 @@
 // The routes that show how the day is projected to go.
+import error
 import json { Json }
 import server/http { Request, SignedIn }
 import server/verbs { Verbs }
-import ./access
+import ./access { Office }
 import ./names { Id }
 import ./projection { Projection, end_of_time }
 import ./section { Phase, Plan, Seat, Section }
 import ./state { Pupil, SectionKey, State, database }
+import ./whereabouts { Stay }
 
-pub fn add_routes(edit router: http.Router<Text>) { router.read("GET /rooms/:room", show_room) }
+pub fn add_routes(edit router: http.Router<Text>) {
+  router.read("GET /rooms/:room", show_room)
+  router.read("GET /pupils/:pupil", show_pupil)
+}
 
 table phase_word(phase: Phase) -> Str {
   :planned     => "planned"
@@ -62,7 +67,7 @@ fn section_view(state: State, week: Projection, key: SectionKey, section: Sectio
     minutes,
     break_minutes,
     projected_start: week.starts.get(key),
-    end: week.ends.get(key) else panic("every section is projected"),
+    end: week.end(key),
     seats,
   }
 }
@@ -81,6 +86,20 @@ fn show_room(caller: SignedIn<Text>, request: Request, room: Id) -> RoomTimetabl
         from: gap.from,
         until: if gap.until == end_of_time { none } else { gap.until },
       }),
+    }
+  })
+}
+
+data PupilTimetable is Json { name: Text, room: Text?, is_testing: Bool, stays: List<Stay> }
+
+fn show_pupil(_: Office, request: Request, pupil: Id) -> PupilTimetable {
+  now = Clock.now()
+  database.read(request, state => {
+    PupilTimetable {
+      name: error.found(state.pupils.get(pupil)).name,
+      room: whereabouts.room_of(state, pupil, now),
+      is_testing: state.is_pupil_testing(pupil),
+      stays: whereabouts.stays(state, projection.project(state, now), pupil),
     }
   })
 }

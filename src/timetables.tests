@@ -13,3 +13,16 @@ test "a room's timetable has its projected times and breaks" with scenarios {
     expect room.json_at("breaks.2") == `{"from":"2027-03-01T12:10:00.000Z"}`
   })
 }
+
+test "the office sees where a pupil is and will be" with scenarios {
+  with_school(school => {
+    school.plan("gym/math", "09:00", 60, ["ann"])
+    school.plan("lab/physics", "13:00", 30, ["ann"])
+    ann = school.office.get("/pupils/ann")
+    expect ann.text_at("room") == "gym" and ann.text_at("stays.1.room") == "lab"
+    expect ann.text_at("stays.1.from") == at("12:55")
+      and ann.text_at("stays.1.until") == at("13:45")
+    expect school.office.get("/pupils/zed").status() == 404
+    expect school.gym.get("/pupils/ann").status() == 403
+  })
+}

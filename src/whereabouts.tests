@@ -1,0 +1,49 @@
+import ./sample { Event, Plans, PupilId, minute, plan, record }
+
+const math: SectionKey = ("gym", "math")
+const physics: SectionKey = ("lab", "physics")
+
+fn stay(room: Str, from: Int, until: Int) -> Stay {
+  Stay { room, from: minute(from), until: minute(until) }
+}
+
+test "a pupil moves on to their next room, while one with extra time stays behind" {
+  var state = sample.school()
+  plan(edit state, math, 0, 60, ["ann", "bo"])
+  plan(edit state, physics, 75, 30, ["ann"])
+  week = projection.project(state, minute(-30))
+  expect stays(state, week, "ann") == [stay("gym", -5, 70), stay("lab", 70, 120)]
+  expect stays(state, week, "bo") == [stay("gym", -5, 105)]
+  expect stays(state, week, "cy") == []
+
+  expect room_of(state, "ann", minute(-6)) is none
+  expect room_of(state, "ann", minute(-5)) == "gym"
+  record(edit state, math, section => section.start([], minute(0)))
+  expect room_of(state, "ann", minute(80)) == "gym"  // She's due in the lab, but is still testing.
+
+  record(edit state, math, section => section.finish(["ann"], minute(60)))
+  expect room_of(state, "ann", minute(69)) == "gym"
+  expect room_of(state, "ann", minute(70)) == "lab"
+
+  record(edit state, math, section => section.finish(["bo"], minute(90)))
+  expect room_of(state, "bo", minute(104)) == "gym"
+  expect room_of(state, "bo", minute(105)) is none
+}
+
+test "an absent pupil isn't in the room" {
+  var state = sample.school()
+  plan(edit state, math, 0, 60, ["ann", "bo"])
+  record(edit state, math, section => section.start(["bo"], minute(0)))
+  expect room_of(state, "bo", minute(1)) is none
+}
+
+test "a pupil's stays begin where they are now, and never overlap" (
+  plans: Plans,
+  events: List<Event>,
+  pupil: PupilId,
+) {
+  (state, now) = sample.morning(plans, events)
+  found = stays(state, projection.project(state, now), pupil.name)
+  expect found.first_where(it => it.from <= now)?.room == room_of(state, pupil.name, now)
+  for n in 1..found.size { expect found[n - 1].until <= found[n].from }
+}
