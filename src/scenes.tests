@@ -79,3 +79,15 @@ pub fn School.start(self, path: Str) { expect @record(path, "start").status() ==
 pub fn School.finish(self, path: Str, who: Str = "everyone") {
   expect @record(path, "finish", json.object().put("who", who).finish()).status() == 204
 }
+
+// `to` is the rest of the JSON object, as in `"rooms":["gym"]`.
+pub fn message_form(text: Str, deadline: Str, to: Str) -> Text {
+  "\{\"text\":{json.quote(text)},\"deadline\":\"{at(deadline)}\",{to}}"
+}
+
+// Returns the message's id.
+pub fn School.send(self, text: Str, deadline: Str, to: Str) -> Text {
+  reply = @office.post("/messages", message_form(text, deadline, to))
+  expect reply.status() == 201
+  reply.text_at("id")
+}

@@ -2,6 +2,7 @@
 import server/saved_state { Tx }
 import server/store
 import ./access { Role }
+import ./delivery { Delivery, Message }
 import ./names { Id, Name }
 import ./section { Section }
 
@@ -31,10 +32,28 @@ pub SectionIndexes is store.Indexes<SectionKey, Section> {
   }
 }
 
+// `open` is by deadline.
+pub data DeliveryIndexes {
+  message: store.Index<Text>,
+  addressee: store.Index<(Text, Text, Text)>,
+  open: store.Index<Moment>,
+}
+
+pub DeliveryIndexes is store.Indexes<Text, Delivery> {
+  fn add_keys(edit self, _id: Text, delivery: Delivery) {
+    (kind, id) = delivery.recipient.key()
+    @message.add(delivery.message)
+    @addressee.add_unique((delivery.message, kind, id))  // Nobody gets two copies of one message.
+    if delivery.is_open() { @open.add(delivery.deadline) }
+  }
+}
+
 pub type State {
   pub rooms: store.Table<Text, Room> = store.Table(),
   pub pupils: store.Table<Text, Pupil, store.InMemory, PupilIndexes> = store.Table(),
   pub sections: store.Table<SectionKey, Section, store.InMemory, SectionIndexes> = store.Table(),
+  pub messages: store.Table<Text, Message> = store.Table(),
+  pub deliveries: store.Table<Text, Delivery, store.InMemory, DeliveryIndexes> = store.Table(),
 }
 
 pub State is store.Tables
@@ -67,7 +86,7 @@ pub State is saved_state.Stored {
 
   fn rules(before: State, after: State, edit tx: Tx) {
     // A new table won't compile until it's listed here.
-    State { rooms, pupils, sections } = after
+    State { rooms, pupils, sections, messages, deliveries } = after
 
     keeps_roster = rooms.all_changes(before.rooms, (_, _, _) => false)
       and pupils.all_changes(before.pupils, (_, _, _) => false)
@@ -81,5 +100,25 @@ pub State is saved_state.Stored {
     })
 
     tx.guard_rule("only a room's proctor or the office changes its sections", by_own_proctor)
+
+    by_its_sender = messages.all_new_values(
+      before.messages,
+      message => message.sender,
+      sender => sender == tx.user_id and tx.role >= Role.office.rank,
+    )
+    tx.guard_rule("only the office sends messages, each under their own name", by_its_sender)
+
+    as_sent = deliveries.all_changes(before.deliveries, (_, was, now) => match (was, now) {
+      (none, some(new)) => messages.get(new.message) is some(message)
+        and not before.messages.has(new.message)
+        and new.deadline == message.deadline
+        and new.progress is :waiting
+      (some(earlier), some(later)) => later.message == earlier.message
+        and later.recipient == earlier.recipient
+        and later.deadline == earlier.deadline
+      (_, none) => false
+    })
+
+    tx.guard_rule("a message keeps the recipients and the deadline that it was sent with", as_sent)
   }
 }

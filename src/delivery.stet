@@ -1,0 +1,42 @@
+// A message, and its way to each room or pupil that it's for.
+import json { Json }
+
+pub type MessageText = Text where 1 <= it.size <= 2_000
+
+// `sender` is an account's id. The name is kept too, since the account may be removed.
+pub data Message {
+  sender: Text,
+  sender_name: Text,
+  text: MessageText,
+  sent_at: Moment,
+  deadline: Moment,
+  is_emergency: Bool,
+}
+
+pub type Recipient = room(Text) | pupil(Text)
+pub Recipient is Json
+
+// The recipient as an index's key.
+pub fn Recipient.key(self) -> (Text, Text) {
+  match self {
+    :room(id) => ("room", id)
+    :pupil(id) => ("pupil", id)
+  }
+}
+
+pub type Urgency = routine | emergency
+
+// A proctor collects a delivery in a bundle, and then says whether they handed it over. In between
+// only their room has it, so no other can hand it over too.
+pub type Progress = waiting | collected(room: Text) | handed_over(room: Text, at: Moment)
+
+// `deadline` is the message's.
+pub data Delivery {
+  message: Text,
+  recipient: Recipient,
+  deadline: Moment,
+  urgency: Urgency,
+  progress: Progress = :waiting,
+}
+
+pub fn Delivery.is_open(self) -> Bool { @progress is :waiting | :collected(_) }

@@ -1,0 +1,148 @@
+// The routes by which the office sends messages and follows them.
+import error
+import json { Json }
+import server/http { Request, Response }
+import server/verbs { Verbs }
+import ./access { Office }
+import ./delivery { Delivery, Message, MessageText, Recipient }
+import ./names { Id, Time }
+import ./paging { Page, Wanted }
+import ./state { State, database }
+
+// This bounds the work of watching deadlines. It never holds back an emergency.
+const max_open_deliveries = 50_000
+
+pub fn add_routes(edit router: http.Router<Text>) {
+  router.write("POST /messages", send)
+  router.read("GET /messages", list)
+  router.read("GET /messages/:id", show)
+}
+
+// `room` is where it was collected or handed over.
+data DeliveryView is Json {
+  id: Text,
+  to: Recipient,
+  status: Text,
+  room: Text? = none,
+  handed_over_at: Moment? = none,
+}
+
+// A list leaves out the deliveries.
+data MessageView is Json {
+  id: Text,
+  sender: Text,
+  text: Text,
+  sent_at: Moment,
+  deadline: Moment,
+  is_emergency: Bool,
+  deliveries: List<DeliveryView>? = none,
+}
+
+fn delivery_view(id: Str, delivery: Delivery) -> DeliveryView {
+  plain = DeliveryView { id, to: delivery.recipient, status: "waiting" }
+  match delivery.progress {
+    :waiting => plain
+    :collected(room) => DeliveryView { ..plain, status: "collected", room }
+    :handed_over(room, at) => DeliveryView {
+      ..plain,
+      status: "handed_over",
+      room,
+      handed_over_at: at,
+    }
+  }
+}
+
+fn summary(id: Str, message: Message) -> MessageView {
+  Message { sender_name, text, sent_at, deadline, is_emergency, .. } = message
+  MessageView { id, sender: sender_name, text, sent_at, deadline, is_emergency }
+}
+
+fn details(state: State, id: Str) -> MessageView {
+  message = error.found(state.messages.get(id))
+  rows = state.deliveries.all_with_key(it => it.message, id)
+  MessageView {
+    ..summary(id, message),
+    deliveries: rows.map(row => delivery_view(row.key(), row.value())),
+  }
+}
+
+fn list(_: Office, request: Request, wanted: Wanted) -> Page<MessageView> {
+  database.read(request, state => {
+    paging.of(
+      state.messages.all()
+        .reversed()
+        .page(wanted.from, wanted.limit, (id, message) => summary(id, message))
+    )
+  })
+}
+
+fn show(_: Office, request: Request, id: Str) -> MessageView {
+  database.read(request, state => details(state, id))
+}
+
+data MessageForm is Json {
+  text: MessageText,
+  deadline: Time,
+  rooms: List<Id> = [],
+  groups: List<Id> = [],
+  pupils: List<Id> = [],
+  is_emergency: Bool = false,
+}
+
+// Lists each room and pupil once, however many ways the form names them.
+fn recipients(state: State, form: MessageForm) -> List<Recipient> {
+  for at, room in form.rooms {
+    error.check(state.rooms.has(room), "rooms[{at}] isn't a room", code: "unknown_room")
+  }
+
+  for at, pupil in form.pupils {
+    error.check(state.pupils.has(pupil), "pupils[{at}] isn't a pupil", code: "unknown_pupil")
+  }
+
+  var pupils = Set<Text>(), groups = Set<Text>()
+  for pupil in form.pupils { pupils.add(pupil) }
+  for at, group in form.groups {
+    if groups.has(group) { continue }
+    groups.add(group)
+    members = state.pupils.all_with_key(it => it.group, group).keys()
+    error.check(not members.is_empty(), "groups[{at}] has no pupils", code: "unknown_group")
+    pupils.extend(members)
+  }
+
+  Set.of(form.rooms).map(room => Recipient.room(room)) + pupils.map(pupil => Recipient.pupil(pupil))
+}
+
+fn send(office: Office, request: Request, form: MessageForm) -> Response {
+  database.write(request, office.caller, (state, tx) => {
+    MessageForm { text, deadline, is_emergency, .. } = form
+    error.check(deadline > tx.now, "the deadline has already passed", code: "deadline_passed")
+    everyone = recipients(state, form)
+    error.check(not everyone.is_empty(), "name a room, a group or a pupil", code: "no_recipients")
+
+    open_count = state.deliveries.all_by(it => it.open).from(tx.now).count()
+    if not is_emergency and open_count + everyone.size > max_open_deliveries {
+      fail error.conflict(
+        "at most {max_open_deliveries} deliveries can be on their way",
+        code: "too_many",
+      )
+    }
+
+    id = tx.new_id()
+    sender_name = (tx.members.get(tx.user_id) else panic("the caller has an account")).name
+    state.messages.insert(id, Message {
+      sender: tx.user_id,
+      sender_name,
+      text,
+      sent_at: tx.now,
+      deadline,
+      is_emergency,
+    })
+
+    for recipient in everyone {
+      urgency: delivery.Urgency = if is_emergency { :emergency } else { :routine }
+      state.deliveries.insert(tx.new_id(), Delivery { message: id, recipient, deadline, urgency })
+    }
+
+    http.json_of(201, details(state, id))
+  })
+}
