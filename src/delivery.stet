@@ -40,3 +40,9 @@ pub data Delivery {
 }
 
 pub fn Delivery.is_open(self) -> Bool { @progress is :waiting | :collected(_) }
+
+pub fn Delivery.may_interrupt(self) -> Bool { @urgency is :emergency }
+
+pub fn Delivery.is_held_by(self, room: Str) -> Bool {
+  @progress is :collected(holder) and holder == room
+}

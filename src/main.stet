@@ -17,6 +17,7 @@ import ./sections
 import ./clocks
 import ./timetables
 import ./messages
+import ./bundles
 import ./state { database }
 
 fn add_routes(edit router: http.Router<Text>) {
@@ -27,6 +28,7 @@ fn add_routes(edit router: http.Router<Text>) {
   clocks.add_routes(edit router)
   timetables.add_routes(edit router)
   messages.add_routes(edit router)
+  bundles.add_routes(edit router)
   router.health("/healthz", () => true)
 }
 

@@ -1,6 +1,7 @@
 // What the scenario tests share. Each scene begins just after 09:00 on 2027-03-01.
 import json
-import server/scenarios { Reply, TestClient, anonymous, as_user }
+import time
+import server/scenarios { Reply, TestClient, anonymous, as_user, checkpoint }
 import ./main
 
 pub fn with_server(scene: fn()) {
@@ -70,8 +71,7 @@ pub fn School.plan(
 
 // Has the room's own proctor record an event, such as "pause".
 pub fn School.record(self, path: Str, event: Str, body: Str = `{}`) -> Reply {
-  proctor = if path.starts_with("gym/") { @gym } else { @lab }
-  proctor.post("/rooms/{path.replace("/", "/sections/")}/{event}", body)
+  @proctor(path.cut('/').0).post("/rooms/{path.replace("/", "/sections/")}/{event}", body)
 }
 
 pub fn School.start(self, path: Str) { expect @record(path, "start").status() == 204 }
@@ -90,4 +90,53 @@ pub fn School.send(self, text: Str, deadline: Str, to: Str) -> Text {
   reply = @office.post("/messages", message_form(text, deadline, to))
   expect reply.status() == 201
   reply.text_at("id")
+}
+
+// Lets time pass until a few seconds after that minute of the scene's day.
+pub fn wait_until(time_of_day: Str) {
+  target = time.parse(at(time_of_day)) else panic("write the time as 09:30")
+  scenarios.move_clock(target - Moment.from_ms(checkpoint().at))
+  scenarios.wait(3s)
+}
+
+pub fn School.proctor(self, room: Str) -> TestClient {
+  if room == "gym" { @gym } else { @lab }
+}
+
+pub fn School.collect(self, room: Str) -> Reply { @proctor(room).post("/rooms/{room}/bundle", "") }
+
+// Returns the ids of a bundle's deliveries.
+pub fn ids_in(bundle: Reply) -> List<Text> {
+  var ids = List<Text>()
+  for m in 0..bundle.int_at("messages.size") {
+    for d in 0..bundle.int_at("messages.{m}.deliveries.size") {
+      ids.push(bundle.text_at("messages.{m}.deliveries.{d}.id"))
+    }
+  }
+
+  ids
+}
+
+// `outcome` is "handed_over" or "returned".
+pub fn School.settle(self, room: Str, outcome: Str, ids: List<Text>) -> Reply {
+  @proctor(room).post("/rooms/{room}/handovers", json.object().put(outcome, ids).finish())
+}
+
+// Collects the room's bundle and hands it over. Returns a line such as "Ann: Call home" for each
+// delivery.
+pub fn School.deliver(self, room: Str) -> List<Text> {
+  bundle = @collect(room)
+  expect @settle(room, "handed_over", ids_in(bundle)).status() == 204
+  var lines = List<Text>()
+  for m in 0..bundle.int_at("messages.size") {
+    for d in 0..bundle.int_at("messages.{m}.deliveries.size") {
+      lines.push(
+        bundle.text_at("messages.{m}.deliveries.{d}.name")
+          + ": "
+          + bundle.text_at("messages.{m}.text")
+      )
+    }
+  }
+
+  lines
 }

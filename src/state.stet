@@ -32,11 +32,13 @@ pub SectionIndexes is store.Indexes<SectionKey, Section> {
   }
 }
 
-// `open` is by deadline.
+// `open` is by deadline, `waiting` by recipient and `held` by room.
 pub data DeliveryIndexes {
   message: store.Index<Text>,
   addressee: store.Index<(Text, Text, Text)>,
   open: store.Index<Moment>,
+  waiting: store.Index<(Text, Text)>,
+  held: store.Index<Text>,
 }
 
 pub DeliveryIndexes is store.Indexes<Text, Delivery> {
@@ -45,6 +47,8 @@ pub DeliveryIndexes is store.Indexes<Text, Delivery> {
     @message.add(delivery.message)
     @addressee.add_unique((delivery.message, kind, id))  // Nobody gets two copies of one message.
     if delivery.is_open() { @open.add(delivery.deadline) }
+    if delivery.progress is :waiting { @waiting.add((kind, id)) }
+    if delivery.progress is :collected(room) { @held.add(room) }
   }
 }
 
@@ -61,6 +65,11 @@ pub State is store.Tables
 // For an id that another row holds.
 pub fn State.pupil(self, id: Str) -> Pupil {
   @pupils.get(id) else panic("pupils are never removed")
+}
+
+// For an id that an index or another row holds.
+pub fn State.message(self, id: Str) -> Message {
+  @messages.get(id) else panic("messages are never removed")
 }
 
 pub fn State.is_testing_in(self, room: Str) -> Bool {
@@ -120,5 +129,27 @@ pub State is saved_state.Stored {
     })
 
     tx.guard_rule("a message keeps the recipients and the deadline that it was sent with", as_sent)
+
+    undisturbed = deliveries.all_changes(before.deliveries, (_, was, now) => {
+      if now is some(new)
+          and new.progress is :collected(room)
+          and was?.progress != some(new.progress) {
+        new.may_interrupt() or not before.is_testing_in(room)
+      } else {
+        true
+      }
+    })
+
+    tx.guard_rule("only an interruption reaches a room where anyone is testing", undisturbed)
+
+    once = deliveries.all_changes(
+      before.deliveries,
+      (_, was, now) => match (was?.progress, now?.progress) {
+        (some(:waiting), some(:collected(_))) | (some(:collected(_)), some(:waiting)) => true
+        (some(:collected(holder)), some(:handed_over(room, at))) => room == holder and at == tx.now
+        (earlier, later) => earlier is none or earlier == later
+      },
+    )
+    tx.guard_rule("a delivery is with one room at a time, and is handed over once", once)
   }
 }

@@ -1,0 +1,140 @@
+// The routes by which a proctor collects a room's messages and hands them over.
+import error
+import json { Json }
+import server/http { Request, Response, SignedIn }
+import server/rules
+import server/verbs { Verbs }
+import ./access
+import ./delivery { Delivery, Progress, Recipient }
+import ./names { Id }
+import ./state { State, database }
+import ./whereabouts
+
+// The most urgent go first, and the rest follow once those are settled.
+const max_bundle = 2_000
+
+pub fn add_routes(edit router: http.Router<Text>) {
+  router.read("GET /rooms/:room/bundle", peek)
+  router.write("POST /rooms/:room/bundle", collect)
+  router.write("POST /rooms/:room/handovers", settle)
+}
+
+// Returns the room itself, and the pupils in it for whom something is waiting.
+fn recipients_in(state: State, room: Str, now: Moment) -> List<Recipient> {
+  var seated = Set<Text>()
+  for row in state.sections.all().under(room) { seated.extend(row.value().seats.keys()) }
+
+  present = seated.keys().filter(pupil => {
+    state.deliveries.count_by(it => it.waiting, Recipient.pupil(pupil).key()) > 0
+      and whereabouts.room_of(state, pupil, now) == room
+  })
+
+  [Recipient.room(room)] + present.map(pupil => Recipient.pupil(pupil))
+}
+
+// Returns the deliveries that may reach the room now, with their ids. Those that it has collected
+// and not settled are offered again, in case the reply that had them was lost.
+fn ready_for(state: State, room: Str, now: Moment) -> List<(Text, Delivery)> {
+  var found = state.deliveries.all_with_key(it => it.held, room).to_list()
+  for recipient in recipients_in(state, room, now) {
+    found.append(state.deliveries.all_with_key(it => it.waiting, recipient.key()).to_list())
+  }
+
+  if state.is_testing_in(room) { found.retain(((_, delivery)) => delivery.may_interrupt()) }
+  found
+}
+
+// This has no text, so a proctor's device can ask for it every few seconds.
+data Peek is Json { is_testing: Bool, ready: Int, interruptions: Int }
+
+fn peek(caller: SignedIn<Text>, request: Request, room: Id) -> Peek {
+  now = Clock.now()
+  database.read(request, state => {
+    _ = access.room(state, caller.id, caller.role, room)
+    ready = ready_for(state, room, now)
+    Peek {
+      is_testing: state.is_testing_in(room),
+      ready: ready.size,
+      interruptions: ready.count(((_, delivery)) => delivery.may_interrupt()),
+    }
+  })
+}
+
+// `is_repeat` means that an earlier bundle had it too, so it may have been read out already.
+data Item is Json { id: Text, to: Recipient, name: Text, is_repeat: Bool }
+
+data Announcement is Json {
+  text: Text,
+  sender: Text,
+  deadline: Moment,
+  is_emergency: Bool,
+  is_late: Bool,
+  deliveries: List<Item> = [],
+}
+
+// `left` is how many deliveries didn't fit.
+data Bundle is Json { messages: List<Announcement>, left: Int }
+
+fn announcement(state: State, message_id: Str, now: Moment) -> Announcement {
+  message = state.message(message_id)
+  Announcement {
+    text: message.text,
+    sender: message.sender_name,
+    deadline: message.deadline,
+    is_emergency: message.is_emergency,
+    is_late: now > message.deadline,
+  }
+}
+
+fn item(state: State, id: Str, delivery: Delivery) -> Item {
+  name = match delivery.recipient {
+    :room(room) => (state.rooms.get(room) else panic("rooms are never removed")).name
+    :pupil(pupil) => state.pupil(pupil).name
+  }
+
+  Item { id, to: delivery.recipient, name, is_repeat: delivery.progress is :collected(_) }
+}
+
+fn collect(caller: SignedIn<Text>, request: Request, room: Id) -> Response {
+  // A stored reply could be replayed into a room that has since begun testing.
+  database.write(request, rules.caller(caller).ignore_idempotency_key(), (state, tx) => {
+    _ = access.room(state, tx.user_id, tx.role, room)
+    var ready = ready_for(state, room, tx.now)
+    ready.sort_by(((_, it)) => (it.urgency is not :emergency, not it.may_interrupt(), it.deadline))
+    chosen = ready.first_items(max_bundle)
+
+    var messages = Map<Text, Announcement>()
+    for (id, delivery) in chosen {
+      edit listed = messages.get_or_insert_by(
+        delivery.message,
+        () => announcement(state, delivery.message, tx.now),
+      )
+      listed.deliveries.push(item(state, id, delivery))
+      state.deliveries.put(id, Delivery { ..delivery, progress: :collected(room) })
+    }
+
+    http.json_of(200, Bundle { messages: messages.values(), left: ready.size - chosen.size })
+  })
+}
+
+// Each list has deliveries' ids. One that's returned waits for its recipient again.
+data SettleForm is Json { handed_over: List<Text> = [], returned: List<Text> = [] }
+
+fn release(edit state: State, room: Str, id: Str, progress: Progress) {
+  delivery = error.found(state.deliveries.get(id))
+  if not delivery.is_held_by(room) {
+    fail error.conflict("this room doesn't hold one of those deliveries", code: "not_held")
+  }
+
+  state.deliveries.put(id, Delivery { ..delivery, progress })
+}
+
+// This shows no text, so it's allowed while the room is testing.
+fn settle(caller: SignedIn<Text>, request: Request, room: Id, form: SettleForm) -> Response {
+  database.write(request, caller, (state, tx) => {
+    _ = access.room(state, tx.user_id, tx.role, room)
+    for id in form.handed_over { release(edit state, room, id, :handed_over(room, tx.now)) }
+    for id in form.returned { release(edit state, room, id, :waiting) }
+    http.empty(204)
+  })
+}

@@ -1,0 +1,119 @@
+import tasks
+import server/scenarios
+import ./scenes { ids_in, wait_until, with_school }
+
+test "messages wait through a pause and extra time, and come as one bundle" with scenarios {
+  with_school(school => {
+    school.plan("gym/math", "09:00", 60, ["ann", "bo"])
+    school.start("gym/math")
+    _ = school.send("Lunch", "13:00", `"rooms":["gym"]`)
+    id = school.send("Bus", "12:00", `"groups":["bus"]`)
+    expect school.deliver("gym") == []
+
+    expect school.record("gym/math", "pause").status() == 204
+    expect school.deliver("gym") == []
+    expect school.record("gym/math", "resume").status() == 204
+
+    wait_until("10:00")
+    school.finish("gym/math", "standard_time")
+    expect school.gym.get("/rooms/gym/bundle").int_at("ready") == 0
+    expect school.deliver("gym") == []
+
+    wait_until("10:30")
+    school.finish("gym/math")
+    expect school.gym.get("/rooms/gym/bundle").int_at("ready") == 3
+    expect school.deliver("lab") == []
+    expect school.deliver("gym") == ["Ann: Bus", "Bo: Bus", "Gym: Lunch"]
+    expect school.deliver("gym") == []
+    expect school.office.get("/messages/{id}").text_at("deliveries.1.status") == "handed_over"
+  })
+}
+
+test "an emergency reaches a room that's testing, and brings nothing with it" with scenarios {
+  with_school(school => {
+    school.plan("gym/math", "09:00", 60, ["ann"])
+    school.start("gym/math")
+    _ = school.send("Lunch", "09:10", `"rooms":["gym"],"pupils":["ann"]`)
+    _ = school.send("Come now", "09:30", `"pupils":["ann"],"is_emergency":true`)
+    expect school.gym.get("/rooms/gym/bundle").int_at("interruptions") == 1
+    expect school.deliver("gym") == ["Ann: Come now"]
+  })
+}
+
+test "a message follows its pupil to the next room, and is handed over once" with scenarios {
+  with_school(school => {
+    school.plan("gym/math", "09:00", 60, ["ann", "bo"])
+    school.plan("lab/physics", "10:10", 30, ["ann"])
+    school.plan("gym/art", "11:00", 30, ["ann"])
+    school.start("gym/math")
+    _ = school.send("Bus", "12:00", `"groups":["bus"]`)
+
+    wait_until("10:06")
+    school.finish("gym/math", "standard_time")
+    expect school.deliver("lab") == ["Ann: Bus"]
+    school.start("lab/physics")
+
+    wait_until("10:56")
+    school.finish("lab/physics")
+    school.finish("gym/math")
+    expect school.deliver("gym") == ["Bo: Bus"]
+  })
+}
+
+test "no other room gets what one has collected, until it's returned" with scenarios {
+  with_school(school => {
+    school.plan("gym/math", "09:00", 5, ["ann"])
+    school.plan("lab/physics", "09:20", 30, ["ann"])
+    _ = school.send("Call home", "12:00", `"pupils":["ann"]`)
+    ids = ids_in(school.collect("gym"))
+    expect school.collect("gym").json_at("messages.0.deliveries.0.is_repeat") == "true"
+
+    school.start("gym/math")
+    wait_until("09:16")
+    school.finish("gym/math")
+    expect school.deliver("lab") == []
+    expect school.settle("lab", "handed_over", ids).text_at("error") == "not_held"
+
+    expect school.settle("gym", "returned", ids).status() == 204
+    expect school.deliver("gym") == []
+    expect school.deliver("lab") == ["Ann: Call home"]
+    expect school.settle("lab", "returned", ids).text_at("error") == "not_held"
+  })
+}
+
+test "a bundle can't be read again once testing begins, even by repeating its request"
+    with scenarios {
+  with_school(school => {
+    school.plan("gym/math", "09:00", 60, ["ann"])
+    _ = school.send("Lunch", "12:00", `"rooms":["gym"]`)
+    repeater = school.gym.with_header("idempotency-key", "k")
+    ids = ids_in(repeater.post("/rooms/gym/bundle", ""))
+
+    school.start("gym/math")
+    expect ids_in(repeater.post("/rooms/gym/bundle", "")) == []
+    expect school.settle("gym", "handed_over", ids).status() == 204
+  })
+}
+
+test "a proctor can't use another room's bundle" with scenarios {
+  with_school(school => {
+    _ = school.send("Lunch", "12:00", `"rooms":["gym"]`)
+    form = json.object().put("handed_over", ids_in(school.collect("gym"))).finish()
+    expect school.lab.get("/rooms/gym/bundle").status() == 404
+    expect school.lab.post("/rooms/gym/bundle", "").status() == 404
+    expect school.lab.post("/rooms/gym/handovers", form).status() == 404
+  })
+}
+
+test "when several people settle one delivery at once, only one does" with scenarios {
+  with_school(school => {
+    _ = school.send("Lunch", "12:00", `"rooms":["gym"]`)
+    ids = ids_in(school.collect("gym"))
+    outcomes = ["handed_over", "handed_over", "returned"]
+    statuses = simulate(
+      only: [],
+      () => tasks.map_index(3, n => school.settle("gym", outcomes[n], ids).status()),
+    )
+    expect statuses.sorted() == [204, 409, 409]
+  })
+}
