@@ -3,6 +3,9 @@ import json { Json }
 
 pub type MessageText = Text where 1 <= it.size <= 2_000
 
+// What became of a message's deadline. A miss has the id of the notice that told the sender.
+pub type Outcome = pending | met | missed(Text)
+
 // `sender` is an account's id. The name is kept too, since the account may be removed.
 pub data Message {
   sender: Text,
@@ -11,6 +14,7 @@ pub data Message {
   sent_at: Moment,
   deadline: Moment,
   is_emergency: Bool,
+  outcome: Outcome = :pending,
 }
 
 pub type Recipient = room(Text) | pupil(Text)
@@ -46,3 +50,10 @@ pub fn Delivery.may_interrupt(self) -> Bool { @urgency is :emergency }
 pub fn Delivery.is_held_by(self, room: Str) -> Bool {
   @progress is :collected(holder) and holder == room
 }
+
+pub fn Delivery.was_in_time(self) -> Bool { @progress is :handed_over(_, at) and at <= @deadline }
+
+pub type NoticeKind = missed
+
+// Tells a sender what has happened to their message, for these recipients.
+pub data Notice { kind: NoticeKind, message: Text, at: Moment, recipients: List<Recipient> }

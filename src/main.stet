@@ -18,6 +18,7 @@ import ./clocks
 import ./timetables
 import ./messages
 import ./bundles
+import ./notices
 import ./state { database }
 
 fn add_routes(edit router: http.Router<Text>) {
@@ -29,6 +30,7 @@ fn add_routes(edit router: http.Router<Text>) {
   timetables.add_routes(edit router)
   messages.add_routes(edit router)
   bundles.add_routes(edit router)
+  notices.add_routes(edit router)
   router.health("/healthz", () => true)
 }
 

@@ -1,4 +1,5 @@
 // Builds a State by hand, for the tests that need no server. Times are minutes after 09:00.
+import ./delivery { Delivery, Message, Recipient }
 import ./section { BreakMinutes, Minutes, Plan, Section }
 import ./state { Pupil, Room, SectionKey, State }
 
@@ -31,6 +32,25 @@ pub fn plan(
 
 pub fn record(edit state: State, key: SectionKey, event: fn(edit Section)) {
   expect state.sections.update(key, event)
+}
+
+// Adds a message from Olive with one delivery, and gives both the same id.
+pub fn send(edit state: State, id: Str, recipient: Recipient, deadline: Int) {
+  state.messages.put(id, Message {
+    sender: "olive",
+    sender_name: "Olive",
+    text: "Hello",
+    sent_at: minute(0),
+    deadline: minute(deadline),
+    is_emergency: false,
+  })
+
+  state.deliveries.put(id, Delivery {
+    message: id,
+    recipient,
+    deadline: minute(deadline),
+    urgency: :routine,
+  })
 }
 
 // A generated morning: a few sections, and then what the proctors record of them.

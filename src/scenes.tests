@@ -140,3 +140,17 @@ pub fn School.deliver(self, room: Str) -> List<Text> {
 
   lines
 }
+
+// Returns a line such as `Lunch [{"room":"gym"}]` for each of the office's notices of this
+// kind, newest first.
+pub fn School.notices(self, kind: Str) -> List<Text> {
+  page = @office.get("/notices")
+  var lines = List<Text>()
+  for n in 0..page.int_at("items.size") {
+    if page.text_at("items.{n}.kind") == kind {
+      lines.push(page.text_at("items.{n}.text") + " " + page.json_at("items.{n}.recipients"))
+    }
+  }
+
+  lines
+}

@@ -2,7 +2,7 @@
 import server/saved_state { Tx }
 import server/store
 import ./access { Role }
-import ./delivery { Delivery, Message }
+import ./delivery { Delivery, Message, Notice }
 import ./names { Id, Name }
 import ./section { Section }
 
@@ -32,6 +32,14 @@ pub SectionIndexes is store.Indexes<SectionKey, Section> {
   }
 }
 
+pub data MessageIndexes { deadline: store.Due }
+
+pub MessageIndexes is store.Indexes<Text, Message> {
+  fn add_keys(edit self, _id: Text, message: Message) {
+    if message.outcome is :pending { @deadline.add(message.deadline) }
+  }
+}
+
 // `open` is by deadline, `waiting` by recipient and `held` by room.
 pub data DeliveryIndexes {
   message: store.Index<Text>,
@@ -56,8 +64,9 @@ pub type State {
   pub rooms: store.Table<Text, Room> = store.Table(),
   pub pupils: store.Table<Text, Pupil, store.InMemory, PupilIndexes> = store.Table(),
   pub sections: store.Table<SectionKey, Section, store.InMemory, SectionIndexes> = store.Table(),
-  pub messages: store.Table<Text, Message> = store.Table(),
+  pub messages: store.Table<Text, Message, store.InMemory, MessageIndexes> = store.Table(),
   pub deliveries: store.Table<Text, Delivery, store.InMemory, DeliveryIndexes> = store.Table(),
+  pub notices: store.Table<(Text, Text), Notice> = store.Table(),  // by sender and id
 }
 
 pub State is store.Tables
@@ -88,6 +97,13 @@ pub fn State.is_pupil_testing(self, pupil: Str) -> Bool {
   false
 }
 
+pub fn State.was_in_time(self, message: Str) -> Bool {
+  @deliveries
+    .all_with_key(it => it.message, message)
+    .values()
+    .all(delivery => delivery.was_in_time())
+}
+
 pub const database = saved_state.Database<State>.new()
 
 pub State is saved_state.Stored {
@@ -95,7 +111,7 @@ pub State is saved_state.Stored {
 
   fn rules(before: State, after: State, edit tx: Tx) {
     // A new table won't compile until it's listed here.
-    State { rooms, pupils, sections, messages, deliveries } = after
+    State { rooms, pupils, sections, messages, deliveries, notices } = after
 
     keeps_roster = rooms.all_changes(before.rooms, (_, _, _) => false)
       and pupils.all_changes(before.pupils, (_, _, _) => false)
@@ -151,5 +167,28 @@ pub State is saved_state.Stored {
       },
     )
     tx.guard_rule("a delivery is with one room at a time, and is handed over once", once)
+
+    // A message is watched for as long as its outcome is pending, so this covers every way out of
+    // that.
+    sender_told = messages.all_changes(before.messages, (id, was, now) => match (was, now) {
+      (none, some(new)) => new.outcome is :pending
+      (some(earlier), some(later)) => later.deadline == earlier.deadline
+        and later.sender == earlier.sender
+        and (later.outcome == earlier.outcome or match later.outcome {
+          :pending => false
+          :met => after.was_in_time(id)
+          :missed(notice) => notices.get((later.sender, notice)) is some(told)
+            and told.kind == :missed
+            and told.message == id
+        })
+      (_, none) => false
+    })
+
+    tx.guard_rule("a deadline is watched until it's met or its sender is told", sender_told)
+
+    tx.guard_rule(
+      "a notice is never changed or removed",
+      notices.all_old_rows(before.notices, _ => false),
+    )
   }
 }

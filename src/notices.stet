@@ -1,0 +1,73 @@
+// Tells senders about their messages' deadlines.
+import json { Json }
+import server/http { Request }
+import server/jobs
+import server/saved_state { Tx }
+import server/verbs { Verbs }
+import ./access { Office }
+import ./delivery { Notice, NoticeKind, Recipient }
+import ./paging { Page, Wanted }
+import ./state { State, database }
+
+pub fn add_routes(edit router: http.Router<Text>) {
+  router.read("GET /notices", list)
+  router.background(
+    () => jobs.when_due(database, state => state.messages.times(it => it.deadline), close_deadline)
+  )
+}
+
+// Saves a notice for the message's sender, and returns its id.
+pub fn tell(
+  edit state: State,
+  edit tx: Tx,
+  kind: NoticeKind,
+  message: Str,
+  take recipients: List<Recipient>,
+) -> Text {
+  id = tx.new_id()
+  state.notices.insert((state.message(message).sender, id), Notice {
+    kind,
+    message,
+    at: tx.now,
+    recipients,
+  })
+
+  id
+}
+
+// This may run late, as after a restart, so it goes by when each delivery was handed over and not
+// just by whether it has been.
+fn close_deadline(edit state: State, edit tx: Tx, id: Str) {
+  tx.allow_when_full()
+  var message = state.message(id)
+  if state.was_in_time(id) {
+    message.outcome = :met
+  } else {
+    late = state.deliveries
+      .all_with_key(it => it.message, id)
+      .values()
+      .filter(it => not it.was_in_time())
+    message.outcome = :missed(tell(edit state, edit tx, :missed, id, late.map(it => it.recipient)))
+  }
+
+  state.messages.put(id, message)
+}
+
+data NoticeView is Json {
+  id: Text,
+  kind: NoticeKind,
+  at: Moment,
+  message: Text,
+  text: Text,
+  recipients: List<Recipient>,
+}
+
+fn list(office: Office, request: Request, wanted: Wanted) -> Page<NoticeView> {
+  database.read(request, state => {
+    own = state.notices.all().under(office.caller.id).reversed()
+    paging.of(own.page(wanted.from, wanted.limit, ((_, id), notice) => {
+      Notice { kind, message, at, recipients } = notice
+      NoticeView { id, kind, at, message, text: state.message(message).text, recipients }
+    }))
+  })
+}

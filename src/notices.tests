@@ -1,0 +1,52 @@
+import server/scenarios { kill, start }
+import ./sample { minute }
+import ./scenes { ids_in, wait_until, with_school }
+
+test "at the deadline, the sender is told once who hasn't had the message" with scenarios {
+  with_school(school => {
+    school.plan("gym/math", "09:00", 60, ["ann"])
+    school.start("gym/math")
+    _ = school.send("Lunch", "09:30", `"rooms":["gym","lab"]`)
+    _ = school.send("Keys", "09:30", `"rooms":["lab"]`)
+    expect school.deliver("lab").size == 2
+
+    wait_until("09:29")
+    expect school.notices("missed") == []
+    wait_until("09:30")
+    expect school.notices("missed") == [`Lunch [{"room":"gym"}]`]
+    expect school.principal.get("/notices").int_at("items.size") == 0
+
+    wait_until("10:00")
+    school.finish("gym/math")
+    expect school.collect("gym").json_at("messages.0.is_late") == "true"
+    expect school.notices("missed").size == 1
+  })
+}
+
+test "a message that's collected and never handed over is missed" with scenarios {
+  with_school(school => {
+    _ = school.send("Lunch", "09:30", `"rooms":["gym"]`)
+    expect ids_in(school.collect("gym")).size == 1
+    wait_until("09:30")
+    expect school.notices("missed") == [`Lunch [{"room":"gym"}]`]
+  })
+}
+
+test "a deadline that passes while the server is down is reported when it's back" with scenarios {
+  with_school(school => {
+    _ = school.send("Lunch", "09:30", `"rooms":["gym"]`)
+    kill()
+    scenarios.wait(2h)
+    start([])
+    scenarios.wait(3s)
+    expect school.notices("missed") == [`Lunch [{"room":"gym"}]`]
+  })
+}
+
+test "a late handover is a miss, even if it's saved before the deadline is looked at" {
+  var state = sample.school(), tx = saved_state.fake_tx("", minute(40))
+  sample.send(edit state, "m", :room("gym"), 30)
+  expect state.deliveries.update("m", it => { it.progress = :handed_over("gym", minute(31)) })
+  close_deadline(edit state, edit tx, "m")
+  expect state.notices.all().values().map(it => it.recipients) == [[:room("gym")]]
+}
