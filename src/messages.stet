@@ -5,6 +5,7 @@ import server/http { Request, Response }
 import server/verbs { Verbs }
 import ./access { Office }
 import ./delivery { Delivery, Message, MessageText, Recipient }
+import ./forecast { Forecast }
 import ./names { Id, Time }
 import ./paging { Page, Wanted }
 import ./state { State, database }
@@ -23,6 +24,8 @@ data DeliveryView is Json {
   id: Text,
   to: Recipient,
   status: Text,
+  expected_at: Moment?,
+  is_at_risk: Bool,
   room: Text? = none,
   handed_over_at: Moment? = none,
 }
@@ -38,8 +41,20 @@ data MessageView is Json {
   deliveries: List<DeliveryView>? = none,
 }
 
-fn delivery_view(id: Str, delivery: Delivery) -> DeliveryView {
-  plain = DeliveryView { id, to: delivery.recipient, status: "waiting" }
+fn delivery_view(
+  state: State,
+  edit forecast: Forecast,
+  id: Str,
+  delivery: Delivery,
+) -> DeliveryView {
+  plain = DeliveryView {
+    id,
+    to: delivery.recipient,
+    status: "waiting",
+    expected_at: forecast.expected_at(state, delivery),
+    is_at_risk: forecast.is_at_risk(state, delivery),
+  }
+
   match delivery.progress {
     :waiting => plain
     :collected(room) => DeliveryView { ..plain, status: "collected", room }
@@ -57,13 +72,14 @@ fn summary(id: Str, message: Message) -> MessageView {
   MessageView { id, sender: sender_name, text, sent_at, deadline, is_emergency }
 }
 
-fn details(state: State, id: Str) -> MessageView {
+fn details(state: State, id: Str, now: Moment) -> MessageView {
   message = error.found(state.messages.get(id))
-  rows = state.deliveries.all_with_key(it => it.message, id)
-  MessageView {
-    ..summary(id, message),
-    deliveries: rows.map(row => delivery_view(row.key(), row.value())),
+  var forecast = Forecast(state, now), deliveries = List<DeliveryView>()
+  for row in state.deliveries.all_with_key(it => it.message, id) {
+    deliveries.push(delivery_view(state, edit forecast, row.key(), row.value()))
   }
+
+  MessageView { ..summary(id, message), deliveries }
 }
 
 fn list(_: Office, request: Request, wanted: Wanted) -> Page<MessageView> {
@@ -77,7 +93,8 @@ fn list(_: Office, request: Request, wanted: Wanted) -> Page<MessageView> {
 }
 
 fn show(_: Office, request: Request, id: Str) -> MessageView {
-  database.read(request, state => details(state, id))
+  now = Clock.now()
+  database.read(request, state => details(state, id, now))
 }
 
 data MessageForm is Json {
@@ -143,6 +160,6 @@ fn send(office: Office, request: Request, form: MessageForm) -> Response {
       state.deliveries.insert(tx.new_id(), Delivery { message: id, recipient, deadline, urgency })
     }
 
-    http.json_of(201, details(state, id))
+    http.json_of(201, details(state, id, tx.now))
   })
 }

@@ -1,5 +1,5 @@
 import server/scenarios
-import ./scenes { message_form, with_school }
+import ./scenes { at, message_form, wait_until, with_school }
 
 test "a message has one delivery for each room and pupil, however often they're named"
     with scenarios {
@@ -43,5 +43,20 @@ test "a proctor can't send a message, or read one before it's delivered" with sc
       == 403
     expect school.gym.get("/messages").status() == 403
     expect school.gym.get("/messages/{id}").status() == 403
+  })
+}
+
+test "a message says when each recipient is expected to get it" with scenarios {
+  with_school(school => {
+    school.plan("gym/math", "09:05", 60, ["ann", "bo"])
+    school.plan("lab/physics", "10:15", 30, ["ann"])
+    wait_until("09:05")
+    school.start("gym/math")
+    id = school.send("Bus", "10:20", `"pupils":["ann","bo","cy"]`)
+    message = school.office.get("/messages/{id}")
+    expect message.text_at("deliveries.0.expected_at") == at("10:10")
+    expect message.text_at("deliveries.1.expected_at").starts_with("2027-03-01T10:35")
+    expect [0, 1, 2].map(n => message.json_at("deliveries.{n}.is_at_risk"))
+      == ["false", "true", "true"]
   })
 }

@@ -1,0 +1,67 @@
+// When each delivery is expected to reach its recipient.
+import ./delivery { Delivery, Recipient }
+import ./projection { Projection, Span, end_of_time, shortest_break }
+import ./state { State }
+import ./whereabouts { Stay }
+
+// All that a delivery's forecast depends on. `holder` is the room that has collected it.
+type Errand { recipient: Recipient, holder: Text?, interrupts: Bool }
+
+// A forecast for one State at one moment. It remembers its answers, since many deliveries share
+// one.
+pub type Forecast { week: Projection, known: Map<Errand, Moment?> = Map() }
+
+pub fn Forecast.new(state: State, now: Moment) -> Forecast {
+  Forecast { week: projection.project(state, now) }
+}
+
+// Returns none if the delivery isn't open, or if the timetable has no chance for it.
+pub fn Forecast.expected_at(edit self, state: State, delivery: Delivery) -> Moment? {
+  if not delivery.is_open() { return none }
+  holder: Text? = if delivery.progress is :collected(room) { room } else { none }
+  @look_up(state, Errand {
+    recipient: delivery.recipient,
+    holder,
+    interrupts: delivery.may_interrupt(),
+  })
+}
+
+// Whether the delivery is still on its way, and isn't expected by its deadline.
+pub fn Forecast.is_at_risk(edit self, state: State, delivery: Delivery) -> Bool {
+  delivery.is_open() and not (@expected_at(state, delivery) is some(at) and at <= delivery.deadline)
+}
+
+fn Forecast.look_up(edit self, state: State, errand: Errand) -> Moment? {
+  if @known.get(errand) is some(answer) { return answer }
+  answer = first_chance(state, @week, errand)
+  @known[errand] = answer
+  answer
+}
+
+fn first_chance(state: State, week: Projection, errand: Errand) -> Moment? {
+  stays: List<Stay> = match errand.recipient {
+    :room(room) => [Stay { room, from: week.now, until: end_of_time }]
+    :pupil(pupil) => whereabouts.stays(state, week, pupil)
+  }
+
+  for stay in stays {
+    if errand.holder is some(holder) and holder != stay.room { continue }
+    if errand.interrupts { return stay.from }
+
+    // A room that's quiet now can collect it now, however soon it's meant to start.
+    if stay.from == week.now and not state.is_testing_in(stay.room) { return week.now }
+    if first_gap(week.breaks(stay.room), stay) is some(at) { return at }
+  }
+
+  none
+}
+
+// Returns the first time at which the stay overlaps a break for long enough.
+fn first_gap(breaks: [Span], stay: Stay) -> Moment? {
+  for gap in breaks {
+    from = max(gap.from, stay.from)
+    if min(gap.until, stay.until) - from >= shortest_break { return from }
+  }
+
+  none
+}

@@ -1,0 +1,163 @@
+import ./sample { Event, Plans, PupilId, RoomId, minute, plan, record }
+import ./section
+
+fn delivery_for(recipient: Recipient) -> Delivery {
+  Delivery { message: "m", recipient, deadline: minute(60), urgency: :routine }
+}
+
+fn expected(state: State, now: Moment, delivery: Delivery) -> Moment? {
+  var forecast = Forecast(state, now)
+  forecast.expected_at(state, delivery)
+}
+
+fn math_under_way() -> State {
+  var state = sample.school()
+  plan(edit state, ("gym", "math"), 0, 60, ["ann"])
+  record(edit state, ("gym", "math"), section => section.start([], minute(0)))
+  state
+}
+
+test "a gap of under two minutes is passed over" {
+  var state = math_under_way()
+  plan(edit state, ("gym", "art"), 61, 30, ["ann"])
+  expect expected(state, minute(1), delivery_for(:room("gym"))) == minute(91)
+  plan(edit state, ("gym", "art"), 62, 30, ["ann"])
+  expect expected(state, minute(1), delivery_for(:room("gym"))) == minute(60)
+}
+
+test "a break that begins exactly at the deadline is in time" {
+  state = math_under_way()
+  var forecast = Forecast(state, minute(1))
+  on_the_dot = delivery_for(:pupil("ann"))
+  expect not forecast.is_at_risk(state, on_the_dot)
+  expect forecast.is_at_risk(state, Delivery { ..on_the_dot, deadline: minute(60) - 1ms })
+}
+
+test "an emergency waits only for its pupil to be in a room" {
+  var state = math_under_way()
+  plan(edit state, ("lab", "physics"), 30, 30, ["cy"])
+  for (pupil, at) in [("ann", some(minute(1))), ("cy", some(minute(25))), ("bo", none)] {
+    expect expected(state, minute(1), Delivery {
+      ..delivery_for(:pupil(pupil)),
+      urgency: :emergency,
+    }) == at
+  }
+}
+
+test "what one room holds isn't expected in another" {
+  state = math_under_way()
+  expect expected(state, minute(1), Delivery {
+    ..delivery_for(:pupil("ann")),
+    progress: :collected("lab"),
+  }) is none
+
+  expect expected(state, minute(1), Delivery {
+    ..delivery_for(:pupil("ann")),
+    progress: :collected("gym"),
+  }) == minute(60)
+}
+
+// A model of proctors who keep exactly to time. It knows nothing of the projection, and goes
+// through the day half a minute at a time.
+type Proctors { state: State, now: Moment }
+
+fn Proctors.is_resting(self, section: section.Section, since: Moment) -> Bool {
+  @now < since + 1m * section.plan.break_minutes
+}
+
+// Whether `other` keeps the section `next` from starting now.
+fn Proctors.holds_up(
+  self,
+  other: (state.SectionKey, section.Section),
+  next: (state.SectionKey, section.Section),
+) -> Bool {
+  is_ahead =
+    other.1.phase is :planned and (other.1.plan.start, other.0) < (next.1.plan.start, next.0)
+  holds_room = other.0.0 == next.0.0 and match other.1.phase {
+    :planned => is_ahead
+    :finished(at) => @is_resting(other.1, at)
+    else => true
+  }
+
+  holds_room
+    or other.1.seats.any(
+      (pupil, seat) => next.1.seats.has(pupil) and match seat {
+        :expected => is_ahead
+        :testing => true
+        :finished(at) => @is_resting(other.1, at)
+        :absent => false
+      }
+    )
+}
+
+fn Proctors.act(edit self) {
+  now = @now
+  for (key, section) in @state.sections.all().to_list() {
+    if section.phase is :paused(_) { record(edit @state, key, it => it.resume(now)) }
+    :running(since) = section.phase else continue
+    done = section.seats.keys().filter(pupil => {
+      section.is_testing(pupil)
+        and now - since >= 30s * section.plan.minutes * if pupil == "bo" { 3 } else { 2 }
+    })
+
+    if not done.is_empty() { record(edit @state, key, it => it.finish(done, now)) }
+  }
+
+  for next in @state.sections.all().to_list() {
+    if next.1.phase is not :planned or now < next.1.plan.start { continue }
+    if not @state.sections.all().to_list().any(other => @holds_up(other, next)) {
+      record(edit @state, next.0, it => it.start([], now))
+    }
+  }
+}
+
+// Returns the room in which the recipient could be given a routine message now.
+fn Proctors.reachable_in(self, recipient: Recipient) -> Text? {
+  room = match recipient {
+    :room(id) => id
+    :pupil(id) => try whereabouts.room_of(@state, id, @now)
+  }
+
+  if @state.is_testing_in(room) { none } else { room }
+}
+
+// Returns the first time from which the recipient is reachable in one room for two minutes.
+fn Proctors.first_chance(edit self, recipient: Recipient) -> Moment? {
+  if @reachable_in(recipient) is not none { return @now }
+  var reachable: (Text, Moment)? = none
+  while @now < minute(0) + 24h {
+    @act()
+    room = @reachable_in(recipient)
+    if room != reachable?.0 {
+      reachable = if room is some(id) { (id, @now) } else { none }
+    }
+
+    @now += 30s
+    if reachable is some((_, since)) and @now - since >= 2m { return since }
+    if room is none and @state.sections.all().values().all(it => it.phase is :finished(_)) { break }
+  }
+
+  none
+}
+
+type Target = room(RoomId) | pupil(PupilId)
+
+test "if everyone keeps to time, a message can first be handed over when it's expected" (
+  plans: Plans,
+  events: List<Event>,
+  target: Target,
+) {
+  set_time_limit(120s)
+  recipient: Recipient = match target {
+    :room(id) => :room(id.name)
+    :pupil(id) => :pupil(id.name)
+  }
+
+  (state, now) = sample.morning(plans, events.first_items(12))
+  var proctors = Proctors { state, now }
+
+  // The first round resumes what's paused, and the second ends any overrun.
+  for _ in 0..2 { proctors.act() }
+  forecast = expected(proctors.state, now, delivery_for(recipient))
+  expect proctors.first_chance(recipient) == forecast
+}
