@@ -25,6 +25,12 @@ test "a gap of under two minutes is passed over" {
   expect expected(state, minute(1), delivery_for(:room("gym"))) == minute(60)
 }
 
+test "a pupil who stays in one room has the whole of its break" {
+  var state = math_under_way()
+  plan(edit state, ("gym", "art"), 66, 30, ["ann"])  // She's due for it a minute into the break.
+  expect expected(state, minute(1), delivery_for(:pupil("ann"))) == minute(60)
+}
+
 test "a break that begins exactly at the deadline is in time" {
   state = math_under_way()
   var forecast = Forecast(state, minute(1))

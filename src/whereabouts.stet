@@ -80,5 +80,21 @@ pub fn stays(state: State, week: Projection, pupil: Str) -> List<Stay> {
     }
   }
 
-  found.filter(stay => stay.from < stay.until)
+  joined(found.filter(stay => stay.from < stay.until))
+}
+
+// Makes one stay of those that follow on in the same room, so that a break isn't cut in two.
+fn joined(pieces: [Stay]) -> List<Stay> {
+  var whole = List<Stay>()
+  for piece in pieces {
+    if edit whole.last() is some(previous)
+        and previous.room == piece.room
+        and previous.until == piece.from {
+      previous.until = piece.until
+    } else {
+      whole.push(piece)
+    }
+  }
+
+  whole
 }
