@@ -34,13 +34,14 @@ pub type Urgency = routine | emergency
 // only their room has it, so no other can hand it over too.
 pub type Progress = waiting | collected(room: Text) | handed_over(room: Text, at: Moment)
 
-// `deadline` is the message's.
+// `deadline` is the message's. `is_warned` means that it's at risk, and its sender has been told.
 pub data Delivery {
   message: Text,
   recipient: Recipient,
   deadline: Moment,
   urgency: Urgency,
   progress: Progress = :waiting,
+  is_warned: Bool = false,
 }
 
 pub fn Delivery.is_open(self) -> Bool { @progress is :waiting | :collected(_) }
@@ -53,7 +54,7 @@ pub fn Delivery.is_held_by(self, room: Str) -> Bool {
 
 pub fn Delivery.was_in_time(self) -> Bool { @progress is :handed_over(_, at) and at <= @deadline }
 
-pub type NoticeKind = missed
+pub type NoticeKind = at_risk | missed
 
 // Tells a sender what has happened to their message, for these recipients.
 pub data Notice { kind: NoticeKind, message: Text, at: Moment, recipients: List<Recipient> }

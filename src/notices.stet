@@ -5,12 +5,17 @@ import server/jobs
 import server/saved_state { Tx }
 import server/verbs { Verbs }
 import ./access { Office }
-import ./delivery { Notice, NoticeKind, Recipient }
+import ./delivery { Delivery, Notice, NoticeKind, Recipient }
+import ./forecast { Forecast }
 import ./paging { Page, Wanted }
 import ./state { State, database }
 
+// A room slips without anyone recording a thing, so the forecast is reviewed by the clock.
+const review_period = 10s
+
 pub fn add_routes(edit router: http.Router<Text>) {
   router.read("GET /notices", list)
+  router.background(() => jobs.every(database, "review forecasts", review_period, review))
   router.background(
     () => jobs.when_due(database, state => state.messages.times(it => it.deadline), close_deadline)
   )
@@ -33,6 +38,30 @@ pub fn tell(
   })
 
   id
+}
+
+// Warns the sender of each delivery that has newly come to be at risk. One that recovers and then
+// slips again gets another warning.
+fn review(edit state: State, edit tx: Tx) {
+  tx.allow_when_full()
+  watched = state.deliveries.all_by(it => it.open).from(tx.now).keys()
+  if watched.is_empty() { return }
+
+  var forecast = Forecast(state, tx.now), slipped = Map<Text, List<Recipient>>()
+  for id in watched {
+    delivery = state.deliveries.get(id) else panic("it was just listed")
+    is_at_risk = forecast.is_at_risk(state, delivery)
+    if is_at_risk == delivery.is_warned { continue }
+    if is_at_risk {
+      slipped.get_or_insert(delivery.message, []).push(delivery.recipient)
+    }
+
+    state.deliveries.put(id, Delivery { ..delivery, is_warned: is_at_risk })
+  }
+
+  for message, recipients in slipped {
+    _ = tell(edit state, edit tx, :at_risk, message, recipients)
+  }
 }
 
 // This may run late, as after a restart, so it goes by when each delivery was handed over and not

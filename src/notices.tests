@@ -50,3 +50,46 @@ test "a late handover is a miss, even if it's saved before the deadline is looke
   close_deadline(edit state, edit tx, "m")
   expect state.notices.all().values().map(it => it.recipients) == [[:room("gym")]]
 }
+
+test "a pause that puts a deadline out of reach warns the sender, once" with scenarios {
+  with_school(school => {
+    school.plan("gym/math", "09:00", 60, ["ann"])
+    school.start("gym/math")
+    _ = school.send("Lunch", "10:10", `"rooms":["gym"]`)
+    wait_until("09:20")
+    expect school.record("gym/math", "pause").status() == 204
+
+    wait_until("09:29")
+    expect school.notices("at_risk") == []
+    wait_until("09:31")
+    expect school.notices("at_risk") == [`Lunch [{"room":"gym"}]`]
+    wait_until("09:45")
+    expect school.notices("at_risk").size == 1
+  })
+}
+
+test "a room that overruns without a word warns the sender before the deadline" with scenarios {
+  with_school(school => {
+    school.plan("gym/math", "09:00", 60, ["ann"])
+    school.start("gym/math")
+    _ = school.send("Call home", "10:10", `"pupils":["ann"]`)
+    wait_until("10:04")
+    expect school.notices("at_risk") == []
+    wait_until("10:06")
+    expect school.notices("at_risk") == [`Call home [{"pupil":"ann"}]`]
+  })
+}
+
+test "a delivery that recovers and slips again gets a second warning" with scenarios {
+  with_school(school => {
+    school.plan("gym/math", "09:00", 60, ["bo"])
+    school.start("gym/math")
+    _ = school.send("Lunch", "10:15", `"rooms":["gym"]`)
+    for (extra_percent, warnings) in [(50, 1), (0, 1), (50, 2)] {
+      form = json.object().put("name", "Bo").put("extra_percent", extra_percent).finish()
+      expect school.office.put("/pupils/bo", form).status() == 200
+      scenarios.wait(12s)
+      expect school.notices("at_risk").size == warnings
+    }
+  })
+}

@@ -108,6 +108,7 @@ pub const database = saved_state.Database<State>.new()
 
 pub State is saved_state.Stored {
   keeps_members = true
+  keeps_jobs = true
 
   fn rules(before: State, after: State, edit tx: Tx) {
     // A new table won't compile until it's listed here.
@@ -178,7 +179,7 @@ pub State is saved_state.Stored {
           :pending => false
           :met => after.was_in_time(id)
           :missed(notice) => notices.get((later.sender, notice)) is some(told)
-            and told.kind == :missed
+            and told.kind is :missed
             and told.message == id
         })
       (_, none) => false
