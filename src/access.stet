@@ -2,6 +2,7 @@
 import error
 import server/http { SignedIn }
 import server/verbs
+import ./delivery { Message }
 import ./state { Room, State }
 
 // Each role may do all that the ones before it may. Accounts are saved with the rank.
@@ -19,6 +20,12 @@ pub type Principal = http.Staff<Text>
 // The office may stand in for any room's proctor.
 pub fn may_proctor(user_id: Str, rank: Int, room: Room) -> Bool {
   rank >= Role.office.rank or room.proctors.has(user_id)
+}
+
+pub fn require_sender(user_id: Str, message: Message) {
+  if message.sender != user_id {
+    fail error.forbidden("only its sender may do that", code: "not_sender")
+  }
 }
 
 // Returns a room that the caller may proctor. Any other gets 404, as if it didn't exist.

@@ -40,7 +40,7 @@ fn ready_for(state: State, room: Str, now: Moment) -> List<(Text, Delivery)> {
     found.append(state.deliveries.all_with_key(it => it.waiting, recipient.key()).to_list())
   }
 
-  if state.is_testing_in(room) { found.retain(((_, delivery)) => delivery.may_interrupt()) }
+  if state.is_testing_in(room) { found.retain(((_, delivery)) => delivery.may_interrupt(now)) }
   found
 }
 
@@ -55,7 +55,7 @@ fn peek(caller: SignedIn<Text>, request: Request, room: Id) -> Peek {
     Peek {
       is_testing: state.is_testing_in(room),
       ready: ready.size,
-      interruptions: ready.count(((_, delivery)) => delivery.may_interrupt()),
+      interruptions: ready.count(((_, delivery)) => delivery.may_interrupt(now)),
     }
   })
 }
@@ -100,7 +100,9 @@ fn collect(caller: SignedIn<Text>, request: Request, room: Id) -> Response {
   database.write(request, rules.caller(caller).ignore_idempotency_key(), (state, tx) => {
     _ = access.room(state, tx.user_id, tx.role, room)
     var ready = ready_for(state, room, tx.now)
-    ready.sort_by(((_, it)) => (it.urgency is not :emergency, not it.may_interrupt(), it.deadline))
+    ready.sort_by(
+      ((_, it)) => (it.urgency is not :emergency, not it.may_interrupt(tx.now), it.deadline)
+    )
     chosen = ready.first_items(max_bundle)
 
     var messages = Map<Text, Announcement>()

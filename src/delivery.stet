@@ -28,7 +28,9 @@ pub fn Recipient.key(self) -> (Text, Text) {
   }
 }
 
-pub type Urgency = routine | emergency
+// The three in the middle are the steps of asking the principal for an interruption. An
+// authorization has the id of the account that gave it.
+pub type Urgency = routine | requested | declined | authorized(Text) | emergency
 
 // A proctor collects a delivery in a bundle, and then says whether they handed it over. In between
 // only their room has it, so no other can hand it over too.
@@ -46,7 +48,14 @@ pub data Delivery {
 
 pub fn Delivery.is_open(self) -> Bool { @progress is :waiting | :collected(_) }
 
-pub fn Delivery.may_interrupt(self) -> Bool { @urgency is :emergency }
+// An interruption is authorized in order to meet a deadline, so that lapses once it has passed.
+pub fn Delivery.may_interrupt(self, now: Moment) -> Bool {
+  match @urgency {
+    :emergency => true
+    :authorized(_) => now <= @deadline
+    :routine | :requested | :declined => false
+  }
+}
 
 pub fn Delivery.is_held_by(self, room: Str) -> Bool {
   @progress is :collected(holder) and holder == room
@@ -54,7 +63,7 @@ pub fn Delivery.is_held_by(self, room: Str) -> Bool {
 
 pub fn Delivery.was_in_time(self) -> Bool { @progress is :handed_over(_, at) and at <= @deadline }
 
-pub type NoticeKind = at_risk | missed
+pub type NoticeKind = at_risk | missed | authorized | declined
 
 // Tells a sender what has happened to their message, for these recipients.
 pub data Notice { kind: NoticeKind, message: Text, at: Moment, recipients: List<Recipient> }

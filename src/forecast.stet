@@ -19,11 +19,16 @@ pub fn Forecast.new(state: State, now: Moment) -> Forecast {
 pub fn Forecast.expected_at(edit self, state: State, delivery: Delivery) -> Moment? {
   if not delivery.is_open() { return none }
   holder: Text? = if delivery.progress is :collected(room) { room } else { none }
-  @look_up(state, Errand {
-    recipient: delivery.recipient,
-    holder,
-    interrupts: delivery.may_interrupt(),
-  })
+  errand = Errand { recipient: delivery.recipient, holder, interrupts: true }
+
+  // An authorization may lapse before its pupil comes to a room.
+  if delivery.may_interrupt(@week.now)
+      and @look_up(state, errand) is some(at)
+      and delivery.may_interrupt(at) {
+    return at
+  }
+
+  @look_up(state, Errand { ..errand, interrupts: false })
 }
 
 // Whether the delivery is still on its way, and isn't expected by its deadline.

@@ -50,6 +50,15 @@ test "an emergency waits only for its pupil to be in a room" {
   }
 }
 
+test "an authorization that will have lapsed isn't counted on" {
+  var state = sample.school()
+  plan(edit state, ("lab", "physics"), 0, 90, ["bo"])
+  plan(edit state, ("lab", "art"), 70, 30, ["cy"], break_minutes: 5)
+  authorized = Delivery { ..delivery_for(:pupil("cy")), urgency: :authorized("principal") }
+  expect expected(state, minute(0), Delivery { ..authorized, deadline: minute(65) }) == minute(65)
+  expect expected(state, minute(0), authorized) == minute(165)
+}
+
 test "what one room holds isn't expected in another" {
   state = math_under_way()
   expect expected(state, minute(1), Delivery {

@@ -19,6 +19,7 @@ import ./timetables
 import ./messages
 import ./bundles
 import ./notices
+import ./interruptions
 import ./state { database }
 
 fn add_routes(edit router: http.Router<Text>) {
@@ -31,6 +32,7 @@ fn add_routes(edit router: http.Router<Text>) {
   messages.add_routes(edit router)
   bundles.add_routes(edit router)
   notices.add_routes(edit router)
+  interruptions.add_routes(edit router)
   router.health("/healthz", () => true)
 }
 

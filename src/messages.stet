@@ -4,7 +4,7 @@ import json { Json }
 import server/http { Request, Response }
 import server/verbs { Verbs }
 import ./access { Office }
-import ./delivery { Delivery, Message, MessageText, Recipient }
+import ./delivery { Delivery, Message, MessageText, Recipient, Urgency }
 import ./forecast { Forecast }
 import ./names { Id, Time }
 import ./paging { Page, Wanted }
@@ -24,6 +24,7 @@ data DeliveryView is Json {
   id: Text,
   to: Recipient,
   status: Text,
+  urgency: Text,
   expected_at: Moment?,
   is_at_risk: Bool,
   room: Text? = none,
@@ -41,6 +42,14 @@ data MessageView is Json {
   deliveries: List<DeliveryView>? = none,
 }
 
+table urgency_word(urgency: Urgency) -> Str {
+  :routine       => "routine"
+  :requested     => "requested"
+  :declined      => "declined"
+  :authorized(_) => "authorized"
+  :emergency     => "emergency"
+}
+
 fn delivery_view(
   state: State,
   edit forecast: Forecast,
@@ -51,6 +60,7 @@ fn delivery_view(
     id,
     to: delivery.recipient,
     status: "waiting",
+    urgency: urgency_word(delivery.urgency),
     expected_at: forecast.expected_at(state, delivery),
     is_at_risk: forecast.is_at_risk(state, delivery),
   }
@@ -156,7 +166,7 @@ fn send(office: Office, request: Request, form: MessageForm) -> Response {
     })
 
     for recipient in everyone {
-      urgency: delivery.Urgency = if is_emergency { :emergency } else { :routine }
+      urgency: Urgency = if is_emergency { :emergency } else { :routine }
       state.deliveries.insert(tx.new_id(), Delivery { message: id, recipient, deadline, urgency })
     }
 

@@ -49,7 +49,7 @@ fn review(edit state: State, edit tx: Tx) {
 
   var forecast = Forecast(state, tx.now), slipped = Map<Text, List<Recipient>>()
   for id in watched {
-    delivery = state.deliveries.get(id) else panic("it was just listed")
+    delivery = state.delivery(id)
     is_at_risk = forecast.is_at_risk(state, delivery)
     if is_at_risk == delivery.is_warned { continue }
     if is_at_risk {

@@ -40,11 +40,12 @@ pub MessageIndexes is store.Indexes<Text, Message> {
   }
 }
 
-// `open` is by deadline, `waiting` by recipient and `held` by room.
+// `open` and `requested` are by deadline, `waiting` by recipient and `held` by room.
 pub data DeliveryIndexes {
   message: store.Index<Text>,
   addressee: store.Index<(Text, Text, Text)>,
   open: store.Index<Moment>,
+  requested: store.Index<Moment>,
   waiting: store.Index<(Text, Text)>,
   held: store.Index<Text>,
 }
@@ -55,6 +56,7 @@ pub DeliveryIndexes is store.Indexes<Text, Delivery> {
     @message.add(delivery.message)
     @addressee.add_unique((delivery.message, kind, id))  // Nobody gets two copies of one message.
     if delivery.is_open() { @open.add(delivery.deadline) }
+    if delivery.is_open() and delivery.urgency is :requested { @requested.add(delivery.deadline) }
     if delivery.progress is :waiting { @waiting.add((kind, id)) }
     if delivery.progress is :collected(room) { @held.add(room) }
   }
@@ -79,6 +81,10 @@ pub fn State.pupil(self, id: Str) -> Pupil {
 // For an id that an index or another row holds.
 pub fn State.message(self, id: Str) -> Message {
   @messages.get(id) else panic("messages are never removed")
+}
+
+pub fn State.delivery(self, id: Str) -> Delivery {
+  @deliveries.get(id) else panic("deliveries are never removed")
 }
 
 pub fn State.is_testing_in(self, room: Str) -> Bool {
@@ -151,7 +157,7 @@ pub State is saved_state.Stored {
       if now is some(new)
           and new.progress is :collected(room)
           and was?.progress != some(new.progress) {
-        new.may_interrupt() or not before.is_testing_in(room)
+        new.may_interrupt(tx.now) or not before.is_testing_in(room)
       } else {
         true
       }
@@ -168,6 +174,24 @@ pub State is saved_state.Stored {
       },
     )
     tx.guard_rule("a delivery is with one room at a time, and is handed over once", once)
+
+    by_the_principal = deliveries.all_changes(before.deliveries, (_, was, now) => {
+      new = now else return true
+      message = messages.get(new.message) else return false
+      is_principal = tx.role >= Role.principal.rank
+      was?.urgency == some(new.urgency) or match new.urgency {
+        :routine => was is none
+        :emergency => was is none and message.is_emergency
+        :requested => tx.user_id == message.sender
+        :declined => is_principal
+        :authorized(by) => is_principal and by == tx.user_id and was?.urgency is some(:requested)
+      }
+    })
+
+    tx.guard_rule(
+      "only the principal authorizes an interruption, at its sender's request",
+      by_the_principal,
+    )
 
     // A message is watched for as long as its outcome is pending, so this covers every way out of
     // that.

@@ -1,0 +1,121 @@
+// The routes by which a sender asks to interrupt testing, and the principal decides.
+import error
+import json { Json }
+import server/http { Request, Response }
+import server/verbs { Verbs }
+import ./access { Office, Principal }
+import ./delivery { Delivery, NoticeKind, Recipient, Urgency }
+import ./forecast { Forecast }
+import ./notices
+import ./state { database }
+
+pub fn add_routes(edit router: http.Router<Text>) {
+  router.write("POST /messages/:id/interruption", ask)
+  router.read("GET /interruptions", list)
+  router.write("POST /interruptions/:id", decide)
+}
+
+// The recipients whom a request or a decision covers.
+data Covered is Json { recipients: List<Recipient> }
+
+// Asks for just those deliveries that are at risk now, so that no other room is disturbed.
+fn ask(office: Office, request: Request, id: Str) -> Response {
+  database.write(request, office.caller, (state, tx) => {
+    message = error.found(state.messages.get(id))
+    access.require_sender(tx.user_id, message)
+    if tx.now > message.deadline { fail deadline_passed() }
+
+    var forecast = Forecast(state, tx.now), recipients = List<Recipient>()
+    for key in state.deliveries.all_with_key(it => it.message, id).keys() {
+      delivery = state.delivery(key)
+      if delivery.may_interrupt(tx.now) or not forecast.is_at_risk(state, delivery) { continue }
+      recipients.push(delivery.recipient)
+      state.deliveries.put(key, Delivery { ..delivery, urgency: :requested })
+    }
+
+    if recipients.is_empty() {
+      fail error.conflict("no delivery of it needs an interruption", code: "not_needed")
+    }
+
+    http.json_of(200, Covered { recipients })
+  })
+}
+
+fn deadline_passed() -> error.Error {
+  error.conflict("its deadline has passed", code: "deadline_passed")
+}
+
+// `expected_at` is when it would arrive with no interruption.
+data Wait is Json { delivery: Text, to: Recipient, expected_at: Moment? }
+
+data Pending is Json {
+  message: Text,
+  sender: Text,
+  text: Text,
+  deadline: Moment,
+  waiting: List<Wait> = [],
+}
+
+data PendingList is Json { requests: List<Pending> }
+
+// The most pressing go first, and the rest follow once those are decided.
+const max_listed = 6_000
+
+fn list(_: Principal, request: Request) -> PendingList {
+  now = Clock.now()
+  database.read(request, state => {
+    var forecast = Forecast(state, now), requests = Map<Text, Pending>()
+    for row in state.deliveries.all_by(it => it.requested).from(now).limit(max_listed) {
+      delivery = row.value()
+      edit pending = requests.get_or_insert_by(delivery.message, () => {
+        message = state.message(delivery.message)
+        Pending {
+          message: delivery.message,
+          sender: message.sender_name,
+          text: message.text,
+          deadline: message.deadline,
+        }
+      })
+
+      pending.waiting.push(Wait {
+        delivery: row.key(),
+        to: delivery.recipient,
+        expected_at: forecast.expected_at(state, delivery),
+      })
+    }
+
+    PendingList { requests: requests.values() }
+  })
+}
+
+type Decision = authorize | decline
+
+// The principal names the deliveries, so that a decision can't cover one that was asked for after
+// they looked.
+data DecisionForm is Json { decision: Decision, deliveries: List<Text> }
+
+fn decide(caller: Principal, request: Request, id: Str, form: DecisionForm) -> Response {
+  database.write(request, caller, (state, tx) => {
+    if tx.now > error.found(state.messages.get(id)).deadline { fail deadline_passed() }
+    urgency: Urgency = if form.decision is :authorize { :authorized(tx.user_id) } else { :declined }
+
+    var recipients = List<Recipient>()
+    for key in form.deliveries {
+      delivery = error.found(state.deliveries.get(key))
+      if delivery.message != id or delivery.urgency is not :requested {
+        fail error.conflict(
+          "one of those deliveries isn't waiting for a decision",
+          code: "not_requested",
+        )
+      }
+
+      recipients.push(delivery.recipient)
+      state.deliveries.put(key, Delivery { ..delivery, urgency })
+    }
+
+    error.check(not recipients.is_empty(), "name at least one delivery", code: "no_deliveries")
+    kind: NoticeKind = if form.decision is :authorize { :authorized } else { :declined }
+    _ = notices.tell(edit state, edit tx, kind, id, recipients)
+    http.json_of(200, Covered { recipients })
+  })
+}

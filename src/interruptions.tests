@@ -1,0 +1,93 @@
+import server/scenarios { Reply, TestClient }
+import ./scenes { School, wait_until, with_school }
+
+// The gym tests until 10:00 and the lab until 09:20. Returns a message for both that's due at
+// 09:30.
+fn message_at_risk(school: School) -> Text {
+  school.plan("gym/math", "09:00", 60, ["ann"])
+  school.plan("lab/physics", "09:00", 20, ["cy"])
+  school.start("gym/math")
+  school.start("lab/physics")
+  school.send("Bus", "09:30", `"pupils":["ann","cy"]`)
+}
+
+fn ask_for(client: TestClient, id: Str) -> Reply { client.post("/messages/{id}/interruption", "") }
+
+// Decides about the message's nth delivery.
+fn rule_on(school: School, client: TestClient, id: Str, n: Int, decision: Str) -> Reply {
+  deliveries: List<Text> = [school.office.get("/messages/{id}").text_at("deliveries.{n}.id")]
+  client.post(
+    "/interruptions/{id}",
+    json.object().put("decision", decision).put("deliveries", deliveries).finish(),
+  )
+}
+
+test "an authorized interruption reaches only the room that would have missed it" with scenarios {
+  with_school(school => {
+    id = message_at_risk(school)
+    _ = school.send("Lunch", "09:30", `"rooms":["gym"]`)
+    expect ask_for(school.office, id).json_at("recipients") == `[{"pupil":"ann"}]`
+    expect school.deliver("gym") == []
+
+    pending = school.principal.get("/interruptions")
+    expect pending.text_at("requests.0.message") == id
+      and pending.int_at("requests.0.waiting.size") == 1
+    expect pending.text_at("requests.0.waiting.0.expected_at").starts_with("2027-03-01T10:00")
+    expect rule_on(school, school.principal, id, 1, "authorize").text_at("error") == "not_requested"
+    expect rule_on(school, school.principal, id, 0, "authorize").status() == 200
+
+    expect school.notices("authorized") == [`Bus [{"pupil":"ann"}]`]
+    expect school.principal.get("/interruptions").int_at("requests.size") == 0
+    expect school.deliver("lab") == []
+    expect school.deliver("gym") == ["Ann: Bus"]
+  })
+}
+
+test "only the sender asks, and only the principal decides" with scenarios {
+  with_school(school => {
+    id = message_at_risk(school)
+    colleague = scenes.hire(school.principal, "oscar", "office")
+    for client in [colleague, school.gym, school.principal] {
+      expect ask_for(client, id).status() == 403
+    }
+
+    expect rule_on(school, school.principal, id, 0, "authorize").text_at("error") == "not_requested"
+
+    expect ask_for(school.office, id).status() == 200
+    for client in [school.office, school.gym] {
+      expect rule_on(school, client, id, 0, "authorize").status() == 403
+    }
+
+    expect school.deliver("gym") == []
+  })
+}
+
+test "a declined message waits for its break, and its sender may ask again" with scenarios {
+  with_school(school => {
+    id = message_at_risk(school)
+    expect ask_for(school.office, id).status() == 200
+    expect rule_on(school, school.principal, id, 0, "decline").status() == 200
+    expect school.notices("declined") == [`Bus [{"pupil":"ann"}]`]
+    expect school.deliver("gym") == []
+    expect ask_for(school.office, id).status() == 200
+  })
+}
+
+test "nobody can ask to interrupt for a message that will be in time" with scenarios {
+  with_school(school => {
+    _ = message_at_risk(school)
+    id = school.send("Lunch", "12:00", `"rooms":["gym"]`)
+    expect ask_for(school.office, id).text_at("error") == "not_needed"
+  })
+}
+
+test "an authorization lapses at the deadline" with scenarios {
+  with_school(school => {
+    id = message_at_risk(school)
+    expect ask_for(school.office, id).status() == 200
+    expect rule_on(school, school.principal, id, 0, "authorize").status() == 200
+    wait_until("09:30")
+    expect school.deliver("gym") == []
+    expect ask_for(school.office, id).text_at("error") == "deadline_passed"
+  })
+}
