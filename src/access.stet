@@ -28,6 +28,10 @@ pub fn require_sender(user_id: Str, message: Message) {
   }
 }
 
+pub fn require_sender_or_principal(user_id: Str, rank: Int, message: Message) {
+  if rank < Role.principal.rank { require_sender(user_id, message) }
+}
+
 // Returns a room that the caller may proctor. Any other gets 404, as if it didn't exist.
 pub fn room(state: State, user_id: Str, rank: Int, id: Str) -> Room {
   found = error.found(state.rooms.get(id))

@@ -5,7 +5,7 @@ import server/http { Request, Response, SignedIn }
 import server/rules
 import server/verbs { Verbs }
 import ./access
-import ./delivery { Delivery, Progress, Recipient }
+import ./delivery { Delivery, Recipient }
 import ./names { Id }
 import ./state { State, database }
 import ./whereabouts
@@ -63,12 +63,14 @@ fn peek(caller: SignedIn<Text>, request: Request, room: Id) -> Peek {
 // `is_repeat` means that an earlier bundle had it too, so it may have been read out already.
 data Item is Json { id: Text, to: Recipient, name: Text, is_repeat: Bool }
 
+// One that `is_withdrawn` was collected before that, and is listed so that it can be returned.
 data Announcement is Json {
   text: Text,
   sender: Text,
   deadline: Moment,
   is_emergency: Bool,
   is_late: Bool,
+  is_withdrawn: Bool,
   deliveries: List<Item> = [],
 }
 
@@ -83,6 +85,7 @@ fn announcement(state: State, message_id: Str, now: Moment) -> Announcement {
     deadline: message.deadline,
     is_emergency: message.is_emergency,
     is_late: now > message.deadline,
+    is_withdrawn: message.is_withdrawn,
   }
 }
 
@@ -122,21 +125,37 @@ fn collect(caller: SignedIn<Text>, request: Request, room: Id) -> Response {
 // Each list has deliveries' ids. One that's returned waits for its recipient again.
 data SettleForm is Json { handed_over: List<Text> = [], returned: List<Text> = [] }
 
-fn release(edit state: State, room: Str, id: Str, progress: Progress) {
+fn held(state: State, room: Str, id: Str) -> Delivery {
   delivery = error.found(state.deliveries.get(id))
   if not delivery.is_held_by(room) {
     fail error.conflict("this room doesn't hold one of those deliveries", code: "not_held")
   }
 
-  state.deliveries.put(id, Delivery { ..delivery, progress })
+  delivery
 }
 
 // This shows no text, so it's allowed while the room is testing.
 fn settle(caller: SignedIn<Text>, request: Request, room: Id, form: SettleForm) -> Response {
   database.write(request, caller, (state, tx) => {
     _ = access.room(state, tx.user_id, tx.role, room)
-    for id in form.handed_over { release(edit state, room, id, :handed_over(room, tx.now)) }
-    for id in form.returned { release(edit state, room, id, :waiting) }
+    for id in form.handed_over {
+      state.deliveries.put(id, Delivery {
+        ..held(state, room, id),
+        progress: :handed_over(room, tx.now),
+      })
+    }
+
+    for id in form.returned {
+      var delivery = held(state, room, id)
+      delivery.progress = if state.message(delivery.message).is_withdrawn {
+        :withdrawn(tx.now)
+      } else {
+        :waiting
+      }
+
+      state.deliveries.put(id, delivery)
+    }
+
     http.empty(204)
   })
 }

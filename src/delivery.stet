@@ -14,6 +14,7 @@ pub data Message {
   sent_at: Moment,
   deadline: Moment,
   is_emergency: Bool,
+  is_withdrawn: Bool = false,
   outcome: Outcome = :pending,
 }
 
@@ -34,7 +35,11 @@ pub type Urgency = routine | requested | declined | authorized(Text) | emergency
 
 // A proctor collects a delivery in a bundle, and then says whether they handed it over. In between
 // only their room has it, so no other can hand it over too.
-pub type Progress = waiting | collected(room: Text) | handed_over(room: Text, at: Moment)
+pub type Progress =
+  | waiting
+  | collected(room: Text)
+  | handed_over(room: Text, at: Moment)
+  | withdrawn(at: Moment)
 
 // `deadline` is the message's. `is_warned` means that it's at risk, and its sender has been told.
 pub data Delivery {
@@ -61,7 +66,13 @@ pub fn Delivery.is_held_by(self, room: Str) -> Bool {
   @progress is :collected(holder) and holder == room
 }
 
-pub fn Delivery.was_in_time(self) -> Bool { @progress is :handed_over(_, at) and at <= @deadline }
+// Whether it had been handed over or withdrawn by its deadline.
+pub fn Delivery.was_in_time(self) -> Bool {
+  match @progress {
+    :handed_over(_, at) | :withdrawn(at) => at <= @deadline
+    :waiting | :collected(_) => false
+  }
+}
 
 pub type NoticeKind = at_risk | missed | authorized | declined
 

@@ -4,7 +4,7 @@ import json { Json }
 import server/http { Request, Response }
 import server/verbs { Verbs }
 import ./access { Office, Principal }
-import ./delivery { Delivery, NoticeKind, Recipient, Urgency }
+import ./delivery { Delivery, Message, NoticeKind, Recipient, Urgency }
 import ./forecast { Forecast }
 import ./notices
 import ./state { database }
@@ -23,7 +23,7 @@ fn ask(office: Office, request: Request, id: Str) -> Response {
   database.write(request, office.caller, (state, tx) => {
     message = error.found(state.messages.get(id))
     access.require_sender(tx.user_id, message)
-    if tx.now > message.deadline { fail deadline_passed() }
+    check_still_due(message, tx.now)
 
     var forecast = Forecast(state, tx.now), recipients = List<Recipient>()
     for key in state.deliveries.all_with_key(it => it.message, id).keys() {
@@ -41,8 +41,14 @@ fn ask(office: Office, request: Request, id: Str) -> Response {
   })
 }
 
-fn deadline_passed() -> error.Error {
-  error.conflict("its deadline has passed", code: "deadline_passed")
+fn check_still_due(message: Message, now: Moment) {
+  if message.is_withdrawn {
+    fail error.conflict("it has been withdrawn", code: "withdrawn")
+  }
+
+  if now > message.deadline {
+    fail error.conflict("its deadline has passed", code: "deadline_passed")
+  }
 }
 
 // `expected_at` is when it would arrive with no interruption.
@@ -96,7 +102,7 @@ data DecisionForm is Json { decision: Decision, deliveries: List<Text> }
 
 fn decide(caller: Principal, request: Request, id: Str, form: DecisionForm) -> Response {
   database.write(request, caller, (state, tx) => {
-    if tx.now > error.found(state.messages.get(id)).deadline { fail deadline_passed() }
+    check_still_due(error.found(state.messages.get(id)), tx.now)
     urgency: Urgency = if form.decision is :authorize { :authorized(tx.user_id) } else { :declined }
 
     var recipients = List<Recipient>()

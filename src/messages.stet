@@ -17,6 +17,7 @@ pub fn add_routes(edit router: http.Router<Text>) {
   router.write("POST /messages", send)
   router.read("GET /messages", list)
   router.read("GET /messages/:id", show)
+  router.write("POST /messages/:id/withdrawal", withdraw)
 }
 
 // `room` is where it was collected or handed over.
@@ -39,6 +40,7 @@ data MessageView is Json {
   sent_at: Moment,
   deadline: Moment,
   is_emergency: Bool,
+  is_withdrawn: Bool,
   deliveries: List<DeliveryView>? = none,
 }
 
@@ -67,6 +69,7 @@ fn delivery_view(
 
   match delivery.progress {
     :waiting => plain
+    :withdrawn(_) => DeliveryView { ..plain, status: "withdrawn" }
     :collected(room) => DeliveryView { ..plain, status: "collected", room }
     :handed_over(room, at) => DeliveryView {
       ..plain,
@@ -78,8 +81,8 @@ fn delivery_view(
 }
 
 fn summary(id: Str, message: Message) -> MessageView {
-  Message { sender_name, text, sent_at, deadline, is_emergency, .. } = message
-  MessageView { id, sender: sender_name, text, sent_at, deadline, is_emergency }
+  Message { sender_name, text, sent_at, deadline, is_emergency, is_withdrawn, .. } = message
+  MessageView { id, sender: sender_name, text, sent_at, deadline, is_emergency, is_withdrawn }
 }
 
 fn details(state: State, id: Str, now: Moment) -> MessageView {
@@ -171,5 +174,24 @@ fn send(office: Office, request: Request, form: MessageForm) -> Response {
     }
 
     http.json_of(201, details(state, id, tx.now))
+  })
+}
+
+// What a room has collected may have been read out already, so that stays for its proctor to
+// settle.
+fn withdraw(office: Office, request: Request, id: Str) -> Response {
+  database.write(request, office.caller, (state, tx) => {
+    message = error.found(state.messages.get(id))
+    access.require_sender_or_principal(tx.user_id, tx.role, message)
+
+    state.messages.put(id, Message { ..message, is_withdrawn: true })
+    for key in state.deliveries.all_with_key(it => it.message, id).keys() {
+      delivery = state.delivery(key)
+      if delivery.progress is :waiting {
+        state.deliveries.put(key, Delivery { ..delivery, progress: :withdrawn(tx.now) })
+      }
+    }
+
+    http.json_of(200, details(state, id, tx.now))
   })
 }

@@ -170,6 +170,8 @@ pub State is saved_state.Stored {
       (_, was, now) => match (was?.progress, now?.progress) {
         (some(:waiting), some(:collected(_))) | (some(:collected(_)), some(:waiting)) => true
         (some(:collected(holder)), some(:handed_over(room, at))) => room == holder and at == tx.now
+        (some(:waiting | :collected(_)), some(:withdrawn(at))) =>
+          at == tx.now and now is some(new) and messages.get(new.message)?.is_withdrawn == true
         (earlier, later) => earlier is none or earlier == later
       },
     )
