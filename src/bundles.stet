@@ -22,7 +22,9 @@ pub fn add_routes(edit router: http.Router<Text>) {
 // Returns the room itself, and the pupils in it for whom something is waiting.
 fn recipients_in(state: State, room: Str, now: Moment) -> List<Recipient> {
   var seated = Set<Text>()
-  for row in state.sections.all().under(room) { seated.extend(row.value().seats.keys()) }
+  for row in state.sections.all().under(room) {
+    seated.extend(row.read(section => section.seats.keys()))
+  }
 
   present = seated.keys().filter(pupil => {
     state.deliveries.count_by(it => it.waiting, Recipient.pupil(pupil).key()) > 0

@@ -16,37 +16,37 @@ pub fn Forecast.new(state: State, now: Moment) -> Forecast {
 }
 
 // Returns none if the delivery isn't open, or if the timetable has no chance for it.
-pub fn Forecast.expected_at(edit self, state: State, delivery: Delivery) -> Moment? {
+pub fn Forecast.expected_at(edit self, delivery: Delivery) -> Moment? {
   if not delivery.is_open() { return none }
   holder: Text? = if delivery.progress is :collected(room) { room } else { none }
   errand = Errand { recipient: delivery.recipient, holder, interrupts: true }
 
   // An authorization may lapse before its pupil comes to a room.
   if delivery.may_interrupt(@week.now)
-      and @look_up(state, errand) is some(at)
+      and @look_up(errand) is some(at)
       and delivery.may_interrupt(at) {
     return at
   }
 
-  @look_up(state, Errand { ..errand, interrupts: false })
+  @look_up(Errand { ..errand, interrupts: false })
 }
 
 // Whether the delivery is still on its way, and isn't expected by its deadline.
-pub fn Forecast.is_at_risk(edit self, state: State, delivery: Delivery) -> Bool {
-  delivery.is_open() and not (@expected_at(state, delivery) is some(at) and at <= delivery.deadline)
+pub fn Forecast.is_at_risk(edit self, delivery: Delivery) -> Bool {
+  delivery.is_open() and not (@expected_at(delivery) is some(at) and at <= delivery.deadline)
 }
 
-fn Forecast.look_up(edit self, state: State, errand: Errand) -> Moment? {
+fn Forecast.look_up(edit self, errand: Errand) -> Moment? {
   if @known.get(errand) is some(answer) { return answer }
-  answer = first_chance(state, @week, errand)
+  answer = first_chance(@week, errand)
   @known[errand] = answer
   answer
 }
 
-fn first_chance(state: State, week: Projection, errand: Errand) -> Moment? {
+fn first_chance(week: Projection, errand: Errand) -> Moment? {
   stays: List<Stay> = match errand.recipient {
     :room(room) => [Stay { room, from: week.now, until: end_of_time }]
-    :pupil(pupil) => whereabouts.stays(state, week, pupil)
+    :pupil(pupil) => whereabouts.stays(week, pupil)
   }
 
   for stay in stays {
@@ -54,7 +54,7 @@ fn first_chance(state: State, week: Projection, errand: Errand) -> Moment? {
     if errand.interrupts { return stay.from }
 
     // A room that's quiet now can collect it now, however soon it's meant to start.
-    if stay.from == week.now and not state.is_testing_in(stay.room) { return week.now }
+    if stay.from == week.now and not week.is_testing_in(stay.room) { return week.now }
     if first_gap(week.breaks(stay.room), stay) is some(at) { return at }
   }
 

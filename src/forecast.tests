@@ -7,7 +7,7 @@ fn delivery_for(recipient: Recipient) -> Delivery {
 
 fn expected(state: State, now: Moment, delivery: Delivery) -> Moment? {
   var forecast = Forecast(state, now)
-  forecast.expected_at(state, delivery)
+  forecast.expected_at(delivery)
 }
 
 fn math_under_way() -> State {
@@ -35,8 +35,8 @@ test "a break that begins exactly at the deadline is in time" {
   state = math_under_way()
   var forecast = Forecast(state, minute(1))
   on_the_dot = delivery_for(:pupil("ann"))
-  expect not forecast.is_at_risk(state, on_the_dot)
-  expect forecast.is_at_risk(state, Delivery { ..on_the_dot, deadline: minute(60) - 1ms })
+  expect not forecast.is_at_risk(on_the_dot)
+  expect forecast.is_at_risk(Delivery { ..on_the_dot, deadline: minute(60) - 1ms })
 }
 
 test "an emergency waits only for its pupil to be in a room" {

@@ -28,7 +28,7 @@ fn ask(office: Office, request: Request, id: Str) -> Response {
     var forecast = Forecast(state, tx.now), recipients = List<Recipient>()
     for key in state.deliveries.all_with_key(it => it.message, id).keys() {
       delivery = state.delivery(key)
-      if delivery.may_interrupt(tx.now) or not forecast.is_at_risk(state, delivery) { continue }
+      if delivery.may_interrupt(tx.now) or not forecast.is_at_risk(delivery) { continue }
       recipients.push(delivery.recipient)
       state.deliveries.put(key, Delivery { ..delivery, urgency: :requested })
     }
@@ -86,7 +86,7 @@ fn list(_: Principal, request: Request) -> PendingList {
       pending.waiting.push(Wait {
         delivery: row.key(),
         to: delivery.recipient,
-        expected_at: forecast.expected_at(state, delivery),
+        expected_at: forecast.expected_at(delivery),
       })
     }
 

@@ -32,7 +32,7 @@ data DeliveryView is Json {
   handed_over_at: Moment? = none,
 }
 
-// A list leaves out the deliveries.
+// Only a request for one message gets its deliveries.
 data MessageView is Json {
   id: Text,
   sender: Text,
@@ -52,19 +52,14 @@ table urgency_word(urgency: Urgency) -> Str {
   :emergency     => "emergency"
 }
 
-fn delivery_view(
-  state: State,
-  edit forecast: Forecast,
-  id: Str,
-  delivery: Delivery,
-) -> DeliveryView {
+fn delivery_view(edit forecast: Forecast, id: Str, delivery: Delivery) -> DeliveryView {
   plain = DeliveryView {
     id,
     to: delivery.recipient,
     status: "waiting",
     urgency: urgency_word(delivery.urgency),
-    expected_at: forecast.expected_at(state, delivery),
-    is_at_risk: forecast.is_at_risk(state, delivery),
+    expected_at: forecast.expected_at(delivery),
+    is_at_risk: forecast.is_at_risk(delivery),
   }
 
   match delivery.progress {
@@ -89,7 +84,7 @@ fn details(state: State, id: Str, now: Moment) -> MessageView {
   message = error.found(state.messages.get(id))
   var forecast = Forecast(state, now), deliveries = List<DeliveryView>()
   for row in state.deliveries.all_with_key(it => it.message, id) {
-    deliveries.push(delivery_view(state, edit forecast, row.key(), row.value()))
+    deliveries.push(delivery_view(edit forecast, row.key(), row.value()))
   }
 
   MessageView { ..summary(id, message), deliveries }
@@ -142,6 +137,7 @@ fn recipients(state: State, form: MessageForm) -> List<Recipient> {
   Set.of(form.rooms).map(room => Recipient.room(room)) + pupils.map(pupil => Recipient.pupil(pupil))
 }
 
+// The reply has no forecast, so that an emergency never waits for one.
 fn send(office: Office, request: Request, form: MessageForm) -> Response {
   database.write(request, office.caller, (state, tx) => {
     MessageForm { text, deadline, is_emergency, .. } = form
@@ -173,7 +169,7 @@ fn send(office: Office, request: Request, form: MessageForm) -> Response {
       state.deliveries.insert(tx.new_id(), Delivery { message: id, recipient, deadline, urgency })
     }
 
-    http.json_of(201, details(state, id, tx.now))
+    http.json_of(201, summary(id, state.message(id)))
   })
 }
 
@@ -192,6 +188,6 @@ fn withdraw(office: Office, request: Request, id: Str) -> Response {
       }
     }
 
-    http.json_of(200, details(state, id, tx.now))
+    http.empty(204)
   })
 }

@@ -68,7 +68,8 @@ test "a withdrawn message isn't delivered, and misses no deadline" with scenario
     colleague = scenes.hire(school.principal, "oscar", "office")
     expect colleague.post("/messages/{id}/withdrawal", "").status() == 403
 
-    message = school.office.post("/messages/{id}/withdrawal", "")
+    expect school.office.post("/messages/{id}/withdrawal", "").status() == 204
+    message = school.office.get("/messages/{id}")
     expect [0, 1].map(n => message.text_at("deliveries.{n}.status")) == ["withdrawn", "handed_over"]
     expect school.deliver("gym") == []
     wait_until("09:31")
@@ -81,7 +82,7 @@ test "a proctor who holds a withdrawn message is shown that, and returns it for 
   with_school(school => {
     id = school.send("Lunch", "09:30", `"rooms":["gym"]`)
     ids = scenes.ids_in(school.collect("gym"))
-    expect school.principal.post("/messages/{id}/withdrawal", "").status() == 200
+    expect school.principal.post("/messages/{id}/withdrawal", "").status() == 204
     expect school.collect("gym").json_at("messages.0.is_withdrawn") == "true"
     expect school.settle("gym", "returned", ids).status() == 204
     expect school.deliver("gym") == []

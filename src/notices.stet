@@ -13,6 +13,9 @@ import ./state { State, database }
 // A room slips without anyone recording a thing, so the forecast is reviewed by the clock.
 const review_period = 10s
 
+// Other writers wait for a review, so it leaves any more, whose deadlines are later, for the next.
+const max_edits_per_review = 20_000
+
 pub fn add_routes(edit router: http.Router<Text>) {
   router.read("GET /notices", list)
   router.background(() => jobs.every(database, "review forecasts", review_period, review))
@@ -47,16 +50,18 @@ fn review(edit state: State, edit tx: Tx) {
   watched = state.deliveries.all_by(it => it.open).from(tx.now).keys()
   if watched.is_empty() { return }
 
-  var forecast = Forecast(state, tx.now), slipped = Map<Text, List<Recipient>>()
+  var forecast = Forecast(state, tx.now), slipped = Map<Text, List<Recipient>>(), edits = 0
   for id in watched {
+    if edits == max_edits_per_review { break }
     delivery = state.delivery(id)
-    is_at_risk = forecast.is_at_risk(state, delivery)
+    is_at_risk = forecast.is_at_risk(delivery)
     if is_at_risk == delivery.is_warned { continue }
     if is_at_risk {
       slipped.get_or_insert(delivery.message, []).push(delivery.recipient)
     }
 
     state.deliveries.put(id, Delivery { ..delivery, is_warned: is_at_risk })
+    edits += 1
   }
 
   for message, recipients in slipped {

@@ -24,11 +24,26 @@ pub type Projection {
 
 // A room as of the sections that have been placed so far. `gaps` ends before `quiet_from`, and
 // `ready_at` is the soonest that it can start another section.
-type RoomTrack { gaps: List<Span> = [], quiet_from: Moment, ready_at: Moment }
+type RoomTrack {
+  is_testing: Bool = false,
+  gaps: List<Span> = [],
+  quiet_from: Moment,
+  ready_at: Moment,
+}
 
-type PupilTrack { extra_percent: ExtraPercent, ready_at: Moment }
+// A pupil's part in one section. `done` is when they finish, and `end` is when everyone has.
+pub data Visit { room: Text, planned_start: Moment, done: Moment, end: Moment }
 
-pub fn allowance(minutes: Minutes, extra_percent: ExtraPercent) -> Duration {
+// `latest` is the section that the pupil is testing in, or else the last that they finished.
+pub data Itinerary { latest: Visit? = none, upcoming: List<Visit> = [] }
+
+type PupilTrack {
+  extra_percent: ExtraPercent,
+  ready_at: Moment,
+  itinerary: Itinerary = Itinerary {},
+}
+
+fn allowance(minutes: Minutes, extra_percent: ExtraPercent) -> Duration {
   1m * minutes * (100 + extra_percent) / 100
 }
 
@@ -63,39 +78,55 @@ pub fn project(state: State, now: Moment) -> Projection {
   }
 
   for row in state.sections.all() {
-    section = row.value()
-    if section.phase is :planned {
-      planned.push((section.plan.start, row.key()))
-    } else {
-      projection.place_started(row.key(), section)
-    }
+    row.read(section => {
+      if section.phase is :planned {
+        planned.push((section.plan.start, row.key()))
+      } else {
+        projection.place_started(row.key(), section)
+      }
+    })
   }
 
   // In this order, everything that a section waits for has been placed before it.
   planned.sort()
   for (_, key) in planned {
-    projection.place_planned(key, state.sections.get(key) else panic("it was just listed"))
+    state.sections.read(key, section => projection.place_planned(key, section))
+      else panic("it was just listed")
   }
 
   projection
 }
 
+fn Projection.room(self, id: Str) -> edit RoomTrack {
+  @rooms.get(id) else panic("rooms are never removed")
+}
+
+fn Projection.pupil(self, id: Str) -> edit PupilTrack {
+  @pupils.get(id) else panic("pupils are never removed")
+}
+
 fn Projection.place_started(edit self, key: SectionKey, section: Section) {
-  now = @now
-  var end = if section.phase is :finished(at) { min(at, now) } else { now }
+  var end = if section.phase is :finished(at) { min(at, @now) } else { @now }
+  var finishes = List<(Str, Moment)>()
   for id, seat in section.seats {
-    edit pupil = @pupils.get(id) else panic("pupils are never removed")
     done = match seat {
-      :testing => now + time_left(
-        allowance(section.plan.minutes, pupil.extra_percent),
-        time_worked(section.phase, now),
+      :testing => @now + time_left(
+        allowance(section.plan.minutes, @pupil(id).extra_percent),
+        time_worked(section.phase, @now),
       )
-      :finished(at) => min(at, now)
+      :finished(at) => min(at, @now)  // The machine's clock may have been set back.
       :expected | :absent => continue
     }
 
-    pupil.ready_at = max(pupil.ready_at, done + section.plan.rest())
+    finishes.push((id, done))
     end = max(end, done)
+  }
+
+  for (id, done) in finishes {
+    edit pupil = @pupil(id)
+    pupil.ready_at = max(pupil.ready_at, done + section.plan.rest())
+    if pupil.itinerary.latest is some(other) and other.done > done { continue }
+    pupil.itinerary.latest = Visit { room: key.0, planned_start: section.plan.start, done, end }
   }
 
   @end_section(key, section, end)
@@ -103,22 +134,30 @@ fn Projection.place_started(edit self, key: SectionKey, section: Section) {
 
 // A section starts when it's planned to, or once its room and all its pupils have had their break.
 fn Projection.place_planned(edit self, key: SectionKey, section: Section) {
-  edit room = @rooms.get(key.0) else panic("rooms are never removed")
-  var start = max(section.plan.start, room.ready_at)
+  var start = section.plan.start, most_extra: ExtraPercent = 0
   for id, _ in section.seats {
-    start = max(start, (@pupils.get(id) else panic("pupils are never removed")).ready_at)
+    pupil = @pupil(id)
+    start = max(start, pupil.ready_at)
+    most_extra = max(most_extra, pupil.extra_percent)
   }
 
+  edit room = @room(key.0)
+  start = max(start, room.ready_at)
   if start - room.quiet_from >= shortest_break {
     room.gaps.push(Span { from: room.quiet_from, until: start })
   }
 
-  var end = start
+  end = start + allowance(section.plan.minutes, most_extra)
   for id, _ in section.seats {
-    edit pupil = @pupils.get(id) else panic("pupils are never removed")
+    edit pupil = @pupil(id)
     done = start + allowance(section.plan.minutes, pupil.extra_percent)
     pupil.ready_at = done + section.plan.rest()
-    end = max(end, done)
+    pupil.itinerary.upcoming.push(Visit {
+      room: key.0,
+      planned_start: section.plan.start,
+      done,
+      end,
+    })
   }
 
   @starts[key] = start
@@ -126,15 +165,18 @@ fn Projection.place_planned(edit self, key: SectionKey, section: Section) {
 }
 
 fn Projection.end_section(edit self, key: SectionKey, section: Section, end: Moment) {
-  edit room = @rooms.get(key.0) else panic("rooms are never removed")
+  edit room = @room(key.0)
+  if section.phase.is_under_way() { room.is_testing = true }
   room.quiet_from = max(room.quiet_from, end)
   room.ready_at = max(room.ready_at, end + section.plan.rest())
   @ends[key] = end
 }
 
+pub fn Projection.is_testing_in(self, room: Str) -> Bool { @room(room).is_testing }
+
 // Returns the room's breaks from now on, in order. The last one never ends.
 pub fn Projection.breaks(self, room: Str) -> List<Span> {
-  track = @rooms.get(room) else panic("rooms are never removed")
+  track = @room(room)
   track.gaps + [Span { from: track.quiet_from, until: end_of_time }]
 }
 
@@ -143,8 +185,4 @@ pub fn Projection.end(self, key: SectionKey) -> Moment {
   @ends.get(key) else panic("every section is projected")
 }
 
-// Returns when a pupil who is allowed this long will finish a section that they haven't yet.
-pub fn Projection.time_up(self, key: SectionKey, phase: Phase, allowed: Duration) -> Moment {
-  if @starts.get(key) is some(start) { return start + allowed }
-  @now + time_left(allowed, time_worked(phase, @now))
-}
+pub fn Projection.itinerary(self, pupil: Str) -> read Itinerary { @pupil(pupil).itinerary }

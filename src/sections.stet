@@ -8,6 +8,7 @@ import ./names { Id, Name, Time }
 import ./section { BreakMinutes, Minutes, Plan, Section }
 import ./state { State, database }
 
+const max_sections = 10_000
 const max_sections_per_room = 100
 const max_sections_per_pupil = 50
 
@@ -49,6 +50,10 @@ fn plan(office: Office, request: Request, room: Id, section: Id, form: PlanForm)
 
 // These bound the work of projecting the whole school.
 fn check_quotas(state: State, room: Str, pupils: [Id]) {
+  if state.sections.size() > max_sections {
+    fail error.conflict("a school has at most {max_sections} sections", code: "too_many")
+  }
+
   if state.sections.count_under(room) > max_sections_per_room {
     fail error.conflict("a room has at most {max_sections_per_room} sections", code: "too_many")
   }

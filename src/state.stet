@@ -89,7 +89,7 @@ pub fn State.delivery(self, id: Str) -> Delivery {
 
 pub fn State.is_testing_in(self, room: Str) -> Bool {
   for row in @sections.all().under(room) {
-    if row.value().phase.is_under_way() { return true }
+    if row.read(section => section.phase.is_under_way()) { return true }
   }
 
   false
@@ -97,7 +97,7 @@ pub fn State.is_testing_in(self, room: Str) -> Bool {
 
 pub fn State.is_pupil_testing(self, pupil: Str) -> Bool {
   for row in @sections.all_with_key(it => it.pupil, pupil) {
-    if row.value().is_testing(pupil) { return true }
+    if row.read(section => section.is_testing(pupil)) { return true }
   }
 
   false

@@ -99,7 +99,7 @@ fn show_pupil(_: Office, request: Request, pupil: Id) -> PupilTimetable {
       name: error.found(state.pupils.get(pupil)).name,
       room: whereabouts.room_of(state, pupil, now),
       is_testing: state.is_pupil_testing(pupil),
-      stays: whereabouts.stays(state, projection.project(state, now), pupil),
+      stays: whereabouts.stays(projection.project(state, now), pupil),
     }
   })
 }

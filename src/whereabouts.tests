@@ -1,4 +1,5 @@
 import ./sample { Event, Plans, PupilId, minute, plan, record }
+import ./state { SectionKey }
 
 const math: SectionKey = ("gym", "math")
 const physics: SectionKey = ("lab", "physics")
@@ -12,9 +13,9 @@ test "a pupil moves on to their next room, while one with extra time stays behin
   plan(edit state, math, 0, 60, ["ann", "bo"])
   plan(edit state, physics, 75, 30, ["ann"])
   week = projection.project(state, minute(-30))
-  expect stays(state, week, "ann") == [stay("gym", -5, 70), stay("lab", 70, 120)]
-  expect stays(state, week, "bo") == [stay("gym", -5, 105)]
-  expect stays(state, week, "cy") == []
+  expect stays(week, "ann") == [stay("gym", -5, 70), stay("lab", 70, 120)]
+  expect stays(week, "bo") == [stay("gym", -5, 105)]
+  expect stays(week, "cy") == []
 
   expect room_of(state, "ann", minute(-6)) is none
   expect room_of(state, "ann", minute(-5)) == "gym"
@@ -43,7 +44,7 @@ test "a pupil's stays begin where they are now, and never overlap" (
   pupil: PupilId,
 ) {
   (state, now) = sample.morning(plans, events)
-  found = stays(state, projection.project(state, now), pupil.name)
+  found = stays(projection.project(state, now), pupil.name)
   expect found.first_where(it => it.from <= now)?.room == room_of(state, pupil.name, now)
   for n in 1..found.size { expect found[n - 1].until <= found[n].from }
 }
