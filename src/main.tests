@@ -1,0 +1,143 @@
+// Tests of the whole server: crashes, access and searches for a request that breaks a rule.
+import json
+import tasks
+import server/access_test { Customer }
+import server/request_search
+import server/scenarios { Reply, TestClient }
+import ./scenes {
+  School, hire, ids_in, log_in, message_form, section_form, wait_until, with_school, with_server,
+}
+
+fn send_once(school: School) -> Reply {
+  school.office.with_header("idempotency-key", "k")
+    .post("/messages", message_form("Bus", "12:00", `"groups":["bus"]`))
+}
+
+test "whatever fails, an acknowledged message is kept, and a retry doesn't send it twice"
+    with scenarios {
+  set_time_limit(5m)
+  with_school(school => {
+    reply = simulate(() => send_once(school))
+    if reply.end is :status(201) {
+      expect school.office.get("/messages").contains(reply.text_at("id"))
+    }
+
+    expect send_once(school).status() == 201
+    expect school.office.get("/messages").int_at("items.size") == 1
+  })
+}
+
+test "whatever fails during a handover, the message is neither lost nor offered again after it"
+    with scenarios {
+  set_time_limit(5m)
+  with_school(school => {
+    school.plan("gym/math", "09:00", 60, ["ann"])
+    id = school.send("Call home", "12:00", `"pupils":["ann"]`)
+    is_acknowledged = simulate(() => {
+      bundle = school.collect("gym")
+      bundle.end is :status(200)
+        and school.settle("gym", "handed_over", ids_in(bundle)).end is :status(204)
+    })
+
+    is_saved = school.office.get("/messages/{id}").text_at("deliveries.0.status") == "handed_over"
+    expect is_saved or not is_acknowledged
+    expect school.deliver("gym").size == if is_saved { 0 } else { 1 }
+  })
+}
+
+test "whatever fails at a deadline, the sender is told once" with scenarios {
+  set_time_limit(5m)
+  with_school(school => {
+    _ = school.send("Lunch", "09:30", `"rooms":["gym"]`)
+    wait_until("09:29")
+    scenarios.move_clock(55s)
+    simulate(() => scenarios.wait(5s))
+    expect scenarios.becomes_true(2m, () => not school.notices("missed").is_empty())
+    expect school.notices("missed") == [`Lunch [{"room":"gym"}]`]
+  })
+}
+
+test "a message that's sent as a room starts never gets into it" with scenarios {
+  with_school(school => {
+    school.plan("gym/math", "09:00", 60, ["ann"])
+    sizes = simulate(only: [], () => tasks.map_index(3, n => {
+      if n == 0 { school.start("gym/math") }
+      if n < 2 { _ = school.send("From task {n}", "12:00", `"rooms":["gym"]`) }
+      bundle = school.collect("gym")
+      expect not bundle.contains("From task 0")  // That one was sent after the start.
+      ids_in(bundle).size
+    }))
+
+    expect sizes[0] == 0
+  })
+}
+
+// Here a customer is one room and its proctor. This takes a message through each of its states.
+fn set_up_room(name: Str) -> Customer {
+  principal = log_in("principal")
+  (office, proctor, spare) = (
+    hire(principal, "{name}-office", "office"),
+    hire(principal, name, "proctor"),
+    hire(principal, "{name}-spare", "proctor"),
+  )
+  proctors: List<Text> = [name, "{name}-spare"]
+  room = "/rooms/{name}"
+  expect office.put(room, json.object().put("name", name).put("proctors", proctors).finish())
+      .status()
+    == 200
+  groups: List<Text> = [name]
+  expect office.put(
+    "/pupils/{name}",
+    json.object().put("name", name).put("groups", groups).finish(),
+  ).status() == 200
+  for section in ["math", "art"] {
+    expect office.put("{room}/sections/{section}", section_form("09:00", 60, [name])).status()
+      == 204
+  }
+
+  expect proctor.post("{room}/sections/art/start", `{}`).status() == 204
+  for event in ["pause", "resume"] {
+    expect proctor.post("{room}/sections/art/{event}", "").status() == 204
+  }
+
+  to = "\"rooms\":[\"{name}\"],\"groups\":[\"{name}\"]"
+  id = office.post("/messages", message_form("For {name}", "09:30", to)).text_at("id")
+  expect office.post("/messages/{id}/interruption", "").status() == 200
+  both = [0, 1].map(n => office.get("/messages/{id}").text_at("deliveries.{n}.id"))
+  decision = json.object().put("decision", "authorize").put("deliveries", both).finish()
+  expect principal.post("/interruptions/{id}", decision).status() == 200
+
+  for outcome in ["returned", "handed_over"] {
+    collected = ids_in(proctor.post("{room}/bundle", ""))
+    expect proctor.post("{room}/handovers", json.object().put(outcome, collected).finish()).status()
+      == 204
+  }
+
+  _ = office.post("/messages", message_form("Still waiting for {name}", "09:30", to))
+  expect proctor.post("{room}/sections/art/finish", `{"who":"everyone"}`).status() == 204
+
+  Customer {
+    people: [proctor],
+    staff: [principal, office],
+    staff_only: [
+      "/staff/*",
+      "/pupils/*",
+      "/messages/*",
+      "/notices",
+      "/interruptions/*",
+      "PUT DELETE /rooms/*",
+    ],
+    refused: [(office, "/staff/*"), (office, "/interruptions/*")],
+    leavers: [(spare, principal.new_request("DELETE", "/staff/{name}-spare", ""))],
+  }
+}
+
+test "each route keeps proctors to their own rooms" with scenarios {
+  set_time_limit(5m)
+  access_test.run(with_server, set_up_room)
+}
+
+test "no sequence of requests breaks a rule" (seed: request_search.Seed) with scenarios {
+  set_time_limit(5m)
+  request_search.run(with_server, seed, set_up_room)
+}
