@@ -17,6 +17,12 @@ pub table Role | rank: Int {
 pub type Office = verbs.HasRole<Text, 1>
 pub type Principal = http.Staff<Text>
 
+// A change tests the role again, since the store's rules go by the one that the change is made
+// with.
+pub fn require_role(rank: Int, role: Role) {
+  if rank < role.rank { fail error.forbidden() }
+}
+
 // The office may stand in for any room's proctor.
 pub fn may_proctor(user_id: Str, rank: Int, room: Room) -> Bool {
   rank >= Role.office.rank or room.proctors.has(user_id)

@@ -19,8 +19,17 @@ pub fn add_routes(edit router: http.Router<Text>) {
   router.write("POST /rooms/:room/handovers", settle)
 }
 
+spec fn is_in(state: State, recipient: Recipient, room: Str, now: Moment) -> Bool {
+  match recipient {
+    :room(id) => id == room
+    :pupil(id) => whereabouts.room_of(state, id, now) == room
+  }
+}
+
 // Returns the room itself, and the pupils in it for whom something is waiting.
 fn recipients_in(state: State, room: Str, now: Moment) -> List<Recipient> {
+  claim every recipient in result { is_in(state, recipient, room, now) }
+
   var seated = Set<Text>()
   for row in state.sections.all().under(room) {
     seated.extend(row.read(section => section.seats.keys()))
@@ -37,6 +46,27 @@ fn recipients_in(state: State, room: Str, now: Moment) -> List<Recipient> {
 // Returns the deliveries that may reach the room now, with their ids. Those that it has collected
 // and not settled are offered again, in case the reply that had them was lost.
 fn ready_for(state: State, room: Str, now: Moment) -> List<(Text, Delivery)> {
+  claim every it in result { state.deliveries.row(it.0) == some(it.1) }
+
+  // Nothing that's been handed over or withdrawn comes back, and nor does what another room holds.
+  claim every it in result {
+    it.1.progress is :waiting or it.1.progress == :collected(room)
+  }
+
+  // What's newly offered is for this room, or for a pupil who is in it.
+  claim every it in result {
+    if it.1.progress is :waiting { is_in(state, it.1.recipient, room, now) }
+  }
+
+  // Nobody who is testing is disturbed without cause.
+  claim if state.has_anyone_testing(room) {
+    every it in result { it.1.urgency is :emergency | :authorized(_) }
+  }
+
+  claim if state.has_anyone_testing(room) {
+    every it in result { it.1.may_interrupt(now) }
+  }
+
   var found = state.deliveries.all_with_key(it => it.held, room).to_list()
   for recipient in recipients_in(state, room, now) {
     found.append(state.deliveries.all_with_key(it => it.waiting, recipient.key()).to_list())
@@ -100,6 +130,17 @@ fn item(state: State, id: Str, delivery: Delivery) -> Item {
   Item { id, to: delivery.recipient, name, is_repeat: delivery.progress is :collected(_) }
 }
 
+fn by_message(state: State, deliveries: [(Text, Delivery)], now: Moment) -> List<Announcement> {
+  var messages = Map<Text, Announcement>()
+  for (id, delivery) in deliveries {
+    edit listed =
+      messages.get_or_insert_by(delivery.message, () => announcement(state, delivery.message, now))
+    listed.deliveries.push(item(state, id, delivery))
+  }
+
+  messages.values()
+}
+
 fn collect(caller: SignedIn<Text>, request: Request, room: Id) -> Response {
   // A stored reply could be replayed into a room that has since begun testing.
   database.write(request, rules.caller(caller).ignore_idempotency_key(), (state, tx) => {
@@ -109,18 +150,12 @@ fn collect(caller: SignedIn<Text>, request: Request, room: Id) -> Response {
       ((_, it)) => (it.urgency is not :emergency, not it.may_interrupt(tx.now), it.deadline)
     )
     chosen = ready.first_items(max_bundle)
-
-    var messages = Map<Text, Announcement>()
+    bundle = Bundle { messages: by_message(state, chosen, tx.now), left: ready.size - chosen.size }
     for (id, delivery) in chosen {
-      edit listed = messages.get_or_insert_by(
-        delivery.message,
-        () => announcement(state, delivery.message, tx.now),
-      )
-      listed.deliveries.push(item(state, id, delivery))
       state.deliveries.put(id, Delivery { ..delivery, progress: :collected(room) })
     }
 
-    http.json_of(200, Bundle { messages: messages.values(), left: ready.size - chosen.size })
+    http.json_of(200, bundle)
   })
 }
 

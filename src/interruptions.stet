@@ -26,8 +26,7 @@ fn ask(office: Office, request: Request, id: Str) -> Response {
     check_still_due(message, tx.now)
 
     var forecast = Forecast(state, tx.now), recipients = List<Recipient>()
-    for key in state.deliveries.all_with_key(it => it.message, id).keys() {
-      delivery = state.delivery(key)
+    for (key, delivery) in state.deliveries.all_with_key(it => it.message, id).to_list() {
       if delivery.may_interrupt(tx.now) or not forecast.is_at_risk(delivery) { continue }
       recipients.push(delivery.recipient)
       state.deliveries.put(key, Delivery { ..delivery, urgency: :requested })
@@ -102,6 +101,7 @@ data DecisionForm is Json { decision: Decision, deliveries: List<Text> }
 
 fn decide(caller: Principal, request: Request, id: Str, form: DecisionForm) -> Response {
   database.write(request, caller, (state, tx) => {
+    access.require_role(tx.role, :principal)
     check_still_due(error.found(state.messages.get(id)), tx.now)
     urgency: Urgency = if form.decision is :authorize { :authorized(tx.user_id) } else { :declined }
 

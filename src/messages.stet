@@ -140,6 +140,7 @@ fn recipients(state: State, form: MessageForm) -> List<Recipient> {
 // The reply has no forecast, so that an emergency never waits for one.
 fn send(office: Office, request: Request, form: MessageForm) -> Response {
   database.write(request, office.caller, (state, tx) => {
+    access.require_role(tx.role, :office)
     MessageForm { text, deadline, is_emergency, .. } = form
     error.check(deadline > tx.now, "the deadline has already passed", code: "deadline_passed")
     everyone = recipients(state, form)

@@ -31,7 +31,8 @@ type Groups = List<Id> where it.size <= 20
 data PupilForm is Json { name: Name, extra_percent: ExtraPercent = 0, groups: Groups = [] }
 
 fn save(office: Office, request: Request, pupil: Id, form: PupilForm) -> Response {
-  database.write(request, office.caller, (state, _) => {
+  database.write(request, office.caller, (state, tx) => {
+    access.require_role(tx.role, :office)
     if not state.pupils.has(pupil) and state.pupils.size() >= max_pupils {
       fail error.conflict("a school has at most {max_pupils} pupils", code: "too_many")
     }

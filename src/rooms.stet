@@ -42,6 +42,7 @@ data RoomForm is Json { name: Name, proctors: ProctorNames }
 
 fn save(office: Office, request: Request, room: Id, form: RoomForm) -> Response {
   database.write(request, office.caller, (state, tx) => {
+    access.require_role(tx.role, :office)
     if not state.rooms.has(room) and state.rooms.size() >= max_rooms {
       fail error.conflict("a school has at most {max_rooms} rooms", code: "too_many")
     }

@@ -28,8 +28,9 @@ data PlanForm is Json {
 }
 
 fn plan(office: Office, request: Request, room: Id, section: Id, form: PlanForm) -> Response {
-  database.write(request, office.caller, (state, _) => {
-    if not state.rooms.has(room) { fail error.not_found() }
+  database.write(request, office.caller, (state, tx) => {
+    access.require_role(tx.role, :office)
+    _ = access.room(state, tx.user_id, tx.role, room)
     for at, pupil in form.pupils {
       error.check(state.pupils.has(pupil), "pupils[{at}] isn't a pupil", code: "unknown_pupil")
     }
@@ -64,7 +65,9 @@ fn check_quotas(state: State, room: Str, pupils: [Id]) {
 }
 
 fn remove(office: Office, request: Request, room: Id, section: Id) -> Response {
-  database.write(request, office.caller, (state, _) => {
+  database.write(request, office.caller, (state, tx) => {
+    access.require_role(tx.role, :office)
+    _ = access.room(state, tx.user_id, tx.role, room)
     if error.found(state.sections.get((room, section))).phase.is_under_way() {
       fail error.conflict("it's under way", code: "under_way")
     }

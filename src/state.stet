@@ -87,9 +87,21 @@ pub fn State.delivery(self, id: Str) -> Delivery {
   @deliveries.get(id) else panic("deliveries are never removed")
 }
 
+pub spec fn State.has_anyone_testing(self, room: Str) -> Bool {
+  any id: Text {
+    @sections.row((room, id)) is some(section) and any _, seat in section.seats { seat is :testing }
+  }
+}
+
 pub fn State.is_testing_in(self, room: Str) -> Bool {
+  claim result == @has_anyone_testing(room)
+
   for row in @sections.all().under(room) {
-    if row.read(section => section.phase.is_under_way()) { return true }
+    if row.read(section => section.phase.is_under_way()) {
+      prove @sections.row((room, row.key().1)) is some(section)
+        and any _, seat in section.seats { seat is :testing }
+      return true
+    }
   }
 
   false
@@ -122,23 +134,28 @@ pub State is saved_state.Stored {
 
     keeps_roster = rooms.all_changes(before.rooms, (_, _, _) => false)
       and pupils.all_changes(before.pupils, (_, _, _) => false)
-    tx.guard_rule(
+    kept_roster = tx.keeps_rule(
       "only the office changes rooms and pupils",
       keeps_roster or tx.role >= Role.office.rank,
     )
+    proved require kept_roster
 
     by_own_proctor = sections.all_changes(before.sections, ((room, _), _, _) => {
       before.rooms.get(room) is some(found) and access.may_proctor(tx.user_id, tx.role, found)
     })
 
-    tx.guard_rule("only a room's proctor or the office changes its sections", by_own_proctor)
+    kept_by_own_proctor =
+      tx.keeps_rule("only a room's proctor or the office changes its sections", by_own_proctor)
+    proved require kept_by_own_proctor
 
     by_its_sender = messages.all_new_values(
       before.messages,
       message => message.sender,
       sender => sender == tx.user_id and tx.role >= Role.office.rank,
     )
-    tx.guard_rule("only the office sends messages, each under their own name", by_its_sender)
+    kept_by_its_sender =
+      tx.keeps_rule("only the office sends messages, each under their own name", by_its_sender)
+    proved require kept_by_its_sender
 
     as_sent = deliveries.all_changes(before.deliveries, (_, was, now) => match (was, now) {
       (none, some(new)) => messages.get(new.message) is some(message)
@@ -151,7 +168,11 @@ pub State is saved_state.Stored {
       (_, none) => false
     })
 
-    tx.guard_rule("a message keeps the recipients and the deadline that it was sent with", as_sent)
+    kept_as_sent = tx.keeps_rule(
+      "a message keeps the recipients and the deadline that it was sent with",
+      as_sent,
+    )
+    proved require kept_as_sent
 
     undisturbed = deliveries.all_changes(before.deliveries, (_, was, now) => {
       if now is some(new)
@@ -163,7 +184,23 @@ pub State is saved_state.Stored {
       }
     })
 
-    tx.guard_rule("only an interruption reaches a room where anyone is testing", undisturbed)
+    kept_undisturbed =
+      tx.keeps_rule("only an interruption reaches a room where anyone is testing", undisturbed)
+    proved require kept_undisturbed
+
+    by_its_proctor = deliveries.all_changes(before.deliveries, (_, was, now) => {
+      was?.progress == now?.progress or match (was?.progress, now?.progress) {
+        (some(:collected(room)), _) | (_, some(:collected(room))) =>
+          before.rooms.get(room) is some(found) and access.may_proctor(tx.user_id, tx.role, found)
+        else => true
+      }
+    })
+
+    kept_by_its_proctor = tx.keeps_rule(
+      "only a room's proctor or the office collects and settles for it",
+      by_its_proctor,
+    )
+    proved require kept_by_its_proctor
 
     once = deliveries.all_changes(
       before.deliveries,
@@ -175,25 +212,28 @@ pub State is saved_state.Stored {
         (earlier, later) => earlier is none or earlier == later
       },
     )
-    tx.guard_rule("a delivery is with one room at a time, and is handed over once", once)
+    kept_once =
+      tx.keeps_rule("a delivery is with one room at a time, and is handed over once", once)
+    proved require kept_once
 
     by_the_principal = deliveries.all_changes(before.deliveries, (_, was, now) => {
       new = now else return true
-      message = messages.get(new.message) else return false
+      message = messages.get(new.message)
       is_principal = tx.role >= Role.principal.rank
       was?.urgency == some(new.urgency) or match new.urgency {
         :routine => was is none
-        :emergency => was is none and message.is_emergency
-        :requested => tx.user_id == message.sender
+        :emergency => was is none and message?.is_emergency == true
+        :requested => message?.sender == tx.user_id
         :declined => is_principal
         :authorized(by) => is_principal and by == tx.user_id and was?.urgency is some(:requested)
       }
     })
 
-    tx.guard_rule(
+    kept_by_the_principal = tx.keeps_rule(
       "only the principal authorizes an interruption, at its sender's request",
       by_the_principal,
     )
+    proved require kept_by_the_principal
 
     // A message is watched for as long as its outcome is pending, so this covers every way out of
     // that.
@@ -211,11 +251,14 @@ pub State is saved_state.Stored {
       (_, none) => false
     })
 
-    tx.guard_rule("a deadline is watched until it's met or its sender is told", sender_told)
+    kept_sender_told =
+      tx.keeps_rule("a deadline is watched until it's met or its sender is told", sender_told)
+    proved require kept_sender_told
 
-    tx.guard_rule(
+    kept_notices = tx.keeps_rule(
       "a notice is never changed or removed",
       notices.all_old_rows(before.notices, _ => false),
     )
+    proved require kept_notices
   }
 }
