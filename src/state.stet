@@ -28,6 +28,10 @@ pub data SectionIndexes { pupil: store.Index<Text> }
 
 pub SectionIndexes is store.Indexes<SectionKey, Section> {
   fn add_keys(edit self, _key: SectionKey, section: Section) {
+    claim every pupil: Text {
+      @pupil.has(pupil) == (section.seats.has(pupil) or (old @pupil).has(pupil))
+    }
+
     for pupil, _ in section.seats { @pupil.add(pupil) }
   }
 }
@@ -116,6 +120,15 @@ pub fn State.is_pupil_testing(self, pupil: Str) -> Bool {
 }
 
 pub fn State.was_in_time(self, message: Str) -> Bool {
+  // Nobody was still without it at the deadline, unless it had been withdrawn.
+  claim if result {
+    every id: Text {
+      if @deliveries.row(id) is some(delivery) and delivery.message == message {
+        delivery.progress is :handed_over(_, at) | :withdrawn(at) and at <= delivery.deadline
+      }
+    }
+  }
+
   @deliveries
     .all_with_key(it => it.message, message)
     .values()

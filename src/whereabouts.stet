@@ -3,7 +3,7 @@
 import json { Json }
 import ./projection { Projection }
 import ./section { Phase }
-import ./state { State }
+import ./state { SectionKey, State }
 
 // Pupils come to a room this long before their section's planned start, even if the room is late.
 const gathering = 5m
@@ -11,10 +11,23 @@ const gathering = 5m
 // With nowhere else to be, they stay this long after its last pupil has finished.
 const lingering = 15m
 
+spec fn is_testing_at(state: State, key: SectionKey, pupil: Str) -> Bool {
+  state.sections.row(key) is some(section) and section.seats.get(pupil) is some(:testing)
+}
+
 // Returns the room that the pupil is in now, if any. This needs no projection, so it's cheap.
 pub fn room_of(state: State, pupil: Str, now: Moment) -> Text? {
+  // However late they are for their next section, a pupil who is testing is where they're testing.
+  claim if any key: SectionKey { is_testing_at(state, key, pupil) } {
+    any key: SectionKey { is_testing_at(state, key, pupil) and result == key.0 }
+  }
+
   var next: (Moment, Text)? = none, last: (Moment, Text, Phase)? = none
   for row in state.sections.all_with_key(it => it.pupil, pupil) {
+    invariant every key: SectionKey {
+      if is_testing_at(state, key, pupil) { _rest.rows_left().has(key) }
+    }
+
     room = row.key().0
     (seat, phase, planned_start) =
       row.read(section => (section.seats.get(pupil), section.phase, section.plan.start))

@@ -1,5 +1,4 @@
 import ./sample { Event, Plans, PupilId, minute, plan, record }
-import ./state { SectionKey }
 
 const math: SectionKey = ("gym", "math")
 const physics: SectionKey = ("lab", "physics")
