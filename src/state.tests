@@ -1,0 +1,136 @@
+// These tests break each rule in `State.rules` on purpose. The routes never do, so nothing else
+// would notice if a rule were weakened.
+import ./delivery { Outcome, Progress, Urgency }
+import ./sample { minute, plan, record }
+
+// The gym is testing and the lab is quiet. Olive's message "m" for Ann is due at minute 30.
+fn start_with(progress: Progress = :waiting, urgency: Urgency = :routine) -> State {
+  var state = sample.school()
+  plan(edit state, ("gym", "math"), 0, 60, ["ann"])
+  record(edit state, ("gym", "math"), section => section.start([], minute(0)))
+  sample.send(edit state, "m", :pupil("ann"), 30)
+  state.deliveries.put("m", Delivery { ..state.delivery("m"), progress, urgency })
+  state
+}
+
+// Whether the rules let this user make the edit at minute 10, or the one given.
+fn allows(before: State, user_id: Str, make_edit: fn(edit State), at: Int = 10) -> Bool {
+  role: Role = match user_id {
+    "principal" => :principal
+    "olive" | "oscar" => :office
+    else => :proctor
+  }
+
+  var after = copy before, tx = saved_state.fake_tx(user_id, minute(at), role.rank)
+  make_edit(edit after)
+  saved_state.run_rules(before, after, edit tx)
+  tx.broken_rule is none
+}
+
+fn allows_progress(before: State, user_id: Str, progress: Progress, at: Int = 10) -> Bool {
+  allows(
+    before,
+    user_id,
+    state => state.deliveries.put("m", Delivery { ..state.delivery("m"), progress }),
+    at,
+  )
+}
+
+fn allows_urgency(before: State, user_id: Str, urgency: Urgency) -> Bool {
+  allows(before, user_id, state => state.deliveries.put("m", Delivery {
+    ..state.delivery("m"),
+    urgency,
+  }))
+}
+
+fn allows_outcome(before: State, outcome: Outcome) -> Bool {
+  allows(
+    before,
+    "",
+    state => state.messages.put("m", Message { ..state.message("m"), outcome }),
+    30,
+  )
+}
+
+test "a proctor changes only their own room's sections and deliveries" {
+  for (user_id, is_office) in [("olive", true), ("lab", false)] {
+    expect allows(start_with(), user_id, state => state.rooms.put("gym", Room {
+      name: "Gym",
+      proctors: ["lab"],
+    })) == is_office
+
+    expect allows(start_with(), user_id, state => state.pupils.put("bo", state.pupil("ann")))
+      == is_office
+    expect allows(start_with(), user_id, state => plan(edit state, ("gym", "art"), 0, 5, ["cy"]))
+      == is_office
+    expect allows_progress(start_with(:collected("gym")), user_id, :waiting) == is_office
+  }
+
+  expect not allows_progress(start_with(), "gym", :collected("lab"))
+}
+
+test "a message is sent under its sender's name, and then keeps its recipients" {
+  expect allows(start_with(), "olive", state => sample.send(edit state, "n", :room("gym"), 30))
+  expect not allows(start_with(), "oscar", state => sample.send(edit state, "n", :room("gym"), 30))
+  expect not allows(start_with(), "olive", state => sample.send(edit state, "m", :room("gym"), 30))
+  expect not allows(start_with(), "olive", state => sample.send(edit state, "m", :pupil("ann"), 40))
+  expect not allows(start_with(), "olive", state => state.deliveries.remove("m"))
+}
+
+test "only an interruption reaches a room where anyone is testing" {
+  expect allows_progress(start_with(), "lab", :collected("lab"))
+  for urgency in [Urgency.routine, :requested, :declined] {
+    expect not allows_progress(start_with(:waiting, urgency), "principal", :collected("gym"))
+  }
+
+  expect allows_progress(start_with(:waiting, :emergency), "gym", :collected("gym"), at: 31)
+  expect allows_progress(
+    start_with(:waiting, :authorized("principal")),
+    "gym",
+    :collected("gym"),
+    at: 30,
+  )
+  expect not allows_progress(
+    start_with(:waiting, :authorized("principal")),
+    "gym",
+    :collected("gym"),
+    at: 31,
+  )
+}
+
+test "a delivery is with one room at a time, and is handed over once" {
+  done: Progress = :handed_over("gym", minute(10))
+  expect allows_progress(start_with(:collected("gym")), "olive", done)
+  expect not allows_progress(start_with(:collected("gym")), "olive", done, at: 31)
+  expect not allows_progress(start_with(:collected("lab")), "olive", done)
+  expect not allows_progress(start_with(:collected("gym")), "olive", :collected("lab"))
+  expect not allows_progress(start_with(), "olive", done)
+  expect not allows_progress(start_with(), "olive", :withdrawn(minute(10)))
+  expect not allows_progress(start_with(done), "olive", :waiting)
+}
+
+test "only the principal authorizes an interruption, at its sender's request" {
+  expect allows_urgency(start_with(), "olive", :requested)
+  expect not allows_urgency(start_with(), "oscar", :requested)
+  expect not allows_urgency(start_with(), "olive", :emergency)
+  expect not allows_urgency(start_with(), "principal", :authorized("principal"))
+  expect not allows_urgency(start_with(:waiting, :requested), "olive", :authorized("olive"))
+  expect allows_urgency(start_with(:waiting, :requested), "principal", :authorized("principal"))
+}
+
+test "a deadline is watched until it's met or its sender is told" {
+  expect allows_outcome(start_with(:handed_over("gym", minute(30))), :met)
+  expect not allows_outcome(start_with(:handed_over("gym", minute(31))), :met)
+  expect not allows_outcome(start_with(:withdrawn(minute(31))), :met)
+  expect not allows_outcome(start_with(:collected("gym")), :met)
+
+  var state = start_with()
+  notice = Notice { kind: :missed, message: "m", at: minute(30), recipients: [:pupil("ann")] }
+  state.notices.put(("olive", "told"), notice)
+  state.notices.put(("oscar", "misdirected"), notice)
+  state.notices.put(("olive", "warned"), Notice { ..notice, kind: :at_risk })
+  expect allows_outcome(state, :missed("told"))
+  expect not allows_outcome(state, :missed("misdirected"))
+  expect not allows_outcome(state, :missed("warned"))
+  expect not allows(state, "olive", after => after.notices.remove(("olive", "told")))
+}
