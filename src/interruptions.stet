@@ -72,8 +72,10 @@ fn list(_: Principal, request: Request) -> PendingList {
     var forecast = Forecast(state, now), requests = Map<Text, Pending>()
     for row in state.deliveries.all_by(it => it.requested).from(now).limit(max_listed) {
       delivery = row.value()
+      message = state.message(delivery.message)
+      if message.is_withdrawn { continue }  // A room that had collected it hasn't returned it yet.
+
       edit pending = requests.get_or_insert_by(delivery.message, () => {
-        message = state.message(delivery.message)
         Pending {
           message: delivery.message,
           sender: message.sender_name,

@@ -91,3 +91,17 @@ test "an authorization lapses at the deadline" with scenarios {
     expect ask_for(school.office, id).text_at("error") == "deadline_passed"
   })
 }
+
+test "the principal isn't asked about a withdrawn message that a room still holds" with scenarios {
+  with_school(school => {
+    school.plan("gym/math", "09:00", 60, ["ann"])
+    id = school.send("Lunch", "09:30", `"rooms":["gym"]`)
+    expect school.collect("gym").int_at("messages.size") == 1
+    school.start("gym/math")
+    expect ask_for(school.office, id).status() == 200
+
+    expect school.office.post("/messages/{id}/withdrawal", "").status() == 204
+    expect school.principal.get("/interruptions").int_at("requests.size") == 0
+    expect rule_on(school, school.principal, id, 0, "authorize").text_at("error") == "withdrawn"
+  })
+}
