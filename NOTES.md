@@ -9,6 +9,10 @@
 - **What if a proctor collects a pupil's message and never says what became of it?** It stays with
   that room until the proctor or the office settles it, since offering it in the next room could
   hand it over twice. Its sender is warned if that puts the deadline at risk.
+- **Where is a pupil between sections?** Proctors record only starts, pauses and finishes, so we go
+  by the timetable, as below. A proctor who can't find the pupil returns the message.
+- **Is a notice enough to tell a sender?** We say yes, and send no mail. If a sender is dismissed,
+  nobody reads their notices, though the office can still see how each message stands.
 
 ## Rules that must always hold
 1. Nothing reaches a room while anyone there is still testing, except an emergency or an
@@ -19,3 +23,33 @@
 5. When a delay puts a deadline out of reach, the sender is warned without waiting for it to pass.
 6. A proctor sees and records things only for their own rooms.
 7. Whatever the service has acknowledged survives a crash.
+
+## Other rules
+- A pupil is in their next section's room from 5 minutes before its planned start, unless they're
+  still testing. Before that they stay where they last tested, until 15 minutes after that section
+  ends. Otherwise they're in no room, and even an emergency waits for them.
+- A section is projected to start at its planned time, or once its room and all its pupils have
+  finished what comes before and had that section's `break_minutes`, which is 0 unless it's given.
+- A section that's never started holds up its room and its pupils until the office removes it.
+- A paused section is expected to resume at once. One that overruns is expected to overrun by as
+  much again, up to 15 minutes.
+- A forecast counts on a coming break only if the recipient has 2 minutes of it. A room that's quiet
+  now is expected to collect now, so a proctor who never collects causes a miss with no warning.
+- A room has one section under way at a time. A section can't start while one of its pupils is
+  testing elsewhere, unless they're listed as absent. A start, an absence or a finish is final.
+- A change to a pupil's extra time applies at once, even in a section that's under way.
+- A message for a group goes to those who are in it when it's sent. Its deadline has to be in the
+  future, and a handover counts from when it's recorded.
+- A warning comes within about 10 seconds, and again if the delivery recovers and then slips.
+- An interruption covers just the deliveries that the principal names, and lapses at the deadline.
+  An emergency never lapses. After a refusal, the sender may ask again.
+- A bundle lists emergencies first, then interruptions, then the rest by deadline. What was
+  collected and not settled comes again, marked `is_repeat`.
+- Withdrawing doesn't recall what a room has collected. Its bundle marks that `is_withdrawn`.
+- Ids are 1 to 40 lower-case letters, digits, `-` or `_`. Rooms, pupils and messages are never
+  removed. Someone who forgets their password is dismissed and added again.
+- A school has at most 500 rooms, 5,000 pupils and 10,000 sections. A room has at most 100 sections
+  and 20 proctors, and a pupil 50 sections, 20 groups and 300% extra time. A section has at most 500
+  pupils, 600 minutes and a kept break of 120.
+- A message has at most 2,000 bytes, and a bundle 2,000 deliveries. At most 50,000 deliveries can be
+  waiting for their deadlines, but an emergency is never refused for that.
