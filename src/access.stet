@@ -25,6 +25,11 @@ pub fn require_role(rank: Int, role: Role) {
 
 // The office may stand in for any room's proctor.
 pub fn may_proctor(user_id: Str, rank: Int, room: Room) -> Bool {
+  // A proctor has no say in a room that doesn't list them.
+  claim if result and rank == Role.proctor.rank {
+    any id in room.proctors { id == user_id }
+  }
+
   rank >= Role.office.rank or room.proctors.has(user_id)
 }
 

@@ -55,6 +55,8 @@ pub fn Delivery.is_open(self) -> Bool { @progress is :waiting | :collected(_) }
 
 // An interruption is authorized in order to meet a deadline, so that lapses once it has passed.
 pub fn Delivery.may_interrupt(self, now: Moment) -> Bool {
+  claim if result { @urgency is :emergency | :authorized(_) }
+
   match @urgency {
     :emergency => true
     :authorized(_) => now <= @deadline
