@@ -1,5 +1,6 @@
-import server/scenarios
-import ./scenes { section_form, with_school }
+import json
+import server/scenarios { Reply }
+import ./scenes { School, section_form, with_school }
 
 test "a room is testing until its last pupil finishes" with scenarios {
   with_school(school => {
@@ -16,6 +17,51 @@ test "a room is testing until its last pupil finishes" with scenarios {
       == ["finished", "testing", "finished"]
 
     school.finish("gym/math")
+    expect school.gym.get("/rooms/gym").json_at("is_testing") == "false"
+  })
+}
+
+fn statuses(school: School) -> List<Text> {
+  room = school.gym.get("/rooms/gym")
+  [0, 1, 2].map(n => room.text_at("sections.0.seats.{n}.status"))
+}
+
+fn finish_named(school: School, pupils: List<Text>) -> Reply {
+  form = json.object().object("who", json.object().put("pupils", pupils))
+  school.record("gym/math", "finish", form.finish())
+}
+
+test "one request finishes any two pupils, and the third keeps the room testing" with scenarios {
+  with_school(school => {
+    school.plan("gym/math", "09:00", 60, ["ann", "bo", "cy"])
+    school.start("gym/math")
+    _ = school.send("Lunch", "12:00", `"rooms":["gym"]`)
+    last = each("ann", "bo", "cy")
+    everyone: List<Text> = ["ann", "bo", "cy"]
+
+    expect finish_named(school, everyone.filter(it => it != last).reversed()).status() == 204
+    for n, status in statuses(school) {
+      expect status == if everyone[n] == last { "testing" } else { "finished" }
+    }
+
+    expect school.deliver("gym") == []
+
+    expect finish_named(school, [last, last]).status() == 204
+    expect school.deliver("gym") == ["Gym: Lunch"]
+  })
+}
+
+test "a request that names two pupils finishes both or neither" with scenarios {
+  with_school(school => {
+    school.plan("gym/math", "09:00", 60, ["ann", "bo", "cy"])
+    expect school.record("gym/math", "start", `{"absent":["cy"]}`).status() == 204
+    for other in ["cy", "zed"] {
+      expect finish_named(school, ["ann", other]).text_at("error") == "not_testing"
+      expect statuses(school) == ["testing", "testing", "absent"]
+    }
+
+    expect finish_named(school, ["ann", "bo"]).status() == 204
+    expect statuses(school) == ["finished", "finished", "absent"]
     expect school.gym.get("/rooms/gym").json_at("is_testing") == "false"
   })
 }

@@ -90,8 +90,10 @@ fn set_up_room(name: Str) -> Customer {
     "/pupils/{name}",
     json.object().put("name", name).put("groups", groups).finish(),
   ).status() == 200
+  pupils: List<Text> = [name, "{name}-twin"]
+  expect office.put("/pupils/{name}-twin", json.object().put("name", name).finish()).status() == 200
   for section in ["math", "art"] {
-    expect office.put("{room}/sections/{section}", section_form("09:00", 60, [name])).status()
+    expect office.put("{room}/sections/{section}", section_form("09:00", 60, pupils)).status()
       == 204
   }
 
@@ -114,7 +116,8 @@ fn set_up_room(name: Str) -> Customer {
   }
 
   _ = office.post("/messages", message_form("Still waiting for {name}", "09:30", to))
-  expect proctor.post("{room}/sections/art/finish", `{"who":"everyone"}`).status() == 204
+  finish = json.object().object("who", json.object().put("pupils", pupils)).finish()
+  expect proctor.post("{room}/sections/art/finish", finish).status() == 204
 
   Customer {
     people: [proctor],

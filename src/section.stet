@@ -74,6 +74,14 @@ pub fn Section.finish(edit self, pupils: [Text], now: Moment) {
     if (old self).is_testing(pupil) and not pupils.has(pupil) { @is_testing(pupil) }
   }
 
+  // It's refused only if nobody is named, or someone who isn't testing. Otherwise all of them
+  // finish.
+  claim succeeds
+    == (not pupils.is_empty() and every pupil in pupils { (old self).is_testing(pupil) })
+  claim if succeeds {
+    every pupil in pupils { @seats.get(pupil) == some(:finished(now)) }
+  }
+
   if not @phase.is_under_way() { fail Refusal.not_under_way }
   if pupils.is_empty() or not pupils.all(pupil => @is_testing(pupil)) { fail Refusal.not_testing }
 
