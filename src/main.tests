@@ -39,7 +39,7 @@ test "whatever fails during a handover, the message is neither lost nor offered 
         and school.settle("gym", "handed_over", ids_in(bundle)).end is :status(204)
     })
 
-    is_saved = school.office.get("/messages/{id}").text_at("deliveries.0.status") == "handed_over"
+    is_saved = school.status(id) == "handed_over"
     expect is_saved or not is_acknowledged
     expect school.deliver("gym").size == if is_saved { 0 } else { 1 }
   })
@@ -57,10 +57,28 @@ test "whatever fails at a deadline, the sender is told once" with scenarios {
   })
 }
 
-test "a message that's sent as a room starts never gets into it" with scenarios {
-  with_school(school => {
+// The principal does everything in a race, since the shorter a scene is, the more orders of it are
+// tried.
+fn with_math_planned(scene: fn(School)) {
+  with_server(() => {
+    principal = log_in("principal")
+    school = School { principal, office: principal, gym: principal, lab: principal }
+    expect principal.put("/rooms/gym", `{"name":"Gym","proctors":[]}`).status() == 200
+    expect principal.put("/pupils/ann", `{"name":"Ann"}`).status() == 200
     school.plan("gym/math", "09:00", 60, ["ann"])
+    scene(school)
+  })
+}
+
+// A write takes about 8ms in a scene, so these put a request beside another, in it and after it.
+const lags_to_try = [0ms, 4ms, 12ms]
+
+test "a message that's sent as a room starts never gets into it" with scenarios {
+  set_time_limit(5m)
+  with_math_planned(school => {
+    lags = [each(lags_to_try), each(lags_to_try), each(lags_to_try)]
     sizes = simulate(only: [], () => tasks.map_index(3, n => {
+      scenarios.wait(lags[n])
       if n == 0 { school.start("gym/math") }
       if n < 2 { _ = school.send("From task {n}", "12:00", `"rooms":["gym"]`) }
       bundle = school.collect("gym")
@@ -69,6 +87,31 @@ test "a message that's sent as a room starts never gets into it" with scenarios 
     }))
 
     expect sizes[0] == 0
+  })
+}
+
+test "a bundle that races a start is collected before it, or is empty" with scenarios {
+  set_time_limit(5m)
+  with_math_planned(school => {
+    id = school.send("Lunch", "12:00", each(`"rooms":["gym"]`, `"pupils":["ann"]`))
+    (start_lag, bundle_lag) = (each(lags_to_try), each(lags_to_try))
+    (once_started, bundle) = simulate(
+      only: [],
+      () => tasks.all(
+        () => {
+          scenarios.wait(start_lag)
+          school.start("gym/math")
+          school.status(id)
+        },
+        () => {
+          scenarios.wait(bundle_lag)
+          school.collect("gym")
+        },
+      ),
+    )
+
+    expect (once_started, ids_in(bundle).size) is ("collected", 1) | ("waiting", 0)
+    expect school.status(id) == once_started
   })
 }
 

@@ -92,6 +92,11 @@ pub fn School.send(self, text: Str, deadline: Str, to: Str) -> Text {
   reply.text_at("id")
 }
 
+// Returns how the message's first delivery stands.
+pub fn School.status(self, message: Str) -> Text {
+  @office.get("/messages/{message}").text_at("deliveries.0.status")
+}
+
 // Lets time pass until a few seconds after that minute of the scene's day.
 pub fn wait_until(time_of_day: Str) {
   target = time.parse(at(time_of_day)) else panic("write the time as 09:30")
