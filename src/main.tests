@@ -147,18 +147,18 @@ fn set_up_room(name: Str) -> Customer {
 
   to = "\"rooms\":[\"{name}\"],\"groups\":[\"{name}\"]"
   id = office.post("/messages", message_form("For {name}", "09:30", to)).text_at("id")
+  _ = office.post("/messages", message_form("Still waiting for {name}", "09:30", to))
   expect office.post("/messages/{id}/interruption", "").status() == 200
   both = [0, 1].map(n => office.get("/messages/{id}").text_at("deliveries.{n}.id"))
   decision = json.object().put("decision", "authorize").put("deliveries", both).finish()
   expect principal.post("/interruptions/{id}", decision).status() == 200
 
-  for outcome in ["returned", "handed_over"] {
-    collected = ids_in(proctor.post("{room}/bundle", ""))
+  for (client, outcome) in [(spare, "returned"), (proctor, "handed_over")] {
+    collected = ids_in(client.post("{room}/bundle", ""))
     expect proctor.post("{room}/handovers", json.object().put(outcome, collected).finish()).status()
       == 204
   }
 
-  _ = office.post("/messages", message_form("Still waiting for {name}", "09:30", to))
   finish = json.object().object("who", json.object().put("pupils", pupils)).finish()
   expect proctor.post("{room}/sections/art/finish", finish).status() == 204
 
