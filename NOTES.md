@@ -8,7 +8,8 @@
   their name.
 - **What if a proctor collects a pupil's message and never says what became of it?** It stays with
   that room until the proctor or the office settles it, since offering it in the next room could
-  hand it over twice. Its sender is warned if that puts the deadline at risk.
+  hand it over twice. That goes for an emergency or an authorized interruption too. Once the pupil
+  has left, the room is only asked to settle it. Its sender is warned if the deadline is at risk.
 - **Where is a pupil between sections?** Proctors record only starts, pauses and finishes, so we go
   by the timetable, as below. A proctor who can't find the pupil returns the message.
 - **Is a notice enough to tell a sender?** We say yes, and send no mail. If a sender is dismissed,
@@ -44,7 +45,8 @@
 - An interruption covers just the deliveries that the principal names, and lapses at the deadline.
   An emergency never lapses. After a refusal, the sender may ask again.
 - A bundle lists emergencies first, then interruptions, then the rest by deadline. What was
-  collected and not settled comes again, marked `is_repeat`.
+  collected and not settled comes again, marked `is_repeat`. If its pupil has left, it's listed in
+  `to_settle` instead, with no text, and during testing only if it may interrupt.
 - Withdrawing doesn't recall what a room has collected. Its bundle marks that `is_withdrawn`.
 - Ids are 1 to 40 lower-case letters, digits, `-` or `_`. Rooms, pupils and messages are never
   removed. Someone who forgets their password is dismissed and added again.

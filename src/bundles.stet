@@ -8,7 +8,7 @@ import ./access
 import ./delivery { Delivery, Recipient }
 import ./names { Id }
 import ./state { State, database }
-import ./whereabouts
+import ./whereabouts { is_in }
 
 // The most urgent go first, and the rest follow once those are settled.
 const max_bundle = 2_000
@@ -19,15 +19,8 @@ pub fn add_routes(edit router: http.Router<Text>) {
   router.write("POST /rooms/:room/handovers", settle)
 }
 
-spec fn is_in(state: State, recipient: Recipient, room: Str, now: Moment) -> Bool {
-  match recipient {
-    :room(id) => id == room
-    :pupil(id) => whereabouts.room_of(state, id, now) == room
-  }
-}
-
-// Returns the room itself, and the pupils in it for whom something is waiting.
-fn recipients_in(state: State, room: Str, now: Moment) -> List<Recipient> {
+// Returns the room itself, and the pupils in it for whom something is on its way.
+fn recipients_in(state: State, room: Str, now: Moment) -> Set<Recipient> {
   claim every recipient in result { is_in(state, recipient, room, now) }
 
   var seated = Set<Text>()
@@ -35,59 +28,83 @@ fn recipients_in(state: State, room: Str, now: Moment) -> List<Recipient> {
     seated.extend(row.read(section => section.seats.keys()))
   }
 
-  present = seated.keys().filter(pupil => {
-    state.deliveries.count_by(it => it.waiting, Recipient.pupil(pupil).key()) > 0
-      and whereabouts.room_of(state, pupil, now) == room
-  })
+  var present = Set<Recipient>()
+  present.add(:room(room))
+  for pupil in seated {
+    if state.deliveries.count_by(it => it.open_for, Recipient.pupil(pupil).key()) > 0
+        and whereabouts.room_of(state, pupil, now) == room {
+      present.add(:pupil(pupil))
+    }
+  }
 
-  [Recipient.room(room)] + present.map(pupil => Recipient.pupil(pupil))
+  present
 }
 
-// Returns the deliveries that may reach the room now, with their ids. Those that it has collected
-// and not settled are offered again, in case the reply that had them was lost.
-fn ready_for(state: State, room: Str, now: Moment) -> List<(Text, Delivery)> {
-  claim every it in result { state.deliveries.row(it.0) == some(it.1) }
+// Both are by the deliveries' ids. `ready` is what the room may collect, or has collected and not
+// settled, in case the reply that had it was lost. `to_settle` is what it holds for pupils who have
+// left, which can't follow them until it's returned.
+data Offer { ready: Map<Text, Delivery> = Map(), to_settle: Map<Text, Delivery> = Map() }
+
+fn offer_for(state: State, room: Str, now: Moment) -> Offer {
+  claim every id, it in result.ready { state.deliveries.row(id) == some(it) }
+  claim every id, it in result.to_settle {
+    state.deliveries.row(id) == some(it) and it.progress == :collected(room)
+  }
 
   // Nothing that's been handed over or withdrawn comes back, and nor does what another room holds.
-  claim every it in result {
-    it.1.progress is :waiting or it.1.progress == :collected(room)
-  }
+  claim every _, it in result.ready { it.progress is :waiting or it.progress == :collected(room) }
 
-  // What's newly offered is for this room, or for a pupil who is in it.
-  claim every it in result {
-    if it.1.progress is :waiting { is_in(state, it.1.recipient, room, now) }
-  }
+  // Even what it has collected before is for this room, or for a pupil who is in it now.
+  claim every _, it in result.ready { is_in(state, it.recipient, room, now) }
 
   // Nobody who is testing is disturbed without cause.
   claim if state.has_anyone_testing(room) {
-    every it in result { it.1.urgency is :emergency | :authorized(_) }
+    every _, it in result.ready { it.urgency is :emergency | :authorized(_) }
   }
 
   claim if state.has_anyone_testing(room) {
-    every it in result { it.1.may_interrupt(now) }
+    (every _, it in result.ready { it.may_interrupt(now) })
+      and every _, it in result.to_settle { it.may_interrupt(now) }
   }
 
-  var found = state.deliveries.all_with_key(it => it.held, room).to_list()
-  for recipient in recipients_in(state, room, now) {
-    found.append(state.deliveries.all_with_key(it => it.waiting, recipient.key()).to_list())
+  present = recipients_in(state, room, now)
+  is_quiet = not state.is_testing_in(room)
+  var offer = Offer {}
+  for (id, delivery) in state.deliveries.all_with_key(it => it.held, room).to_list() {
+    if not is_quiet and not delivery.may_interrupt(now) { continue }
+    if present.has(delivery.recipient) {
+      offer.ready[id] = delivery
+    } else {
+      offer.to_settle[id] = delivery
+    }
   }
 
-  if state.is_testing_in(room) { found.retain(((_, delivery)) => delivery.may_interrupt(now)) }
-  found
+  for recipient in present {
+    for (id, delivery) in state.deliveries
+        .all_with_key(it => it.open_for, recipient.key())
+        .to_list() {
+      if delivery.progress is :waiting and (is_quiet or delivery.may_interrupt(now)) {
+        offer.ready[id] = delivery
+      }
+    }
+  }
+
+  offer
 }
 
 // This has no text, so a proctor's device can ask for it every few seconds.
-data Peek is Json { is_testing: Bool, ready: Int, interruptions: Int }
+data Peek is Json { is_testing: Bool, ready: Int, interruptions: Int, to_settle: Int }
 
 fn peek(caller: SignedIn<Text>, request: Request, room: Id) -> Peek {
   now = Clock.now()
   database.read(request, state => {
     _ = access.room(state, caller.id, caller.role, room)
-    ready = ready_for(state, room, now)
+    offer = offer_for(state, room, now)
     Peek {
       is_testing: state.is_testing_in(room),
-      ready: ready.size,
-      interruptions: ready.count(((_, delivery)) => delivery.may_interrupt(now)),
+      ready: offer.ready.size,
+      interruptions: offer.ready.count((_, delivery) => delivery.may_interrupt(now)),
+      to_settle: offer.to_settle.size,
     }
   })
 }
@@ -107,7 +124,7 @@ data Announcement is Json {
 }
 
 // `left` is how many deliveries didn't fit.
-data Bundle is Json { messages: List<Announcement>, left: Int }
+data Bundle is Json { messages: List<Announcement>, left: Int, to_settle: List<Item> }
 
 fn announcement(state: State, message_id: Str, now: Moment) -> Announcement {
   message = state.message(message_id)
@@ -145,12 +162,20 @@ fn collect(caller: SignedIn<Text>, request: Request, room: Id) -> Response {
   // A stored reply could be replayed into a room that has since begun testing.
   database.write(request, rules.caller(caller).ignore_idempotency_key(), (state, tx) => {
     _ = access.room(state, tx.user_id, tx.role, room)
-    var ready = ready_for(state, room, tx.now)
+    offer = offer_for(state, room, tx.now)
+    var ready = offer.ready.map((id, delivery) => (copy id, copy delivery))
     ready.sort_by(
       ((_, it)) => (it.urgency is not :emergency, not it.may_interrupt(tx.now), it.deadline)
     )
     chosen = ready.first_items(max_bundle)
-    bundle = Bundle { messages: by_message(state, chosen, tx.now), left: ready.size - chosen.size }
+    bundle = Bundle {
+      messages: by_message(state, chosen, tx.now),
+      left: ready.size - chosen.size,
+      to_settle: offer.to_settle.keys()
+        .first_items(max_bundle)
+        .map(id => item(state, id, state.delivery(id))),
+    }
+
     for (id, delivery) in chosen {
       state.deliveries.put(id, Delivery { ..delivery, progress: :collected(room) })
     }
@@ -164,7 +189,7 @@ data SettleForm is Json { handed_over: List<Text> = [], returned: List<Text> = [
 
 fn held(state: State, room: Str, id: Str) -> Delivery {
   delivery = error.found(state.deliveries.get(id))
-  if not delivery.is_held_by(room) {
+  if delivery.holder() != room {
     fail error.conflict("this room doesn't hold one of those deliveries", code: "not_held")
   }
 

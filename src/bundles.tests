@@ -81,6 +81,26 @@ test "no other room gets what one has collected, until it's returned" with scena
   })
 }
 
+test "a room that holds a message for a pupil who has left is asked to settle it, without its text"
+    with scenarios {
+  with_school(school => {
+    school.plan("gym/math", "09:00", 5, ["ann"])
+    _ = school.send("Call home", "12:00", `"pupils":["ann"]` + each("", `,"is_emergency":true`))
+    ids = ids_in(school.collect("gym"))
+    school.start("gym/math")
+    school.finish("gym/math")
+    expect ids_in(school.collect("gym")) == ids
+
+    wait_until("09:16")
+    bundle = school.collect("gym")
+    expect ids_in(bundle) == [] and not bundle.contains("Call home")
+    expect bundle.text_at("to_settle.0.id") == ids[0]
+      and bundle.text_at("to_settle.0.name") == "Ann"
+    expect school.settle("gym", "handed_over", ids).status() == 204
+    expect school.gym.get("/rooms/gym/bundle").int_at("to_settle") == 0
+  })
+}
+
 test "a bundle can't be read again once testing begins, even by repeating its request"
     with scenarios {
   with_school(school => {

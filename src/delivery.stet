@@ -64,8 +64,9 @@ pub fn Delivery.may_interrupt(self, now: Moment) -> Bool {
   }
 }
 
-pub fn Delivery.is_held_by(self, room: Str) -> Bool {
-  @progress is :collected(holder) and holder == room
+// Returns the room that has collected it and not yet settled it.
+pub fn Delivery.holder(self) -> Text? {
+  if @progress is :collected(room) { room } else { none }
 }
 
 // Whether it had been handed over or withdrawn by its deadline.

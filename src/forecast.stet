@@ -18,8 +18,7 @@ pub fn Forecast.new(state: State, now: Moment) -> Forecast {
 // Returns none if the delivery isn't open, or if the timetable has no chance for it.
 pub fn Forecast.expected_at(edit self, delivery: Delivery) -> Moment? {
   if not delivery.is_open() { return none }
-  holder: Text? = if delivery.progress is :collected(room) { room } else { none }
-  errand = Errand { recipient: delivery.recipient, holder, interrupts: true }
+  errand = Errand { recipient: delivery.recipient, holder: delivery.holder(), interrupts: true }
 
   // An authorization may lapse before its pupil comes to a room.
   if delivery.may_interrupt(@week.now)

@@ -50,8 +50,9 @@ fn check_still_due(message: Message, now: Moment) {
   }
 }
 
-// `expected_at` is when it would arrive with no interruption.
-data Wait is Json { delivery: Text, to: Recipient, expected_at: Moment? }
+// `expected_at` is when it would arrive with no interruption. If a room has collected it, no other
+// can be interrupted for it until that one returns it.
+data Wait is Json { delivery: Text, to: Recipient, expected_at: Moment?, held_by: Text? }
 
 data Pending is Json {
   message: Text,
@@ -88,6 +89,7 @@ fn list(_: Principal, request: Request) -> PendingList {
         delivery: row.key(),
         to: delivery.recipient,
         expected_at: forecast.expected_at(delivery),
+        held_by: delivery.holder(),
       })
     }
 

@@ -43,6 +43,33 @@ test "an authorized interruption reaches only the room that would have missed it
   })
 }
 
+test "an interruption follows its pupil, and not the room that collected it" with scenarios {
+  with_school(school => {
+    school.plan("lab/physics", "09:00", 60, ["ann", "cy"])
+    school.plan("gym/math", "09:01", 60, ["ann"])
+    id = school.send("Call home", "09:30", `"pupils":["ann"]`)
+    held = scenes.ids_in(school.collect("lab"))
+    school.start("gym/math")
+    expect school.record("lab/physics", "start", `{"absent":["ann"]}`).status() == 204
+
+    expect ask_for(school.office, id).status() == 200
+    expect school.lab.get("/rooms/lab/bundle").int_at("to_settle") == 0
+    expect school.principal.get("/interruptions").text_at("requests.0.waiting.0.held_by") == "lab"
+    expect rule_on(school, school.principal, id, 0, "authorize").status() == 200
+
+    // The lab may have handed it over without saying so, so it's asked that and nothing else.
+    expect school.lab.get("/rooms/lab/bundle").body
+      == `{"is_testing":true,"ready":0,"interruptions":0,"to_settle":1}`
+    bundle = school.collect("lab")
+    expect bundle.text_at("to_settle.0.id") == held[0] and not bundle.contains("Call home")
+    expect school.deliver("gym") == []
+
+    expect school.settle("lab", "returned", held).status() == 204
+    expect school.gym.get("/rooms/gym/bundle").int_at("interruptions") == 1
+    expect school.deliver("gym") == ["Ann: Call home"]
+  })
+}
+
 test "only the sender asks, and only the principal decides" with scenarios {
   with_school(school => {
     id = message_at_risk(school)

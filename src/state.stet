@@ -44,13 +44,13 @@ pub MessageIndexes is store.Indexes<Text, Message> {
   }
 }
 
-// `open` and `requested` are by deadline, `waiting` by recipient and `held` by room.
+// `open` and `requested` are by deadline, `open_for` by recipient and `held` by room.
 pub data DeliveryIndexes {
   message: store.Index<Text>,
   addressee: store.Index<(Text, Text, Text)>,
   open: store.Index<Moment>,
   requested: store.Index<Moment>,
-  waiting: store.Index<(Text, Text)>,
+  open_for: store.Index<(Text, Text)>,
   held: store.Index<Text>,
 }
 
@@ -61,7 +61,7 @@ pub DeliveryIndexes is store.Indexes<Text, Delivery> {
     @addressee.add_unique((delivery.message, kind, id))  // Nobody gets two copies of one message.
     if delivery.is_open() { @open.add(delivery.deadline) }
     if delivery.is_open() and delivery.urgency is :requested { @requested.add(delivery.deadline) }
-    if delivery.progress is :waiting { @waiting.add((kind, id)) }
+    if delivery.is_open() { @open_for.add((kind, id)) }
     if delivery.progress is :collected(room) { @held.add(room) }
   }
 }

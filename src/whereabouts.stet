@@ -1,6 +1,7 @@
 // Where each pupil is, and will be. Proctors record only starts, pauses and finishes, so between
 // sections a pupil is taken to follow the timetable.
 import json { Json }
+import ./delivery { Recipient }
 import ./projection { Projection }
 import ./section { Phase }
 import ./state { SectionKey, State }
@@ -46,6 +47,13 @@ pub fn room_of(state: State, pupil: Str, now: Moment) -> Text? {
   if next is some((start, room)) and now >= start - gathering { return room }
   (_, room, phase) = try last
   if phase is :finished(at) and now - at >= lingering { none } else { room }
+}
+
+pub spec fn is_in(state: State, recipient: Recipient, room: Str, now: Moment) -> Bool {
+  match recipient {
+    :room(id) => id == room
+    :pupil(id) => room_of(state, id, now) == room
+  }
 }
 
 pub data Stay is Json { room: Text, from: Moment, until: Moment }
