@@ -5,6 +5,7 @@ import ./access { Role }
 import ./delivery { Delivery, Message, Notice }
 import ./names { Id, Name }
 import ./section { Section }
+import ./whereabouts
 
 // `proctors` has the ids of their accounts.
 pub data Room { name: Name, proctors: List<Text> }
@@ -112,6 +113,10 @@ pub fn State.is_testing_in(self, room: Str) -> Bool {
 }
 
 pub fn State.is_pupil_testing(self, pupil: Str) -> Bool {
+  claim if not result {
+    every key: SectionKey { not @is_testing_at(key, pupil) }
+  }
+
   for row in @sections.all_with_key(it => it.pupil, pupil) {
     if row.read(section => section.is_testing(pupil)) { return true }
   }
@@ -133,6 +138,33 @@ pub fn State.was_in_time(self, message: Str) -> Bool {
     .all_with_key(it => it.message, message)
     .values()
     .all(delivery => delivery.was_in_time())
+}
+
+pub spec fn State.is_testing_at(self, key: SectionKey, pupil: Str) -> Bool {
+  @sections.row(key) is some(section) and section.seats.get(pupil) is some(:testing)
+}
+
+// No pupil is testing in two sections at once.
+pub spec fn State.tests_in_one_place(self) -> Bool {
+  every pupil: Text {
+    every one: SectionKey {
+      every other: SectionKey {
+        if @is_testing_at(one, pupil) and @is_testing_at(other, pupil) { one == other }
+      }
+    }
+  }
+}
+
+pub proof fn nobody_is_testing_at_first() { claim State {}.tests_in_one_place() }
+
+spec fn collects_where_recipients_are(before: State, after: State, now: Moment) -> Bool {
+  every id: Text {
+    if after.deliveries.row(id) is some(delivery)
+        and delivery.progress is :collected(room)
+        and before.deliveries.row(id)?.progress != some(delivery.progress) {
+      whereabouts.is_in(before, delivery.recipient, room, now)
+    }
+  }
 }
 
 pub const database = saved_state.Database<State>.new()
@@ -160,6 +192,19 @@ pub State is saved_state.Stored {
     kept_by_own_proctor =
       tx.keeps_rule("only a room's proctor or the office changes its sections", by_own_proctor)
     proved require kept_by_own_proctor
+
+    // Otherwise a room could be made to look quiet by replacing or removing its section.
+    until_finished = sections.all_changes(before.sections, (_, was, now) => {
+      earlier = was else return true
+      earlier.seats.all((pupil, seat) => {
+        seat is not :testing
+          or now is some(later) and later.seats.get(pupil) is some(:testing | :finished(_))
+      })
+    })
+
+    kept_until_finished =
+      tx.keeps_rule("a pupil is testing until they're recorded as finished", until_finished)
+    proved require kept_until_finished
 
     by_its_sender = messages.all_new_values(
       before.messages,
@@ -273,5 +318,11 @@ pub State is saved_state.Stored {
       notices.all_old_rows(before.notices, _ => false),
     )
     proved require kept_notices
+
+    // These would be too slow to check in a large change, so they're only proved.
+    if not tx.skips_proof {
+      proved require collects_where_recipients_are(before, after, tx.now)
+      proved require if before.tests_in_one_place() { after.tests_in_one_place() }
+    }
   }
 }

@@ -69,6 +69,20 @@ test "a proctor changes only their own room's sections and deliveries" {
   expect not allows_progress(start_with(), "gym", :collected("lab"))
 }
 
+test "a pupil is testing until they're recorded as finished" {
+  expect allows(
+    start_with(),
+    "gym",
+    state => record(edit state, ("gym", "math"), it => it.finish(["ann"], minute(10))),
+  )
+  expect not allows(start_with(), "olive", state => state.sections.remove(("gym", "math")))
+  for pupil in ["ann", "cy"] {
+    expect not allows(start_with(), "olive", state => plan(edit state, ("gym", "math"), 0, 60, [
+      pupil,
+    ]))
+  }
+}
+
 test "a message is sent under its sender's name, and then keeps its recipients" {
   expect allows(start_with(), "olive", state => sample.send(edit state, "n", :room("gym"), 30))
   expect not allows(start_with(), "oscar", state => sample.send(edit state, "n", :room("gym"), 30))

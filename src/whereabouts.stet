@@ -12,21 +12,17 @@ const gathering = 5m
 // With nowhere else to be, they stay this long after its last pupil has finished.
 const lingering = 15m
 
-spec fn is_testing_at(state: State, key: SectionKey, pupil: Str) -> Bool {
-  state.sections.row(key) is some(section) and section.seats.get(pupil) is some(:testing)
-}
-
 // Returns the room that the pupil is in now, if any. This needs no projection, so it's cheap.
 pub fn room_of(state: State, pupil: Str, now: Moment) -> Text? {
   // However late they are for their next section, a pupil who is testing is where they're testing.
-  claim if any key: SectionKey { is_testing_at(state, key, pupil) } {
-    any key: SectionKey { is_testing_at(state, key, pupil) and result == key.0 }
+  claim if any key: SectionKey { state.is_testing_at(key, pupil) } {
+    any key: SectionKey { state.is_testing_at(key, pupil) and result == key.0 }
   }
 
   var next: (Moment, Text)? = none, last: (Moment, Text, Phase)? = none
   for row in state.sections.all_with_key(it => it.pupil, pupil) {
     invariant every key: SectionKey {
-      if is_testing_at(state, key, pupil) { _rest.rows_left().has(key) }
+      if state.is_testing_at(key, pupil) { _rest.rows_left().has(key) }
     }
 
     room = row.key().0
