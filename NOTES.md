@@ -13,7 +13,8 @@
 - **Where is a pupil between sections?** Proctors record only starts, pauses and finishes, so we go
   by the timetable, as below. A proctor who can't find the pupil returns the message.
 - **Is a notice enough to tell a sender?** We say yes, and send no mail. If a sender is dismissed,
-  nobody reads their notices, though the office can still see how each message stands.
+  nobody reads their notices until they're added again, though the office can still see how each
+  message stands.
 
 ## Rules that must always hold
 1. Nothing reaches a room while anyone there is still testing, except an emergency or an
@@ -49,7 +50,9 @@
   `to_settle` instead, with no text, and during testing only if it may interrupt.
 - Withdrawing doesn't recall what a room has collected. Its bundle marks that `is_withdrawn`.
 - Ids are 1 to 40 lower-case letters, digits, `-` or `_`. Rooms, pupils and messages are never
-  removed. Someone who forgets their password is dismissed and added again.
+  removed.
+- Someone who forgets their password is dismissed and added again. A name always means the same
+  person, so they get back their messages and notices, but not their rooms or their old role.
 - A school has at most 500 rooms, 5,000 pupils and 10,000 sections. A room has at most 100 sections
   and 20 proctors, and a pupil 50 sections, 20 groups and 300% extra time. A section has at most 500
   pupils, 600 minutes and a kept break of 120.

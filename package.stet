@@ -8,3 +8,5 @@ limits src/main.stet
   may edit ($DATA or data) including $MORE_DATA
   // Some of the rules in src/state.stet are only proved, so nothing may skip their proof.
   nobody may use saved_state.Tx.skip_proof
+  // A sender's notices are under their account's id, so nobody could read them without it.
+  nobody may use members.remove_account, members.delete_account

@@ -4,10 +4,10 @@ import error
 import json { Json }
 import server/account
 import server/http { Anyone, NoLimit, Request, Response, SignedIn }
-import server/members
+import server/members { Member, Members }
 import server/verbs { Verbs }
 import ./access { Principal, Role }
-import ./state { database }
+import ./state { Room, database }
 
 pub fn add_routes(edit router: http.Router<Text>) {
   router.write("POST /logout", log_out)
@@ -46,19 +46,45 @@ fn change_password(caller: SignedIn<Text>, request: Request, form: PasswordForm)
 data StaffForm is Json { name: Text, password: Text, role: Role }
 data StaffView is Json { name: Text, role: Role }
 
+// Someone who was dismissed gets their old account back, since their messages and notices are
+// under its id.
 fn add(caller: Principal, request: Request, form: StaffForm) -> Response {
   password = members.hash_password(form.password, database)
   database.write(request, caller, (_, tx) => {
-    member = members.add_account(edit tx, form.name, password, database)
-    members.set_role(edit tx, member.id, form.role.rank, members.as_staff(caller), database)
+    permission = members.as_staff(caller)
+    member = if tx.members.by_name(form.name) is some(former) and former.disabled {
+      members.set_password(edit tx, former.id, password, permission, database)
+      members.enable(edit tx, former.id, permission, database)
+      former
+    } else {
+      members.add_account(edit tx, form.name, password, database).to_member()
+    }
+
+    members.set_role(edit tx, member.id, form.role.rank, permission, database)
     http.json_of(201, StaffView { name: member.name, role: form.role })
   })
 }
 
+// Returns none for someone who has been dismissed.
+pub fn employed(staff: Members, name: Str) -> Member? {
+  member = try staff.by_name(name)
+  if member.disabled { none } else { member }
+}
+
+// The account is kept, with no password and no rooms.
 fn dismiss(caller: Principal, request: Request, name: Str) -> Response {
-  database.write(request, caller, (_, tx) => {
-    member = error.found(tx.members.by_name(name))
-    members.remove_account(edit tx, member.id, members.as_staff(caller), database)
+  database.write(request, caller, (state, tx) => {
+    access.require_role(tx.role, :principal)
+    id = error.found(employed(tx.members, name)).id
+    permission = members.as_staff(caller)
+    members.set_password(edit tx, id, members.no_password(), permission, database)
+    members.disable(edit tx, id, permission, database)
+    for (key, room) in state.rooms.all().to_list() {
+      if room.proctors.has(id) {
+        state.rooms.put(key, Room { ..room, proctors: room.proctors.filter(it => it != id) })
+      }
+    }
+
     http.empty(204)
   })
 }

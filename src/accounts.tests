@@ -1,5 +1,5 @@
 import server/scenarios
-import ./scenes { with_school }
+import ./scenes { School, hire, wait_until, with_school }
 
 test "only the principal adds and dismisses staff" with scenarios {
   with_school(school => {
@@ -24,4 +24,59 @@ test "a new password ends the old sessions" with scenarios {
     expect school.gym.get("/rooms").status() == 401
     expect scenarios.as_user("gus").with_login(reply).get("/rooms").status() == 200
   })
+}
+
+test "a sender who is dismissed and added again is told what became of their messages"
+    with scenarios {
+  with_school(school => {
+    school.plan("gym/math", "09:00", 60, ["ann"])
+    school.start("gym/math")
+    _ = school.send("Lunch", "09:30", `"rooms":["gym"]`)
+    later = school.send("Keys", "09:50", `"rooms":["gym"]`)
+    expect school.principal.delete("/staff/olive").status() == 204
+    scenarios.wait(12s)  // for a review of the forecast, before the clock jumps past a deadline
+
+    wait_until(each("09:01", "09:31"))
+    back = School { ..school, office: hire(school.principal, each("olive", "OLIVE"), "office") }
+    wait_until("09:32")
+    expect back.notices("missed") == [`Lunch [{"room":"gym"}]`]
+    expect back.notices("at_risk").size == 2
+    expect back.office.post("/messages/{later}/interruption", "").status() == 200
+    expect back.office.post("/messages/{later}/withdrawal", "").status() == 204
+  })
+}
+
+test "someone who is added again gets back no session, password, role or room" with scenarios {
+  with_school(school => {
+    expect school.office.put("/rooms/gym", `{"name":"Gym","proctors":["olive","gus"]}`).status()
+      == 200
+    expect school.principal.delete("/staff/olive").status() == 204
+    expect school.principal.delete("/staff/olive").status() == 404
+    expect school.principal.put("/rooms/lab", `{"name":"Lab","proctors":["olive"]}`)
+        .text_at("error")
+      == "unknown_proctor"
+    expect try_password("olive", "olive+password").status() == 401
+
+    form = `{"name":"olive","password":"replacement","role":"proctor"}`
+    expect school.principal.post("/staff", form).status() == 201
+    expect school.office.get("/rooms").status() == 401
+    expect try_password("olive", "olive+password").status() == 401
+
+    olive = scenarios.as_user("olive").with_login(try_password("olive", "replacement"))
+    expect olive.get("/notices").status() == 403
+    expect olive.get("/rooms").int_at("rooms.size") == 0
+    expect school.gym.get("/rooms").json_at("rooms.0.proctors") == `["gus"]`
+  })
+}
+
+test "adding a name that's in use doesn't take over its account" with scenarios {
+  with_school(school => {
+    form = `{"name":"olive","password":"replacement","role":"office"}`
+    expect school.principal.post("/staff", form).text_at("error") == "taken"
+    expect school.office.get("/notices").status() == 200
+  })
+}
+
+fn try_password(name: Str, password: Str) -> scenarios.Reply {
+  scenarios.anonymous().post("/login", "name={name}&password={password}", :form)
 }

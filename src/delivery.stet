@@ -6,7 +6,7 @@ pub type MessageText = Text where 1 <= it.size <= 2_000
 // What became of a message's deadline. A miss has the id of the notice that told the sender.
 pub type Outcome = pending | met | missed(Text)
 
-// `sender` is an account's id. The name is kept too, since the account may be removed.
+// `sender` is an account's id, and `sender_name` is what a room is shown.
 pub data Message {
   sender: Text,
   sender_name: Text,

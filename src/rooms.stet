@@ -5,6 +5,7 @@ import server/http { Request, Response, SignedIn }
 import server/members { Members }
 import server/verbs { Verbs }
 import ./access { Office }
+import ./accounts
 import ./names { Id, Name }
 import ./state { Room, database }
 
@@ -19,7 +20,7 @@ data RoomView is Json { id: Text, name: Text, proctors: List<Text> }
 data RoomList is Json { rooms: List<RoomView> }
 
 fn view(id: Str, room: Room, staff: Members) -> RoomView {
-  // A proctor who has been dismissed has no account, and is left out.
+  // Earlier versions removed a dismissed proctor's account, and left its id here.
   RoomView {
     id,
     name: room.name,
@@ -49,7 +50,7 @@ fn save(office: Office, request: Request, room: Id, form: RoomForm) -> Response 
 
     var proctors = List<Text>()
     for at, name in form.proctors {
-      member = tx.members.by_name(name)
+      member = accounts.employed(tx.members, name)
         else fail error.bad_request("proctors[{at}] has no account", code: "unknown_proctor")
       proctors.push_unique(member.id)
     }
