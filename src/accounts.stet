@@ -52,7 +52,7 @@ fn add(caller: Principal, request: Request, form: StaffForm) -> Response {
   password = members.hash_password(form.password, database)
   database.write(request, caller, (_, tx) => {
     permission = members.as_staff(caller)
-    member = if tx.members.by_name(form.name) is some(former) and former.disabled {
+    member = if named(tx.members, form.name) is some(former) and former.disabled {
       members.set_password(edit tx, former.id, password, permission, database)
       members.enable(edit tx, former.id, permission, database)
       former
@@ -65,9 +65,13 @@ fn add(caller: Principal, request: Request, form: StaffForm) -> Response {
   })
 }
 
+// `by_name` skips an email address that hasn't been confirmed, but here the principal gives every
+// name.
+fn named(staff: Members, name: Str) -> Member? { staff.any_by_name(name) }
+
 // Returns none for someone who has been dismissed.
 pub fn employed(staff: Members, name: Str) -> Member? {
-  member = try staff.by_name(name)
+  member = try named(staff, name)
   if member.disabled { none } else { member }
 }
 

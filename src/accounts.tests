@@ -1,5 +1,5 @@
 import server/scenarios
-import ./scenes { School, hire, wait_until, with_school }
+import ./scenes { School, hire, wait_until, with_school, with_server }
 
 test "only the principal adds and dismisses staff" with scenarios {
   with_school(school => {
@@ -74,6 +74,18 @@ test "adding a name that's in use doesn't take over its account" with scenarios 
     form = `{"name":"olive","password":"replacement","role":"office"}`
     expect school.principal.post("/staff", form).text_at("error") == "taken"
     expect school.office.get("/notices").status() == 200
+  })
+}
+
+test "someone whose name is an email address can be dismissed and added again" with scenarios {
+  with_server(() => {
+    principal = scenes.log_in("principal")
+    for _ in 0..2 {
+      _ = hire(principal, "olive@example.com", "office")
+      expect principal.put("/rooms/gym", `{"name":"Gym","proctors":["olive@example.com"]}`).status()
+        == 200
+      expect principal.delete("/staff/olive@example.com").status() == 204
+    }
   })
 }
 
