@@ -72,16 +72,16 @@ fn review(edit state: State, edit tx: Tx) {
 // This may run late, as after a restart, so it goes by when each delivery was handed over and not
 // just by whether it has been.
 fn close_deadline(edit state: State, edit tx: Tx, id: Str) {
+  // It always deals with the deadline, and `State.rules` says what that takes.
+  claim state.messages.row(id) is some(closed) and closed.outcome is not :pending
+
   tx.allow_when_full()
   var message = state.message(id)
-  if state.was_in_time(id) {
-    message.outcome = :met
+  late = state.missed_by(id)
+  message.outcome = if late.is_empty() {
+    :met
   } else {
-    late = state.deliveries
-      .all_with_key(it => it.message, id)
-      .values()
-      .filter(it => not it.was_in_time())
-    message.outcome = :missed(tell(edit state, edit tx, :missed, id, late.map(it => it.recipient)))
+    :missed(tell(edit state, edit tx, :missed, id, late))
   }
 
   state.messages.put(id, message)

@@ -2,7 +2,7 @@
 import server/saved_state { Tx }
 import server/store
 import ./access { Role }
-import ./delivery { Delivery, Message, Notice }
+import ./delivery { Delivery, Message, Notice, Recipient }
 import ./names { Id, Name }
 import ./section { Section }
 import ./whereabouts
@@ -124,20 +124,39 @@ pub fn State.is_pupil_testing(self, pupil: Str) -> Bool {
   false
 }
 
-pub fn State.was_in_time(self, message: Str) -> Bool {
-  // Nobody was still without it at the deadline, unless it had been withdrawn.
-  claim if result {
-    every id: Text {
-      if @deliveries.row(id) is some(delivery) and delivery.message == message {
-        delivery.progress is :handed_over(_, at) | :withdrawn(at) and at <= delivery.deadline
-      }
+// Whether that delivery of the message was neither handed over nor withdrawn by its deadline.
+pub spec fn State.is_late(self, message: Str, id: Text) -> Bool {
+  @deliveries.row(id) is some(delivery)
+    and delivery.message == message
+    and not (delivery.progress is :handed_over(_, at) | :withdrawn(at) and at <= delivery.deadline)
+}
+
+pub fn State.missed_by(self, message: Str) -> List<Recipient> {
+  // It lists everyone who was without the message at its deadline, and nobody else.
+  claim every id: Text {
+    if @is_late(message, id) { @deliveries.row(id) is some(it) and result.has(it.recipient) }
+  }
+
+  claim every recipient in result {
+    any id: Text {
+      @is_late(message, id) and @deliveries.row(id)?.recipient == recipient
     }
   }
 
-  @deliveries
-    .all_with_key(it => it.message, message)
-    .values()
-    .all(delivery => delivery.was_in_time())
+  var late = List<Recipient>()
+  for (id, delivery) in @deliveries.all_with_key(it => it.message, message).to_list() {
+    prove @is_late(message, id) == not delivery.was_in_time()
+    if not delivery.was_in_time() { late.push(delivery.recipient) }
+  }
+
+  late
+}
+
+// `jobs.when_due` goes by this index, so it looks at every message whose deadline hasn't been dealt
+// with, and does so at that deadline.
+pub proof fn pending_messages_are_watched(state: State, id: Text, time: Moment) {
+  claim state.messages.rows_with(it => it.deadline.index, time).has(id)
+    == (state.messages.row(id) is some(it) and it.outcome is :pending and it.deadline == time)
 }
 
 pub spec fn State.is_testing_at(self, key: SectionKey, pupil: Str) -> Bool {
@@ -301,10 +320,12 @@ pub State is saved_state.Stored {
         and later.sender == earlier.sender
         and (later.outcome == earlier.outcome or match later.outcome {
           :pending => false
-          :met => after.was_in_time(id)
+          :met => after.missed_by(id).is_empty()
           :missed(notice) => notices.get((later.sender, notice)) is some(told)
             and told.kind is :missed
             and told.message == id
+            and told.recipients == after.missed_by(id)
+            and not told.recipients.is_empty()
         })
       (_, none) => false
     })

@@ -143,8 +143,28 @@ test "a deadline is watched until it's met or its sender is told" {
   state.notices.put(("olive", "told"), notice)
   state.notices.put(("oscar", "misdirected"), notice)
   state.notices.put(("olive", "warned"), Notice { ..notice, kind: :at_risk })
+  state.notices.put(("olive", "short"), Notice { ..notice, recipients: [] })
+  state.notices.put(("olive", "long"), Notice {
+    ..notice,
+    recipients: [:pupil("ann"), :pupil("bo")],
+  })
+
   expect allows_outcome(state, :missed("told"))
+  expect not allows_outcome(state, :missed("short"))
+  expect not allows_outcome(state, :missed("long"))
   expect not allows_outcome(state, :missed("misdirected"))
   expect not allows_outcome(state, :missed("warned"))
   expect not allows(state, "olive", after => after.notices.remove(("olive", "told")))
+}
+
+test "a sender isn't told of a miss when there was none" {
+  var state = start_with(:handed_over("gym", minute(30)))
+  state.notices.put(("olive", "told"), Notice {
+    kind: :missed,
+    message: "m",
+    at: minute(30),
+    recipients: [],
+  })
+
+  expect not allows_outcome(state, :missed("told"))
 }
