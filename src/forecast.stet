@@ -9,7 +9,8 @@ type Errand { recipient: Recipient, holder: Text?, interrupts: Bool }
 
 // A forecast for one State at one moment. It remembers its answers, since many deliveries share
 // one.
-pub type Forecast { week: Projection, known: Map<Errand, Moment?> = Map() }
+pub type Forecast { pub readonly week: Projection, known: Map<Errand, Moment?> = Map() }
+  claim every errand, answer in @known { answer == first_chance(@week, errand) }
 
 pub fn Forecast.new(state: State, now: Moment) -> Forecast {
   Forecast { week: projection.project(state, now) }
@@ -19,6 +20,8 @@ pub fn Forecast.new(state: State, now: Moment) -> Forecast {
 pub fn Forecast.expected_at(edit self, delivery: Delivery) -> Moment? {
   if not delivery.is_open() { return none }
   errand = Errand { recipient: delivery.recipient, holder: delivery.holder(), interrupts: true }
+
+  if delivery.urgency is :emergency { return @look_up(errand) }
 
   // An authorization may lapse before its pupil comes to a room.
   if delivery.may_interrupt(@week.now)
@@ -30,8 +33,24 @@ pub fn Forecast.expected_at(edit self, delivery: Delivery) -> Moment? {
   @look_up(Errand { ..errand, interrupts: false })
 }
 
+spec fn has_chance(week: Projection, delivery: Delivery, interrupts: Bool) -> Bool {
+  errand = Errand { recipient: delivery.recipient, holder: delivery.holder(), interrupts }
+  first_chance(week, errand) is some(at) and at <= delivery.deadline
+}
+
+// Whether the timetable has no break for the delivery by its deadline, and no interruption either.
+pub spec fn is_out_of_reach(week: Projection, delivery: Delivery) -> Bool {
+  delivery.progress is :waiting | :collected(_) and match delivery.urgency {
+    :emergency => not has_chance(week, delivery, true)
+    :authorized(_) => not has_chance(week, delivery, true) and not has_chance(week, delivery, false)
+    :routine | :requested | :declined => not has_chance(week, delivery, false)
+  }
+}
+
 // Whether the delivery is still on its way, and isn't expected by its deadline.
 pub fn Forecast.is_at_risk(edit self, delivery: Delivery) -> Bool {
+  claim if is_out_of_reach(@week, delivery) { result }
+
   delivery.is_open() and not (@expected_at(delivery) is some(at) and at <= delivery.deadline)
 }
 

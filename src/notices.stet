@@ -6,9 +6,10 @@ import server/saved_state { Tx }
 import server/verbs { Verbs }
 import ./access { Office }
 import ./delivery { Delivery, Notice, NoticeKind, Recipient }
-import ./forecast { Forecast }
+import ./forecast { Forecast, is_out_of_reach }
 import ./paging { Page, Wanted }
-import ./state { State, database }
+import ./projection { Projection, project }
+import ./state { State, database, has_new_warning, marks_warned_only_with_a_notice }
 
 // A room slips without anyone recording a thing, so the forecast is reviewed by the clock.
 const review_period = 10s
@@ -43,29 +44,97 @@ pub fn tell(
   id
 }
 
+// Whether the delivery's deadline is still to come, and the projected timetable can't meet it.
+spec fn needs_warning(state: State, id: Text, now: Moment, week: Projection) -> Bool {
+  state.deliveries.row(id) is some(delivery)
+    and delivery.deadline >= now
+    and is_out_of_reach(week, delivery)
+}
+
+// Returns the first `limit` deliveries, by deadline, whose `is_warned` is out of date.
+fn out_of_date(state: State, now: Moment, limit: Size) -> List<(Text, Delivery)> {
+  claim every it in result { state.deliveries.row(it.0) == some(it.1) }
+  claim every it in result {
+    not (it.1.is_warned and needs_warning(state, it.0, now, project(state, now)))
+  }
+
+  claim result.size == limit or every id: Text {
+    if needs_warning(state, id, now, project(state, now)) {
+      state.deliveries.row(id) is some(it) and (it.is_warned or result.has((id, it)))
+    }
+  }
+
+  watched = state.deliveries.all_by(it => it.open).from(now).keys()
+  prove every id: Text {
+    if state.deliveries.row(id) is some(it) and it.is_open() and it.deadline >= now {
+      watched.has(id)
+    }
+  }
+
+  if watched.is_empty() { return [] }
+
+  var forecast = Forecast(state, now), found = List<(Text, Delivery)>()
+  for done, id in watched {
+    invariant identical(forecast.week, project(state, now))
+    invariant every seen in watched[..done] {
+      if needs_warning(state, seen, now, forecast.week) {
+        state.deliveries.row(seen) is some(it) and (it.is_warned or found.has((seen, it)))
+      }
+    }
+
+    if found.size == limit { return found }
+    delivery = state.delivery(id)
+    if forecast.is_at_risk(delivery) != delivery.is_warned { found.push((id, delivery)) }
+  }
+
+  found
+}
+
+// Gives the sender of each of these deliveries one notice for each message.
+fn warn_senders(edit state: State, edit tx: Tx, slipped: [Delivery]) {
+  claim every delivery in slipped { has_new_warning(old state, state, delivery) }
+
+  by_message = slipped.group_by(delivery => delivery.message)
+  for message, deliveries in by_message {
+    invariant every key: (Text, Text) {
+      if (old state).notices.row(key) is some(notice) { state.notices.row(key) == notice }
+    }
+
+    invariant every delivery in slipped {
+      _rest.has(delivery.message) or has_new_warning(old state, state, delivery)
+    }
+
+    _ = tell(edit state, edit tx, :at_risk, message, deliveries.map(it => it.recipient))
+  }
+}
+
 // Warns the sender of each delivery that has newly come to be at risk. One that recovers and then
 // slips again gets another warning.
 fn review(edit state: State, edit tx: Tx) {
-  tx.allow_when_full()
-  watched = state.deliveries.all_by(it => it.open).from(tx.now).keys()
-  if watched.is_empty() { return }
+  claim marks_warned_only_with_a_notice(old state, state)
 
-  var forecast = Forecast(state, tx.now), slipped = Map<Text, List<Recipient>>(), edits = 0
-  for id in watched {
-    if edits == max_edits_per_review { break }
-    delivery = state.delivery(id)
-    is_at_risk = forecast.is_at_risk(delivery)
-    if is_at_risk == delivery.is_warned { continue }
-    if is_at_risk {
-      slipped.get_or_insert(delivery.message, []).push(delivery.recipient)
+  // Unless it has more to do than one review may, it leaves nobody unwarned.
+  claim out_of_date(old state, tx.now, max_edits_per_review).size == max_edits_per_review
+    or every id: Text {
+      if needs_warning(old state, id, tx.now, project(old state, tx.now)) {
+        state.deliveries.row(id)?.is_warned == true
+      }
     }
 
-    state.deliveries.put(id, Delivery { ..delivery, is_warned: is_at_risk })
-    edits += 1
-  }
+  tx.allow_when_full()
+  stale = out_of_date(state, tx.now, max_edits_per_review)
+  slipped = stale.map(((_, delivery)) => delivery).filter(delivery => not delivery.is_warned)
+  warn_senders(edit state, edit tx, slipped)
+  for done, (id, delivery) in stale {
+    invariant every it in stale[..done] {
+      state.deliveries.row(it.0)?.is_warned == not it.1.is_warned
+    }
 
-  for message, recipients in slipped {
-    _ = tell(edit state, edit tx, :at_risk, message, recipients)
+    invariant every key: Text {
+      state.deliveries.row(key) == (old state).deliveries.row(key) or stale.any(it => it.0 == key)
+    }
+
+    state.deliveries.put(id, Delivery { ..delivery, is_warned: not delivery.is_warned })
   }
 }
 

@@ -93,3 +93,44 @@ test "a delivery that recovers and slips again gets a second warning" with scena
     }
   })
 }
+
+test "a review that can't do everything starts with the nearest deadlines" {
+  var state = sample.school()
+  for (id, deadline) in [("a", 50), ("b", 30), ("c", 9), ("d", 40)] {
+    sample.send(edit state, id, :pupil("ann"), deadline)  // She has no section, so it can't arrive.
+  }
+
+  expect out_of_date(state, minute(10), 2).map(it => it.0) == ["b", "d"]
+  expect state.deliveries.update("b", it => { it.is_warned = true })
+  expect out_of_date(state, minute(10), 2).map(it => it.0) == ["d", "a"]
+}
+
+test "one delay warns each sender of just their own recipients who are at risk" with scenarios {
+  with_school(school => {
+    other = scenes.School { ..school, office: scenes.hire(school.principal, "oscar", "office") }
+    school.plan("gym/math", "09:00", 60, ["ann", "bo"])
+    _ = school.send("Bus", "09:30", `"groups":["bus"],"rooms":["lab"]`)
+    _ = other.send("Lunch", "09:30", `"rooms":["gym","lab"]`)
+    school.start("gym/math")
+    scenarios.wait(12s)
+    expect school.notices("at_risk") == [`Bus [{"pupil":"ann"},{"pupil":"bo"}]`]
+    expect other.notices("at_risk") == [`Lunch [{"room":"gym"}]`]
+  })
+}
+
+test "a sender who goes through their notices a page at a time sees each once" with scenarios {
+  with_school(school => {
+    sent = [0, 1, 2, 3, 4].map(n => school.send("Lunch", "09:3{n}", `"rooms":["gym"]`))
+    for n in 0..5 { wait_until("09:3{n}") }
+
+    var seen = List<Text>(), from = ""
+    loop {
+      page = school.office.get("/notices?limit=2&from={from}")
+      for n in 0..page.int_at("items.size") { seen.push(page.text_at("items.{n}.message")) }
+      if page.json_at("next") == "null" { break }
+      from = page.text_at("next")
+    }
+
+    expect seen == sent.reversed()
+  })
+}

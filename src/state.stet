@@ -186,6 +186,27 @@ spec fn collects_where_recipients_are(before: State, after: State, now: Moment) 
   }
 }
 
+// Whether there's a new notice that warns the delivery's sender about its recipient.
+pub spec fn has_new_warning(before: State, after: State, delivery: Delivery) -> Bool {
+  after.messages.row(delivery.message) is some(message) and any id: Text {
+    before.notices.row((message.sender, id)) is none
+      and after.notices.row((message.sender, id)) is some(notice)
+      and notice.kind is :at_risk
+      and notice.message == delivery.message
+      and notice.recipients.has(delivery.recipient)
+  }
+}
+
+pub spec fn marks_warned_only_with_a_notice(before: State, after: State) -> Bool {
+  every id: Text {
+    if after.deliveries.row(id) is some(delivery)
+        and delivery.is_warned
+        and before.deliveries.row(id)?.is_warned != true {
+      has_new_warning(before, after, delivery)
+    }
+  }
+}
+
 pub const database = saved_state.Database<State>.new()
 
 pub State is saved_state.Stored {
@@ -343,6 +364,7 @@ pub State is saved_state.Stored {
     // These would be too slow to check in a large change, so they're only proved.
     if not tx.skips_proof {
       proved require collects_where_recipients_are(before, after, tx.now)
+      proved require marks_warned_only_with_a_notice(before, after)
       proved require if before.tests_in_one_place() { after.tests_in_one_place() }
     }
   }
