@@ -7,8 +7,8 @@ import server/verbs { Verbs }
 import ./access
 import ./delivery { Delivery, Recipient }
 import ./names { Id }
+import ./offers { offer_for }
 import ./state { State, database }
-import ./whereabouts { is_in }
 
 // The most urgent go first, and the rest follow once those are settled.
 const max_bundle = 2_000
@@ -17,79 +17,6 @@ pub fn add_routes(edit router: http.Router<Text>) {
   router.read("GET /rooms/:room/bundle", peek)
   router.write("POST /rooms/:room/bundle", collect)
   router.write("POST /rooms/:room/handovers", settle)
-}
-
-// Returns the room itself, and the pupils in it for whom something is on its way.
-fn recipients_in(state: State, room: Str, now: Moment) -> Set<Recipient> {
-  claim every recipient in result { is_in(state, recipient, room, now) }
-
-  var seated = Set<Text>()
-  for row in state.sections.all().under(room) {
-    seated.extend(row.read(section => section.seats.keys()))
-  }
-
-  var present = Set<Recipient>()
-  present.add(:room(room))
-  for pupil in seated {
-    if state.deliveries.count_by(it => it.open_for, Recipient.pupil(pupil).key()) > 0
-        and whereabouts.room_of(state, pupil, now) == room {
-      present.add(:pupil(pupil))
-    }
-  }
-
-  present
-}
-
-// Both are by the deliveries' ids. `ready` is what the room may collect, or has collected and not
-// settled, in case the reply that had it was lost. `to_settle` is what it holds for pupils who have
-// left, which can't follow them until it's returned.
-data Offer { ready: Map<Text, Delivery> = Map(), to_settle: Map<Text, Delivery> = Map() }
-
-fn offer_for(state: State, room: Str, now: Moment) -> Offer {
-  claim every id, it in result.ready { state.deliveries.row(id) == some(it) }
-  claim every id, it in result.to_settle {
-    state.deliveries.row(id) == some(it) and it.progress == :collected(room)
-  }
-
-  // Nothing that's been handed over or withdrawn comes back, and nor does what another room holds.
-  claim every _, it in result.ready { it.progress is :waiting or it.progress == :collected(room) }
-
-  // Even what it has collected before is for this room, or for a pupil who is in it now.
-  claim every _, it in result.ready { is_in(state, it.recipient, room, now) }
-
-  // Nobody who is testing is disturbed without cause.
-  claim if state.has_anyone_testing(room) {
-    every _, it in result.ready { it.urgency is :emergency | :authorized(_) }
-  }
-
-  claim if state.has_anyone_testing(room) {
-    (every _, it in result.ready { it.may_interrupt(now) })
-      and every _, it in result.to_settle { it.may_interrupt(now) }
-  }
-
-  present = recipients_in(state, room, now)
-  is_quiet = not state.is_testing_in(room)
-  var offer = Offer {}
-  for (id, delivery) in state.deliveries.all_with_key(it => it.held, room).to_list() {
-    if not is_quiet and not delivery.may_interrupt(now) { continue }
-    if present.has(delivery.recipient) {
-      offer.ready[id] = delivery
-    } else {
-      offer.to_settle[id] = delivery
-    }
-  }
-
-  for recipient in present {
-    for (id, delivery) in state.deliveries
-        .all_with_key(it => it.open_for, recipient.key())
-        .to_list() {
-      if delivery.progress is :waiting and (is_quiet or delivery.may_interrupt(now)) {
-        offer.ready[id] = delivery
-      }
-    }
-  }
-
-  offer
 }
 
 // This has no text, so a proctor's device can ask for it every few seconds.

@@ -55,7 +55,7 @@ pub fn Delivery.is_open(self) -> Bool { @progress is :waiting | :collected(_) }
 
 // An interruption is authorized in order to meet a deadline, so that lapses once it has passed.
 pub fn Delivery.may_interrupt(self, now: Moment) -> Bool {
-  claim if result { @urgency is :emergency | :authorized(_) }
+  claim result == (@urgency is :emergency or @urgency is :authorized(_) and now <= @deadline)
 
   match @urgency {
     :emergency => true

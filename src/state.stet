@@ -163,6 +163,12 @@ pub spec fn State.is_testing_at(self, key: SectionKey, pupil: Str) -> Bool {
   @sections.row(key) is some(section) and section.seats.get(pupil) is some(:testing)
 }
 
+pub spec fn State.has_seat_in(self, room: Str, pupil: Str) -> Bool {
+  any id: Text {
+    @sections.row((room, id)) is some(section) and section.seats.has(pupil)
+  }
+}
+
 // No pupil is testing in two sections at once.
 pub spec fn State.tests_in_one_place(self) -> Bool {
   every pupil: Text {

@@ -19,13 +19,20 @@ pub fn room_of(state: State, pupil: Str, now: Moment) -> Text? {
     any key: SectionKey { state.is_testing_at(key, pupil) and result == key.0 }
   }
 
+  // Nobody is taken to be in a room where they have no seat.
+  claim if result is some(room) { state.has_seat_in(room, pupil) }
+
   var next: (Moment, Text)? = none, last: (Moment, Text, Phase)? = none
   for row in state.sections.all_with_key(it => it.pupil, pupil) {
     invariant every key: SectionKey {
       if state.is_testing_at(key, pupil) { _rest.rows_left().has(key) }
     }
 
+    invariant if next is some((_, where_next)) { state.has_seat_in(where_next, pupil) }
+    invariant if last is some((_, where_last, _)) { state.has_seat_in(where_last, pupil) }
+
     room = row.key().0
+    prove state.sections.row((room, row.key().1)) is some(section) and section.seats.has(pupil)
     (seat, phase, planned_start) =
       row.read(section => (section.seats.get(pupil), section.phase, section.plan.start))
     match seat else panic("the index lists only those with a seat") {
