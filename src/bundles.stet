@@ -3,11 +3,16 @@ import error
 import json { Json }
 import server/http { Request, Response, SignedIn }
 import server/rules
+import server/saved_state { Tx }
 import server/verbs { Verbs }
 import ./access
-import ./delivery { Delivery, Recipient }
+import ./announcements {
+  Announcement, Entry, Item, by_message, count_listed, is_faithful, is_true_item, item, lists,
+  lists_each_once,
+}
+import ./delivery { Delivery }
 import ./names { Id }
-import ./offers { offer_for }
+import ./offers { is_due, is_left_behind, offer_for }
 import ./state { State, database }
 
 // The most urgent go first, and the rest follow once those are settled.
@@ -36,79 +41,123 @@ fn peek(caller: SignedIn<Text>, request: Request, room: Id) -> Peek {
   })
 }
 
-// `is_repeat` means that an earlier bundle had it too, so it may have been read out already.
-data Item is Json { id: Text, to: Recipient, name: Text, is_repeat: Bool }
-
-// One that `is_withdrawn` was collected before that, and is listed so that it can be returned.
-data Announcement is Json {
-  text: Text,
-  sender: Text,
-  deadline: Moment,
-  is_emergency: Bool,
-  is_late: Bool,
-  is_withdrawn: Bool,
-  deliveries: List<Item> = [],
-}
-
-// `left` is how many deliveries didn't fit.
+// `left` is how many deliveries didn't fit. `to_settle` has no texts.
 data Bundle is Json { messages: List<Announcement>, left: Int, to_settle: List<Item> }
 
-fn announcement(state: State, message_id: Str, now: Moment) -> Announcement {
-  message = state.message(message_id)
-  Announcement {
-    text: message.text,
-    sender: message.sender_name,
-    deadline: message.deadline,
-    is_emergency: message.is_emergency,
-    is_late: now > message.deadline,
-    is_withdrawn: message.is_withdrawn,
+// The lower, the more urgent.
+spec fn rank(delivery: Delivery, now: Moment) -> Int {
+  if delivery.urgency is :emergency { 0 } else if delivery.may_interrupt(now) { 1 } else { 2 }
+}
+
+fn most_urgent(ready: Map<Text, Delivery>, now: Moment, limit: Size) -> List<Entry> {
+  claim result.size == min(ready.size, limit)
+  claim result.all_distinct(it => it.key)
+  claim every it in result { ready.get(it.key) == some(it.value) }
+  claim every id, delivery in ready {
+    result.any(it => it.key == id)
+      or result.size == limit and every it in result { rank(it.value, now) <= rank(delivery, now) }
+  }
+
+  var entries = ready.entry_list()
+  entries.sort_by(
+    it => (it.value.urgency is not :emergency, not it.value.may_interrupt(now), it.value.deadline)
+  )
+  proof permutation_distinct(entries, ready.entry_list(), it => it.key)
+  entries.truncate(limit)
+  entries
+}
+
+// Whether the bundle has everything that's due, unless it's full of what's at least as urgent.
+spec fn is_complete(state: State, bundle: Bundle, room: Str, now: Moment) -> Bool {
+  every id: Text {
+    if is_due(state, id, room, now) and not lists(bundle.messages, id) {
+      bundle.left > 0 and count_listed(bundle.messages) == 2_000 and every other: Text {
+        if lists(bundle.messages, other) {
+          state.deliveries.row(other) is some(a)
+            and state.deliveries.row(id) is some(b)
+            and rank(a, now) <= rank(b, now)
+        }
+      }
+    }
   }
 }
 
-fn item(state: State, id: Str, delivery: Delivery) -> Item {
-  name = match delivery.recipient {
-    :room(room) => (state.rooms.get(room) else panic("rooms are never removed")).name
-    :pupil(pupil) => state.pupil(pupil).name
+// Whether the room now holds just what it held before and what the bundle lists, all of it due.
+spec fn is_recorded(before: State, after: State, bundle: Bundle, room: Str, now: Moment) -> Bool {
+  every id: Text {
+    if lists(bundle.messages, id) {
+      is_due(before, id, room, now)
+        and after.deliveries.row(id) is some(it)
+        and it.progress == :collected(room)
+    } else {
+      after.deliveries.row(id) == before.deliveries.row(id)
+    }
   }
-
-  Item { id, to: delivery.recipient, name, is_repeat: delivery.progress is :collected(_) }
 }
 
-fn by_message(state: State, deliveries: [(Text, Delivery)], now: Moment) -> List<Announcement> {
-  var messages = Map<Text, Announcement>()
-  for (id, delivery) in deliveries {
-    edit listed =
-      messages.get_or_insert_by(delivery.message, () => announcement(state, delivery.message, now))
-    listed.deliveries.push(item(state, id, delivery))
+// Whether the bundle asks about all that the room holds for pupils who have left, as far as they
+// fit.
+spec fn asks_to_settle(state: State, bundle: Bundle, room: Str, now: Moment) -> Bool {
+  (every it in bundle.to_settle {
+    is_true_item(state, it) and is_left_behind(state, it.id, room, now)
+  })
+    and (bundle.to_settle.size == 2_000 or every id: Text {
+      if is_left_behind(state, id, room, now) { bundle.to_settle.any(it => it.id == id) }
+    })
+}
+
+spec fn is_right(before: State, after: State, bundle: Bundle, room: Str, now: Moment) -> Bool {
+  is_faithful(before, bundle.messages, now)
+    and lists_each_once(bundle.messages)
+    and is_complete(before, bundle, room, now)
+    and is_recorded(before, after, bundle, room, now)
+    and asks_to_settle(before, bundle, room, now)
+}
+
+fn take_bundle(edit state: State, room: Str, now: Moment) -> Bundle {
+  claim is_faithful(old state, result.messages, now)
+  claim lists_each_once(result.messages)
+  claim is_complete(old state, result, room, now)
+  claim is_recorded(old state, state, result, room, now)
+  claim asks_to_settle(old state, result, room, now)
+
+  offer = offer_for(state, room, now)
+  chosen = most_urgent(offer.ready, now, max_bundle)
+  bundle = Bundle {
+    messages: by_message(state, chosen, now),
+    left: offer.ready.size - chosen.size,
+    to_settle: offer.to_settle.entry_list().first_items(max_bundle).map(it => item(state, it)),
   }
 
-  messages.values()
+  for it in chosen {
+    state.deliveries.put(it.key, Delivery { ..it.value, progress: :collected(room) })
+  }
+
+  bundle
+}
+
+// Anyone who may proctor the room gets the right bundle, as the JSON that they read.
+fn bundle_reply(edit state: State, tx: Tx, room: Str) -> Response {
+  claim succeeds
+    == ((old state).rooms.row(room) is some(it) and access.may_proctor(tx.user_id, tx.role, it))
+  claim if succeeds {
+    result.status == 200 and result.bytes() is some(body) and any bundle: Bundle {
+      json.spells(body, bundle) and is_right(old state, state, bundle, room, tx.now)
+    }
+  }
+
+  _ = access.room(state, tx.user_id, tx.role, room)
+  bundle = take_bundle(edit state, room, tx.now)
+  http.json_of(200, bundle)
 }
 
 fn collect(caller: SignedIn<Text>, request: Request, room: Id) -> Response {
   // A stored reply could be replayed into a room that has since begun testing.
-  database.write(request, rules.caller(caller).ignore_idempotency_key(), (state, tx) => {
-    _ = access.room(state, tx.user_id, tx.role, room)
-    offer = offer_for(state, room, tx.now)
-    var ready = offer.ready.map((id, delivery) => (copy id, copy delivery))
-    ready.sort_by(
-      ((_, it)) => (it.urgency is not :emergency, not it.may_interrupt(tx.now), it.deadline)
-    )
-    chosen = ready.first_items(max_bundle)
-    bundle = Bundle {
-      messages: by_message(state, chosen, tx.now),
-      left: ready.size - chosen.size,
-      to_settle: offer.to_settle.keys()
-        .first_items(max_bundle)
-        .map(id => item(state, id, state.delivery(id))),
-    }
-
-    for (id, delivery) in chosen {
-      state.deliveries.put(id, Delivery { ..delivery, progress: :collected(room) })
-    }
-
-    http.json_of(200, bundle)
-  })
+  database.write(
+    request,
+    rules.caller(caller).ignore_idempotency_key(),
+    (state, tx) => bundle_reply(edit state, tx, room),
+  )
 }
 
 // Each list has deliveries' ids. One that's returned waits for its recipient again.

@@ -1,5 +1,7 @@
 import tasks
 import server/scenarios
+import ./delivery { Urgency }
+import ./sample { minute }
 import ./scenes { ids_in, wait_until, with_school }
 
 test "messages wait through a pause and extra time, and come as one bundle" with scenarios {
@@ -136,4 +138,25 @@ test "when several people settle one delivery at once, only one does" with scena
     )
     expect statuses.sorted() == [204, 409, 409]
   })
+}
+
+test "a full bundle keeps emergencies, then interruptions, then the nearest deadlines" {
+  var ready = Map<Text, Delivery>()
+  for (id, deadline, urgency) in [
+    ("later", 50, Urgency.requested),
+    ("lapsed", 5, :authorized("principal")),
+    ("sooner", 20, :routine),
+    ("authorized", 60, :authorized("principal")),
+    ("emergency", 70, :emergency),
+  ] {
+    ready[id] = Delivery {
+      message: id,
+      recipient: :room("gym"),
+      deadline: minute(deadline),
+      urgency,
+    }
+  }
+
+  expect most_urgent(ready, minute(10), 4).map(it => it.key)
+    == ["emergency", "authorized", "lapsed", "sooner"]
 }
