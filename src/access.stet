@@ -30,6 +30,8 @@ pub fn may_proctor(user_id: Str, rank: Int, room: Room) -> Bool {
     any id in room.proctors { id == user_id }
   }
 
+  claim if rank >= Role.office.rank or (any id in room.proctors { id == user_id }) { result }
+
   rank >= Role.office.rank or room.proctors.has(user_id)
 }
 

@@ -27,17 +27,37 @@ pub fn add_routes(edit router: http.Router<Text>) {
 // This has no text, so a proctor's device can ask for it every few seconds.
 data Peek is Json { is_testing: Bool, ready: Int, interruptions: Int, to_settle: Int }
 
+spec fn is_interruption(state: State, id: Text, room: Str, now: Moment) -> Bool {
+  is_due(state, id, room, now) and state.deliveries.row(id) is some(it) and it.may_interrupt(now)
+}
+
+fn count_offer(state: State, room: Str, now: Moment) -> Peek {
+  // A device that polls this learns of everything that's due, and is never alerted for nothing.
+  claim (result.ready > 0) == any id: Text { is_due(state, id, room, now) }
+  claim (result.interruptions > 0) == any id: Text { is_interruption(state, id, room, now) }
+  claim (result.to_settle > 0) == any id: Text { is_left_behind(state, id, room, now) }
+  claim result.is_testing == state.has_anyone_testing(room)
+
+  offer = offer_for(state, room, now)
+  prove every id, _ in offer.ready { is_due(state, id, room, now) }
+  prove every id, _ in offer.to_settle { is_left_behind(state, id, room, now) }
+  prove every id, it in offer.ready {
+    it.may_interrupt(now) == is_interruption(state, id, room, now)
+  }
+
+  Peek {
+    is_testing: state.is_testing_in(room),
+    ready: offer.ready.size,
+    interruptions: offer.ready.count((_, delivery) => delivery.may_interrupt(now)),
+    to_settle: offer.to_settle.size,
+  }
+}
+
 fn peek(caller: SignedIn<Text>, request: Request, room: Id) -> Peek {
   now = Clock.now()
   database.read(request, state => {
     _ = access.room(state, caller.id, caller.role, room)
-    offer = offer_for(state, room, now)
-    Peek {
-      is_testing: state.is_testing_in(room),
-      ready: offer.ready.size,
-      interruptions: offer.ready.count((_, delivery) => delivery.may_interrupt(now)),
-      to_settle: offer.to_settle.size,
-    }
+    count_offer(state, room, now)
   })
 }
 

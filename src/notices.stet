@@ -114,12 +114,11 @@ fn review(edit state: State, edit tx: Tx) {
   claim marks_warned_only_with_a_notice(old state, state)
 
   // Unless it has more to do than one review may, it leaves nobody unwarned.
-  claim out_of_date(old state, tx.now, max_edits_per_review).size == max_edits_per_review
-    or every id: Text {
-      if needs_warning(old state, id, tx.now, project(old state, tx.now)) {
-        state.deliveries.row(id)?.is_warned == true
-      }
+  claim out_of_date(old state, tx.now, 20_000).size == 20_000 or every id: Text {
+    if needs_warning(old state, id, tx.now, project(old state, tx.now)) {
+      state.deliveries.row(id)?.is_warned == true
     }
+  }
 
   tx.allow_when_full()
   stale = out_of_date(state, tx.now, max_edits_per_review)
