@@ -2,6 +2,7 @@
 import error
 import json { Json }
 import server/http { Request, Response }
+import server/saved_state { Tx }
 import server/verbs { Verbs }
 import ./access { Office }
 import ./delivery { Delivery, Message, MessageText, Recipient, Urgency }
@@ -114,8 +115,66 @@ data MessageForm is Json {
   is_emergency: Bool = false,
 }
 
+spec fn is_member(state: State, pupil: Text, group: Text) -> Bool {
+  state.pupils.row(pupil) is some(found) and found.groups.any(it => it == group)
+}
+
+// Whether the form names the recipient, or a group that they're in.
+spec fn is_named(state: State, form: MessageForm, recipient: Recipient) -> Bool {
+  match recipient {
+    :room(id) => form.rooms.any(it => it == id)
+    :pupil(id) => form.pupils.any(it => it == id) or form.groups.any(it => is_member(state, id, it))
+  }
+}
+
+fn members_of(state: State, group: Text) -> List<Text> {
+  claim every pupil: Text { result.has(pupil) == is_member(state, pupil, group) }
+
+  state.pupils.all_with_key(it => it.group, group).keys()
+}
+
+fn pupils_named(state: State, form: MessageForm) -> Set<Text> {
+  claim if succeeds {
+    every id: Text { result.has(id) == is_named(state, form, :pupil(id)) }
+  }
+
+  var pupils = Set<Text>(), groups = Set<Text>()
+  for pupil in form.pupils { pupils.add(pupil) }
+  for at, group in form.groups {
+    invariant every id: Text {
+      pupils.has(id)
+        == (form.pupils.any(it => it == id)
+          or form.groups[..at].any(it => is_member(state, id, it)))
+    }
+
+    invariant every seen in groups {
+      every id: Text {
+        if is_member(state, id, seen) { pupils.has(id) }
+      }
+    }
+
+    if groups.has(group) { continue }
+    groups.add(group)
+    members = members_of(state, group)
+    error.check(not members.is_empty(), "groups[{at}] has no pupils", code: "unknown_group")
+    pupils.extend(members)
+  }
+
+  pupils
+}
+
 // Lists each room and pupil once, however many ways the form names them.
 fn recipients(state: State, form: MessageForm) -> List<Recipient> {
+  claim if succeeds {
+    every it in result { is_named(state, form, it) }
+  }
+
+  claim if succeeds {
+    every it: Recipient {
+      if is_named(state, form, it) { result.has(it) }
+    }
+  }
+
   for at, room in form.rooms {
     error.check(state.rooms.has(room), "rooms[{at}] isn't a room", code: "unknown_room")
   }
@@ -124,17 +183,35 @@ fn recipients(state: State, form: MessageForm) -> List<Recipient> {
     error.check(state.pupils.has(pupil), "pupils[{at}] isn't a pupil", code: "unknown_pupil")
   }
 
-  var pupils = Set<Text>(), groups = Set<Text>()
-  for pupil in form.pupils { pupils.add(pupil) }
-  for at, group in form.groups {
-    if groups.has(group) { continue }
-    groups.add(group)
-    members = state.pupils.all_with_key(it => it.group, group).keys()
-    error.check(not members.is_empty(), "groups[{at}] has no pupils", code: "unknown_group")
-    pupils.extend(members)
+  pupils = pupils_named(state, form)
+  Set.of(form.rooms).map(room => Recipient.room(room)) + pupils.map(pupil => Recipient.pupil(pupil))
+}
+
+fn add_deliveries(
+  edit state: State,
+  edit tx: Tx,
+  message: Text,
+  form: MessageForm,
+  everyone: [Recipient],
+) {
+  claim every recipient in everyone {
+    any id: Text {
+      state.deliveries.row(id) is some(it)
+        and it.message == message
+        and it.recipient == recipient
+        and (it.urgency is :emergency) == form.is_emergency
+    }
   }
 
-  Set.of(form.rooms).map(room => Recipient.room(room)) + pupils.map(pupil => Recipient.pupil(pupil))
+  urgency: Urgency = if form.is_emergency { :emergency } else { :routine }
+  for recipient in everyone {
+    state.deliveries.insert(tx.new_id(), Delivery {
+      message,
+      recipient,
+      deadline: form.deadline,
+      urgency,
+    })
+  }
 }
 
 // The reply has no forecast, so that an emergency never waits for one.
@@ -165,11 +242,7 @@ fn send(office: Office, request: Request, form: MessageForm) -> Response {
       is_emergency,
     })
 
-    for recipient in everyone {
-      urgency: Urgency = if is_emergency { :emergency } else { :routine }
-      state.deliveries.insert(tx.new_id(), Delivery { message: id, recipient, deadline, urgency })
-    }
-
+    add_deliveries(edit state, edit tx, id, form, everyone)
     http.json_of(201, summary(id, state.message(id)))
   })
 }

@@ -18,6 +18,10 @@ pub data PupilIndexes { group: store.Index<Text> }
 
 pub PupilIndexes is store.Indexes<Text, Pupil> {
   fn add_keys(edit self, _id: Text, pupil: Pupil) {
+    claim every group: Text {
+      @group.has(group) == (pupil.groups.any(it => it == group) or (old @group).has(group))
+    }
+
     for group in pupil.groups { @group.add(group) }
   }
 }
