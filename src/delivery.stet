@@ -77,7 +77,7 @@ pub fn Delivery.was_in_time(self) -> Bool {
   }
 }
 
-pub type NoticeKind = at_risk | missed | authorized | declined
+pub type NoticeKind = at_risk | missed | authorized | declined | withdrawn
 
 // Tells a sender what has happened to their message, for these recipients.
 pub data Notice { kind: NoticeKind, message: Text, at: Moment, recipients: List<Recipient> }

@@ -8,6 +8,7 @@ import ./access { Office }
 import ./delivery { Delivery, Message, MessageText, Recipient, Urgency }
 import ./forecast { Forecast }
 import ./names { Id, Time }
+import ./notices
 import ./paging { Page, Wanted }
 import ./state { State, database }
 
@@ -253,6 +254,11 @@ fn withdraw(office: Office, request: Request, id: Str) -> Response {
   database.write(request, office.caller, (state, tx) => {
     message = error.found(state.messages.get(id))
     access.require_sender_or_principal(tx.user_id, tx.role, message)
+
+    if not message.is_withdrawn and message.sender != tx.user_id {
+      open = state.deliveries.all_with_key(it => it.message, id).values().filter(it => it.is_open())
+      _ = notices.tell(edit state, edit tx, :withdrawn, id, open.map(it => it.recipient))
+    }
 
     state.messages.put(id, Message { ..message, is_withdrawn: true })
     for key in state.deliveries.all_with_key(it => it.message, id).keys() {

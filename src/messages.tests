@@ -73,7 +73,19 @@ test "a withdrawn message isn't delivered, and misses no deadline" with scenario
     expect [0, 1].map(n => message.text_at("deliveries.{n}.status")) == ["withdrawn", "handed_over"]
     expect school.deliver("gym") == []
     wait_until("09:31")
-    expect school.notices("missed") == []
+    expect school.notices("missed") == [] and school.notices("withdrawn") == []
+  })
+}
+
+test "a sender is told once if the principal withdraws their message" with scenarios {
+  with_school(school => {
+    id = school.send("Lunch", "09:30", `"rooms":["gym","lab"]`)
+    expect school.deliver("lab") == ["Lab: Lunch"]
+    for _ in 0..2 {
+      expect school.principal.post("/messages/{id}/withdrawal", "").status() == 204
+    }
+
+    expect school.notices("withdrawn") == [`Lunch [{"room":"gym"}]`]
   })
 }
 

@@ -217,6 +217,22 @@ pub spec fn marks_warned_only_with_a_notice(before: State, after: State) -> Bool
   }
 }
 
+// A withdrawn message misses no deadline, so its sender has to know of that.
+spec fn tells_of_withdrawals(before: State, after: State, user_id: Str) -> Bool {
+  every message: Text {
+    if after.messages.row(message) is some(later)
+        and later.is_withdrawn
+        and later.sender != user_id
+        and before.messages.row(message)?.is_withdrawn != true {
+      any id: Text {
+        after.notices.row((later.sender, id)) is some(notice)
+          and notice.kind is :withdrawn
+          and notice.message == message
+      }
+    }
+  }
+}
+
 pub const database = saved_state.Database<State>.new()
 
 pub State is saved_state.Stored {
@@ -264,6 +280,20 @@ pub State is saved_state.Stored {
     kept_by_its_sender =
       tx.keeps_rule("only the office sends messages, each under their own name", by_its_sender)
     proved require kept_by_its_sender
+
+    only_withdrawn = messages.all_changes(before.messages, (_, was, now) => {
+      (some(earlier), some(later)) = (was, now) else return true
+      later.text == earlier.text
+        and (later.is_withdrawn == earlier.is_withdrawn
+          or later.is_withdrawn
+            and (earlier.sender == tx.user_id or tx.role >= Role.principal.rank))
+    })
+
+    kept_only_withdrawn = tx.keeps_rule(
+      "a message keeps its text, and only its sender or the principal withdraws it",
+      only_withdrawn,
+    )
+    proved require kept_only_withdrawn
 
     as_sent = deliveries.all_changes(before.deliveries, (_, was, now) => match (was, now) {
       (none, some(new)) => messages.get(new.message) is some(message)
@@ -371,10 +401,11 @@ pub State is saved_state.Stored {
     )
     proved require kept_notices
 
-    // These would be too slow to check in a large change, so they're only proved.
+    // These would be too slow to check as the server runs, so they're only proved.
     if not tx.skips_proof {
       proved require collects_where_recipients_are(before, after, tx.now)
       proved require marks_warned_only_with_a_notice(before, after)
+      proved require tells_of_withdrawals(before, after, tx.user_id)
       proved require if before.tests_in_one_place() { after.tests_in_one_place() }
     }
   }

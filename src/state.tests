@@ -91,6 +91,21 @@ test "a message is sent under its sender's name, and then keeps its recipients" 
   expect not allows(start_with(), "olive", state => state.deliveries.remove("m"))
 }
 
+test "a message keeps its text, and only its sender or the principal withdraws it" {
+  sent = start_with().message("m")
+  for (user_id, may) in [("olive", true), ("principal", true), ("oscar", false), ("gym", false)] {
+    expect allows(start_with(), user_id, state => state.messages.put("m", Message {
+      ..sent,
+      is_withdrawn: true,
+    })) == may
+  }
+
+  expect not allows(start_with(), "olive", state => state.messages.put("m", Message {
+    ..sent,
+    text: "Goodbye",
+  }))
+}
+
 test "only an interruption reaches a room where anyone is testing" {
   expect allows_progress(start_with(), "lab", :collected("lab"))
   for urgency in [Urgency.routine, :requested, :declined] {
