@@ -183,13 +183,10 @@ fn collect(caller: SignedIn<Text>, request: Request, room: Id) -> Response {
 // Each list has deliveries' ids. One that's returned waits for its recipient again.
 data SettleForm is Json { handed_over: List<Text> = [], returned: List<Text> = [] }
 
+// An unknown id gets the same refusal, so that a proctor can't tell which deliveries exist.
 fn held(state: State, room: Str, id: Str) -> Delivery {
-  delivery = error.found(state.deliveries.get(id))
-  if delivery.holder() != room {
-    fail error.conflict("this room doesn't hold one of those deliveries", code: "not_held")
-  }
-
-  delivery
+  if state.deliveries.get(id) is some(delivery) and delivery.holder() == room { return delivery }
+  fail error.conflict("this room doesn't hold one of those deliveries", code: "not_held")
 }
 
 // This shows no text, so it's allowed while the room is testing.

@@ -124,6 +124,8 @@ test "a proctor can't use another room's bundle" with scenarios {
     expect school.lab.get("/rooms/gym/bundle").status() == 404
     expect school.lab.post("/rooms/gym/bundle", "").status() == 404
     expect school.lab.post("/rooms/gym/handovers", form).status() == 404
+    expect school.lab.post("/rooms/lab/handovers", form).text_at("error") == "not_held"
+    expect school.settle("lab", "handed_over", ["unknown"]).text_at("error") == "not_held"
   })
 }
 

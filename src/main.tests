@@ -4,6 +4,7 @@ import tasks
 import server/access_test { Customer }
 import server/request_search
 import server/scenarios { Reply, TestClient }
+import server/two_worlds
 import ./scenes {
   School, hire, ids_in, log_in, message_form, section_form, wait_until, with_school, with_server,
 }
@@ -113,6 +114,50 @@ test "a bundle that races a start is collected before it, or is empty" with scen
     expect (once_started, ids_in(bundle).size) is ("collected", 1) | ("waiting", 0)
     expect school.status(id) == once_started
   })
+}
+
+// two_worlds finds no arguments for these by itself.
+fn try_office_routes(outsider: TestClient, message: Str) {
+  _ = outsider.post("/messages/{message}/interruption", "")
+  _ = outsider.delete("/rooms/gym/sections/math")
+}
+
+test "a proctor can't tell that a message was sent to another room" with scenarios {
+  set_time_limit(5m)
+  two_worlds.run(with_server, worlds => {
+    school = scenes.open_school()
+    school.plan("gym/math", "09:00", 60, ["ann"])
+    school.plan("lab/physics", "09:00", 60, ["cy"])
+    _ = school.send("Lunch", "12:00", `"rooms":["gym"]`)
+    form = message_form("Call home", "12:00", `"rooms":["lab"],"pupils":["cy"],"is_emergency":true`)
+    sent = worlds.secretly(
+      owner: school.office,
+      outsiders: [school.gym, scenarios.anonymous()],
+      () => school.office.post("/messages", form),
+    )
+    try_office_routes(school.gym, sent.text_at("id"))
+    try_office_routes(scenarios.anonymous(), sent.text_at("id"))
+  })
+}
+
+test "a room that's testing can't tell that a routine message is waiting for it" with scenarios {
+  set_time_limit(5m)
+  two_worlds.run(
+    with_server,
+    worlds => {
+      school = scenes.open_school()
+      school.plan("gym/math", "09:00", 60, ["ann"])
+      school.start("gym/math")
+      form = message_form("Call home", "12:00", `"rooms":["gym"],"pupils":["ann"]`)
+      sent = worlds.secretly(
+        owner: school.office,
+        outsiders: [school.gym],
+        () => school.office.post("/messages", form),
+      )
+      try_office_routes(school.gym, sent.text_at("id"))
+    },
+    except: ["POST /rooms/:room/sections/:section/finish"],  // That's meant to let it in.
+  )
 }
 
 // Here a customer is one room and its proctor. This takes a message through each of its states.
