@@ -1,0 +1,178 @@
+// Runs generated mornings through the whole server, beside a plain account of what people saw.
+import json
+import server/scenarios
+import ./sample { PupilId, RoomId }
+import ./scenes { School, hire, ids_in, wait_until, with_school }
+
+type Target = room(RoomId) | pupil(PupilId)
+
+type Action =
+  | start(RoomId, PupilId)
+  | finish(RoomId)
+  | send(Target, is_emergency: Bool)
+  | collect(RoomId)
+  | settle(RoomId, is_handed_over: Bool)
+  | interrupt
+  | wait
+  | add_sender_again
+  | crash
+
+type Actions = List<Action> where it.size <= 24
+
+// A message with one recipient. Its times are minutes after 09:00.
+type Sent {
+  message: Text,
+  delivery: Text,
+  to: Target,
+  deadline: Int,
+  is_emergency: Bool,
+  is_authorized: Bool = false,
+  holder: RoomId? = none,
+  handed_over_at: Int? = none,
+}
+
+// `testing` has each busy room's section and its one pupil.
+type Morning {
+  school: School,
+  now: Int = 0,
+  sections: Int = 0,
+  testing: Map<RoomId, (Text, PupilId)> = Map(),
+  sent: List<Sent> = [],
+}
+
+fn clock(minutes: Int) -> Text {
+  "{(9 + minutes / 60).zero_pad(2)}:{(minutes % 60).zero_pad(2)}"
+}
+
+// Only between sections does this take the server's word for where a pupil is.
+fn Morning.is_in(self, target: Target, room: RoomId) -> Bool {
+  match target {
+    :room(id) => id == room
+    :pupil(pupil) => {
+      for busy, (_, seated) in @testing {
+        if seated == pupil { return busy == room }
+      }
+
+      @school.office.get("/pupils/{pupil.name}").body
+        .contains("\"room\":\"{room.name}\",\"is_testing\"")
+    }
+  }
+}
+
+fn Morning.start(edit self, room: RoomId, pupil: PupilId) {
+  if @testing.has(room) or @testing.any((_, it) => it.1 == pupil) { return }
+  @sections += 1
+  path = "{room.name}/s{@sections}"
+  @school.plan(path, clock(@now), 60, [pupil.name])
+  @school.start(path)
+  @testing[room] = (path, pupil)
+}
+
+fn Morning.send(edit self, to: Target, is_emergency: Bool) {
+  names = match to {
+    :room(id) => "\"rooms\":[\"{id.name}\"]"
+    :pupil(id) => "\"pupils\":[\"{id.name}\"]"
+  }
+
+  deadline = @now + 15
+  message = @school.send("Hello", clock(deadline), "{names},\"is_emergency\":{is_emergency}")
+  delivery = @school.office.get("/messages/{message}").text_at("deliveries.0.id")
+  @sent.push(Sent { message, delivery, to, deadline, is_emergency })
+}
+
+fn Morning.collect(edit self, room: RoomId) {
+  due = @sent.filter(it => {
+    may_interrupt = it.is_emergency or it.is_authorized and @now < it.deadline
+    it.handed_over_at is none
+      and (it.holder else room) == room
+      and (may_interrupt or not @testing.has(room))
+      and @is_in(it.to, room)
+  })
+
+  ids = due.map(it => copy it.delivery)
+  expect @school.proctor(room.name).get("/rooms/{room.name}/bundle").int_at("ready") == ids.size
+  expect ids_in(@school.collect(room.name)).sorted() == ids.sorted()
+  for edit it in @sent {
+    if ids.has(it.delivery) { it.holder = room }
+  }
+}
+
+fn Morning.settle(edit self, room: RoomId, is_handed_over: Bool) {
+  for edit it in @sent {
+    reply = @school.settle(room.name, if is_handed_over { "handed_over" } else { "returned" }, [
+      it.delivery,
+    ])
+    expect reply.status() == if it.holder == room { 204 } else { 409 }
+    if it.holder != room { continue }
+    it.holder = none
+    if is_handed_over { it.handed_over_at = @now }
+  }
+}
+
+// The sender asks about every message, and the principal authorizes all that they're asked.
+fn Morning.interrupt(edit self) {
+  for edit it in @sent {
+    status = @school.office.post("/messages/{it.message}/interruption", "").status()
+    expect status is 200 | 409
+    if status == 409 { continue }
+
+    deliveries: List<Text> = [it.delivery]
+    form = json.object().put("decision", "authorize").put("deliveries", deliveries).finish()
+    expect @school.principal.post("/interruptions/{it.message}", form).status() == 200
+    it.is_authorized = true
+  }
+}
+
+fn Morning.wait(edit self, minutes: Int) {
+  @now += minutes
+  wait_until(clock(@now))
+
+  page = @school.office.get("/notices?limit=200")
+  var told = List<Text>()
+  for n in 0..page.int_at("items.size") {
+    if page.text_at("items.{n}.kind") == "missed" { told.push(page.text_at("items.{n}.message")) }
+  }
+
+  missed = @sent.filter(it => it.deadline <= (it.handed_over_at else @now))
+  expect told.sorted() == missed.map(it => copy it.message).sorted()
+}
+
+fn Morning.act(edit self, action: Action) {
+  match action {
+    :start(room, pupil) => @start(room, pupil)
+    :finish(room) => if @testing.swap_remove(room) is some((path, _)) { @school.finish(path) }
+    :send(to, is_emergency) => @send(to, is_emergency)
+    :collect(room) => @collect(room)
+    :settle(room, is_handed_over) => @settle(room, is_handed_over)
+    :interrupt => @interrupt()
+    :wait => @wait(8)
+    :add_sender_again => {
+      expect @school.principal.delete("/staff/olive").status() == 204
+      @school.office = hire(@school.principal, "olive", "office")
+    }
+    :crash => {
+      scenarios.power_loss()
+      scenarios.start([])
+    }
+  }
+}
+
+test "on any morning, each room gets just what's due, and each miss is reported once" (
+  actions: Actions,
+) with scenarios {
+  set_time_limit(5m)
+  with_school(school => {
+    // It begins with a message that the lab holds for Ann, which few generated mornings would
+    // reach.
+    var morning = Morning { school }
+    opening: List<Action> = [
+      :start(:lab, :ann),
+      :send(:pupil(:ann), false),
+      :finish(:lab),
+      :collect(:lab),
+    ]
+    for action in opening + actions { morning.act(action) }
+    for room in RoomId.all { morning.collect(room) }
+    morning.wait(15)
+  })
+}
