@@ -198,8 +198,9 @@ fn set_up_room(name: Str) -> Customer {
   decision = json.object().put("decision", "authorize").put("deliveries", both).finish()
   expect principal.post("/interruptions/{id}", decision).status() == 200
 
-  for (client, outcome) in [(spare, "returned"), (proctor, "handed_over")] {
-    collected = ids_in(client.post("{room}/bundle", ""))
+  expect spare.post("{room}/bundle", "").status() == 200
+  for outcome in ["returned", "handed_over"] {
+    collected = ids_in(proctor.post("{room}/bundle", ""))
     expect proctor.post("{room}/handovers", json.object().put(outcome, collected).finish()).status()
       == 204
   }
