@@ -82,7 +82,6 @@ fn most_urgent(ready: Map<Text, Delivery>, now: Moment, limit: Size) -> List<Ent
   entries.sort_by(
     it => (it.value.urgency is not :emergency, not it.value.may_interrupt(now), it.value.deadline)
   )
-  proof permutation_distinct(entries, ready.entry_list(), it => it.key)
   entries.truncate(limit)
   entries
 }

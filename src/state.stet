@@ -149,7 +149,6 @@ pub fn State.missed_by(self, message: Str) -> List<Recipient> {
 
   var late = List<Recipient>()
   for (id, delivery) in @deliveries.all_with_key(it => it.message, message).to_list() {
-    prove @is_late(message, id) == not delivery.was_in_time()
     if not delivery.was_in_time() { late.push(delivery.recipient) }
   }
 

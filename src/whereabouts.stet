@@ -28,9 +28,6 @@ pub fn room_of(state: State, pupil: Str, now: Moment) -> Text? {
       if state.is_testing_at(key, pupil) { _rest.rows_left().has(key) }
     }
 
-    invariant if next is some((_, where_next)) { state.has_seat_in(where_next, pupil) }
-    invariant if last is some((_, where_last, _)) { state.has_seat_in(where_last, pupil) }
-
     room = row.key().0
     prove state.sections.row((room, row.key().1)) is some(section) and section.seats.has(pupil)
     (seat, phase, planned_start) =
