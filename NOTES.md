@@ -15,6 +15,8 @@
 - **Is a notice enough to tell a sender?** We say yes, and send no mail. If a sender is dismissed,
   nobody reads their notices until they're added again, though the office can still see how each
   message stands.
+- **What if a principal forgets their password?** No principal can dismiss another, so they can't be
+  added again. They need a new name, and nobody reads the old one's notices.
 
 ## Rules that must always hold
 1. Nothing reaches a room while anyone there is still testing, except an emergency or an
@@ -42,7 +44,8 @@
 - A change to a pupil's extra time applies at once, even in a section that's under way.
 - A message for a group goes to those who are in it when it's sent. Its deadline has to be in the
   future, and a handover counts from when it's recorded.
-- A warning comes within about 10 seconds, and again if the delivery recovers and then slips.
+- A warning comes within about 10 seconds, or 30 if over 20,000 deliveries slip at once, and again
+  if the delivery recovers and then slips.
 - An interruption covers just the deliveries that the principal names, and lapses at the deadline.
   An emergency never lapses. After a refusal, the sender may ask again.
 - A bundle lists emergencies first, then interruptions, then the rest by deadline. What was
