@@ -162,3 +162,24 @@ test "a full bundle keeps emergencies, then interruptions, then the nearest dead
   expect most_urgent(ready, minute(10), 4).map(it => it.key)
     == ["emergency", "authorized", "lapsed", "sooner"]
 }
+
+test "a room that has started another section isn't interrupted for a pupil from the last one"
+    with scenarios {
+  with_school(school => {
+    is_marked_absent = each(true, false)
+    school.plan("gym/math", "09:00", 60, ["ann"])
+    school.plan("gym/art", "10:05", 60, if is_marked_absent { ["ann", "cy"] } else { ["cy"] })
+    school.start("gym/math")
+    wait_until("10:00")
+    school.finish("gym/math")
+    wait_until("10:05")
+    form = if is_marked_absent { `{"absent":["ann"]}` } else { `{}` }
+    expect school.record("gym/art", "start", form).status() == 204
+
+    _ = school.send("Come now", "10:30", `"pupils":["ann"],"is_emergency":true`)
+    expect school.gym.get("/rooms/gym/bundle").int_at("interruptions") == 0
+    expect school.deliver("gym") == []
+    scenarios.wait(12s)
+    expect school.notices("at_risk") == [`Come now [{"pupil":"ann"}]`]
+  })
+}
