@@ -12,6 +12,17 @@ const gathering = 5m
 // With nowhere else to be, they stay this long after its last pupil has finished.
 const lingering = 15m
 
+// Whether the pupil is sitting that section, has finished it while others haven't, or is due for
+// it.
+spec fn is_there_for(state: State, key: SectionKey, pupil: Str, now: Moment) -> Bool {
+  state.sections.row(key) is some(section) and match section.seats.get(pupil) {
+    some(:testing) => true
+    some(:finished(_)) => section.phase is not :finished(_)
+    some(:expected) => now >= section.plan.start - 5m
+    some(:absent) | none => false
+  }
+}
+
 // Returns the room that the pupil is in now, if any. This needs no projection, so it's cheap.
 pub fn room_of(state: State, pupil: Str, now: Moment) -> Text? {
   // However late they are for their next section, a pupil who is testing is where they're testing.
@@ -21,6 +32,11 @@ pub fn room_of(state: State, pupil: Str, now: Moment) -> Text? {
 
   // Nobody is taken to be in a room where they have no seat.
   claim if result is some(room) { state.has_seat_in(room, pupil) }
+
+  // No test is interrupted for someone who is absent, or whose section there is over.
+  claim if result is some(room) and state.has_anyone_testing(room) {
+    any id: Text { is_there_for(state, (room, id), pupil, now) }
+  }
 
   var next: (Moment, Text)? = none, last: (Moment, Text, Phase)? = none
   for row in state.sections.all_with_key(it => it.pupil, pupil) {
