@@ -31,7 +31,8 @@
 ## Other rules
 - A pupil is in their next section's room from 5 minutes before its planned start, unless they're
   still testing. Before that they stay where they last tested, until 15 minutes after that section
-  ends. Otherwise they're in no room, and even an emergency waits for them.
+  ends or the room starts another. Otherwise they're in no room, and even an emergency waits for
+  them.
 - A section is projected to start at its planned time, or once its room and all its pupils have
   finished what comes before and had that section's `break_minutes`, which is 0 unless it's given.
 - A section that's never started holds up its room and its pupils until the office removes it.

@@ -23,10 +23,12 @@ pub type Projection {
 }
 
 // A room as of the sections that have been placed so far. `gaps` ends before `quiet_from`, and
-// `ready_at` is the soonest that it can start another section.
+// `ready_at` is the soonest that it can start another section. `sittings` has each section's time,
+// in which one that has already started is given as starting now.
 type RoomTrack {
   is_testing: Bool = false,
   gaps: List<Span> = [],
+  sittings: List<Span> = [],
   quiet_from: Moment,
   ready_at: Moment,
 }
@@ -129,7 +131,7 @@ fn Projection.place_started(edit self, key: SectionKey, section: Section) {
     pupil.itinerary.latest = Visit { room: key.0, planned_start: section.plan.start, done, end }
   }
 
-  @end_section(key, section, end)
+  @book_room(key, section, @now, end)
 }
 
 // A section starts when it's planned to, or once its room and all its pupils have had their break.
@@ -161,11 +163,14 @@ fn Projection.place_planned(edit self, key: SectionKey, section: Section) {
   }
 
   @starts[key] = start
-  @end_section(key, section, end)
+
+  // One that's overdue is still to come, so the pupils from before it haven't left yet.
+  @book_room(key, section, max(start, @now + 1ms), end)
 }
 
-fn Projection.end_section(edit self, key: SectionKey, section: Section, end: Moment) {
+fn Projection.book_room(edit self, key: SectionKey, section: Section, start: Moment, end: Moment) {
   edit room = @room(key.0)
+  room.sittings.push(Span { from: start, until: end })
   if section.phase.is_under_way() { room.is_testing = true }
   room.quiet_from = max(room.quiet_from, end)
   room.ready_at = max(room.ready_at, end + section.plan.rest())
@@ -178,6 +183,12 @@ pub fn Projection.is_testing_in(self, room: Str) -> Bool { @room(room).is_testin
 pub fn Projection.breaks(self, room: Str) -> List<Span> {
   track = @room(room)
   track.gaps + [Span { from: track.quiet_from, until: end_of_time }]
+}
+
+// Returns when the room starts a section after the one that ends at `end`, or now if it already
+// has.
+pub fn Projection.next_start(self, room: Str, end: Moment) -> Moment {
+  @room(room).sittings.first_where(it => it.until > end)?.from else end_of_time
 }
 
 // Returns when the section's last pupil finishes, or finished.

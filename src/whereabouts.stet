@@ -2,14 +2,15 @@
 // sections a pupil is taken to follow the timetable.
 import json { Json }
 import ./delivery { Recipient }
-import ./projection { Projection }
+import ./projection { Projection, Visit }
 import ./section { Phase }
 import ./state { SectionKey, State }
 
 // Pupils come to a room this long before their section's planned start, even if the room is late.
 const gathering = 5m
 
-// With nowhere else to be, they stay this long after its last pupil has finished.
+// With nowhere else to be, they stay this long after its last pupil has finished, unless the room
+// starts another section.
 const lingering = 15m
 
 // Whether the pupil is sitting that section, has finished it while others haven't, or is due for
@@ -62,7 +63,18 @@ pub fn room_of(state: State, pupil: Str, now: Moment) -> Text? {
 
   if next is some((start, room)) and now >= start - gathering { return room }
   (_, room, phase) = try last
-  if phase is :finished(at) and now - at >= lingering { none } else { room }
+  :finished(end) = phase else return room
+  if now - end >= lingering or has_moved_on(state, room, end) { none } else { room }
+}
+
+// Whether the room has started another section since the one that finished at `end`.
+fn has_moved_on(state: State, room: Str, end: Moment) -> Bool {
+  if state.is_testing_in(room) { return true }
+  for row in state.sections.all().under(room) {
+    if row.read(section => section.phase is :finished(at) and at > end) { return true }
+  }
+
+  false
 }
 
 pub spec fn is_in(state: State, recipient: Recipient, room: Str, now: Moment) -> Bool {
@@ -79,19 +91,24 @@ pub fn stays(week: Projection, pupil: Str) -> List<Stay> {
   itinerary = week.itinerary(pupil)
   var found = List<Stay>(), free_at = week.now
   if itinerary.latest is some(visit) {
-    found.push(Stay { room: visit.room, from: week.now, until: visit.end + lingering })
+    found.push(Stay { room: visit.room, from: week.now, until: gone_by(week, visit) })
     free_at = max(free_at, visit.done)
   }
 
   for visit in itinerary.upcoming {
     from = max(visit.planned_start - gathering, free_at)
     if edit found.last() is some(previous) { previous.until = min(previous.until, from) }
-    found.push(Stay { room: visit.room, from, until: visit.end + lingering })
+    found.push(Stay { room: visit.room, from, until: gone_by(week, visit) })
     free_at = visit.done
   }
 
   found.retain(stay => stay.from < stay.until)
   joined(found)
+}
+
+// Returns when a pupil with nowhere else to be leaves the room of that section.
+fn gone_by(week: Projection, visit: Visit) -> Moment {
+  min(visit.end + lingering, week.next_start(visit.room, visit.end))
 }
 
 // Makes one stay of those that follow on in the same room, so that a break isn't cut in two.

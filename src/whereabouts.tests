@@ -1,6 +1,7 @@
 import ./sample { Event, Plans, PupilId, minute, plan, record }
 
 const math: SectionKey = ("gym", "math")
+const art: SectionKey = ("gym", "art")
 const physics: SectionKey = ("lab", "physics")
 
 fn stay(room: Str, from: Int, until: Int) -> Stay {
@@ -35,6 +36,24 @@ test "an absent pupil isn't in the room" {
   plan(edit state, math, 0, 60, ["ann", "bo"])
   record(edit state, math, section => section.start(["bo"], minute(0)))
   expect room_of(state, "bo", minute(1)) is none
+}
+
+test "a pupil leaves when their room starts another section, and doesn't come back after it" {
+  var state = sample.school()
+  plan(edit state, math, 0, 60, ["ann"])
+  plan(edit state, art, 65, 5, ["cy"])
+  expect stays(projection.project(state, minute(0)), "ann") == [stay("gym", 0, 65)]
+
+  record(edit state, math, section => section.start([], minute(0)))
+  record(edit state, math, section => section.finish(["ann"], minute(60)))
+  expect room_of(state, "ann", minute(67)) == "gym"  // Art is late.
+  expect stays(projection.project(state, minute(67)), "ann").map(it => it.from) == [minute(67)]
+
+  record(edit state, art, section => section.start([], minute(67)))
+  expect room_of(state, "ann", minute(67)) is none
+  record(edit state, art, section => section.finish(["cy"], minute(72)))
+  expect room_of(state, "ann", minute(72)) is none
+  expect stays(projection.project(state, minute(72)), "ann") == []
 }
 
 test "a pupil's stays begin where they are now, and never overlap" (
