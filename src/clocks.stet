@@ -82,6 +82,11 @@ type Who = standard_time | everyone | pupils(List<Text>)
 data FinishForm is Json { who: Who }
 
 fn finishers(state: State, section: Section, who: Who) -> List<Text> {
+  // Calling time on the class ends nobody's extra time.
+  claim if who is :standard_time {
+    every pupil in result { state.pupils.row(pupil)?.extra_percent == 0 }
+  }
+
   testing = section.seats.keys().filter(pupil => section.is_testing(pupil))
   match who {
     :standard_time => testing.filter(pupil => state.pupil(pupil).extra_percent == 0)

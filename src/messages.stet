@@ -204,6 +204,12 @@ fn add_deliveries(
     }
   }
 
+  // Nobody else gets one.
+  claim every id: Text {
+    state.deliveries.row(id) == (old state).deliveries.row(id)
+      or state.deliveries.row(id) is some(it) and everyone.has(it.recipient)
+  }
+
   urgency: Urgency = if form.is_emergency { :emergency } else { :routine }
   for recipient in everyone {
     state.deliveries.insert(tx.new_id(), Delivery {

@@ -47,6 +47,13 @@ pub fn Section.new(plan: Plan, pupils: [Text]) -> Section {
 pub fn Section.is_testing(self, pupil: Str) -> Bool { @seats.get(pupil) is some(:testing) }
 
 pub fn Section.start(edit self, absent: [Text], now: Moment) {
+  // Nobody with a seat is left out of the test unless they're listed as absent.
+  claim if succeeds {
+    every pupil: Text {
+      @is_testing(pupil) == ((old @seats).has(pupil) and not absent.has(pupil))
+    }
+  }
+
   if @phase is not :planned { fail Refusal.already_started }
   if not absent.all(pupil => @seats.has(pupil)) { fail Refusal.not_seated }
 
