@@ -1,22 +1,42 @@
 # Notes
 
 ## Open questions
+- **When has a section that nobody started been given up?** We say never, until the office removes
+  it, and nothing reminds them to. Its pupils are taken to be waiting in its room whenever they
+  aren't testing, even days later. Their messages go there, emergencies too, and look as if they'll
+  be in time. We could drop it for a pupil who has sat a later section, but that's wrong if the two
+  were only swapped.
+- **How does a proctor record a pupil who comes late, or undo a finish?** They can't. A pupil who
+  was listed as absent, as when extra time kept them elsewhere, isn't known to be testing if they
+  then sit the section, so routine messages reach the room once the others finish. The office can
+  plan a section for them, but it can't start until the room's other one ends.
+- **Where does a pupil wait if their next room is still testing another class?** We say at that
+  room. An emergency for them interrupts that class, and a routine message waits for its break, even
+  if the room they came from is quiet. The alternative is to keep them in the room they came from.
+- **Can a principal be removed?** We say no, since no principal can dismiss another. One who leaves
+  the school keeps every right. One who forgets their password needs a new name, and nobody reads
+  the old one's notices.
 - **Is a pause a break?** We say no. The papers are still open, so a paused room is still testing.
 - **Is a message still wanted after its deadline?** We say yes. Its sender is told, and it goes out
   marked as late unless they withdraw it.
 - **Who may declare an emergency?** Anyone in the office, without the principal. It's recorded under
   their name.
+- **Should an emergency that can't go out at once be reported at once?** We say no. If its pupil is
+  in no room, it waits, and its sender is warned only if the deadline is at risk. It never lapses,
+  so it can interrupt a test long after its deadline unless it's withdrawn.
+- **Is a withdrawn message finished with if a room has collected it?** We say not until the room
+  settles it, since it may have been read out. Until then an emergency or an authorized interruption
+  still alerts the room, marked `is_withdrawn`, and its sender can still get `at_risk` and `missed`.
 - **What if a proctor collects a pupil's message and never says what became of it?** It stays with
   that room until the proctor or the office settles it, since offering it in the next room could
   hand it over twice. That goes for an emergency or an authorized interruption too. Once the pupil
   has left, the room is only asked to settle it. Its sender is warned if the deadline is at risk.
 - **Where is a pupil between sections?** Proctors record only starts, pauses and finishes, so we go
-  by the timetable, as below. A proctor who can't find the pupil returns the message.
+  by the timetable, as below. A proctor who can't find the pupil returns the message, and is
+  offered it again for as long as the pupil is taken to be there.
 - **Is a notice enough to tell a sender?** We say yes, and send no mail. If a sender is dismissed,
-  nobody reads their notices until they're added again, though the office can still see how each
-  message stands.
-- **What if a principal forgets their password?** No principal can dismiss another, so they can't be
-  added again. They need a new name, and nobody reads the old one's notices.
+  nobody reads their notices or can ask to interrupt for them until they're added to the office
+  again, though the office can still see how each message stands. As a proctor, they can do neither.
 
 ## Rules that must always hold
 1. Nothing reaches a room while anyone there is still testing, except an emergency or an
@@ -35,7 +55,7 @@
   them.
 - A section is projected to start at its planned time, or once its room and all its pupils have
   finished what comes before and had that section's `break_minutes`, which is 0 unless it's given.
-- A section that's never started holds up its room and its pupils until the office removes it.
+- A section that's overdue and hasn't started holds up its room's later sections and its pupils'.
 - A paused section is expected to resume at once. One that overruns is expected to overrun by as
   much again, up to 15 minutes.
 - A forecast counts on a coming break only if the recipient has 2 minutes of it. A room that's quiet
@@ -48,11 +68,10 @@
 - A warning comes within about 10 seconds, or 30 if over 20,000 deliveries slip at once, and again
   if the delivery recovers and then slips.
 - An interruption covers just the deliveries that the principal names, and lapses at the deadline.
-  An emergency never lapses. After a refusal, the sender may ask again.
+  After a refusal, the sender may ask again.
 - A bundle lists emergencies first, then interruptions, then the rest by deadline. What was
   collected and not settled comes again, marked `is_repeat`. If its pupil has left, it's listed in
   `to_settle` instead, with no text, and during testing only if it may interrupt.
-- Withdrawing doesn't recall what a room has collected. Its bundle marks that `is_withdrawn`.
 - Ids are 1 to 40 lower-case letters, digits, `-` or `_`. Rooms, pupils and messages are never
   removed.
 - Someone who forgets their password is dismissed and added again. A name always means the same
