@@ -69,6 +69,12 @@ pub fn School.plan(
   expect @office.put("/rooms/{path.replace("/", "/sections/")}", form).status() == 204
 }
 
+// Plans an hour's section for 09:00 on the day before the scene's.
+pub fn School.plan_yesterday(self, path: Str, pupils: List<Text>) {
+  form = section_form("09:00", 60, pupils).replace("2027-03-01", "2027-02-28")
+  expect @office.put("/rooms/{path.replace("/", "/sections/")}", form).status() == 204
+}
+
 // Has the room's own proctor record an event, such as "pause".
 pub fn School.record(self, path: Str, event: Str, body: Str = `{}`) -> Reply {
   @proctor(path.cut('/').0).post("/rooms/{path.replace("/", "/sections/")}/{event}", body)
@@ -95,6 +101,20 @@ pub fn School.send(self, text: Str, deadline: Str, to: Str) -> Text {
 // Returns how the message's first delivery stands.
 pub fn School.status(self, message: Str) -> Text {
   @office.get("/messages/{message}").text_at("deliveries.0.status")
+}
+
+// Returns the minute, such as "09:30", at which the message's first delivery is expected, and whether
+// it's at risk.
+pub fn School.outlook(self, message: Str) -> (Text?, Bool) {
+  reply = @office.get("/messages/{message}")
+  is_at_risk = reply.json_at("deliveries.0.is_at_risk") == "true"
+  if not reply.contains("expected_at") { return (none, is_at_risk) }
+  (reply.text_at("deliveries.0.expected_at")[11..16], is_at_risk)
+}
+
+// Returns the room that the office is told the pupil is in.
+pub fn School.room_of(self, pupil: Str) -> Text? {
+  json.parse(@office.get("/pupils/{pupil}").body).at("room").opt_text()
 }
 
 // Lets time pass until a few seconds after that minute of the scene's day.

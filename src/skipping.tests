@@ -1,0 +1,60 @@
+// What becomes of a section that nobody started, once one that was planned for later has been.
+import server/scenarios
+import ./scenes { School, at, wait_until, with_school }
+
+test "a pupil who has sat a later section isn't waiting at one that never ran" with scenarios {
+  with_school(school => {
+    school.plan_yesterday("lab/physics", ["ann", "cy"])
+    school.plan("gym/math", "09:00", 60, ["ann", "bo"])
+    school.start("gym/math")
+    wait_until("10:00")
+    school.finish("gym/math", "standard_time")
+    id = school.send("Call home", "10:20", `"pupils":["ann"]`)
+
+    expect school.room_of("ann") == "gym"
+    expect school.deliver("lab") == []
+    expect school.outlook(id) == (some("10:30"), true)
+    expect school.office.post("/messages/{id}/interruption", "").status() == 200
+    expect school.room_of("cy") == "lab"
+    expect school.lab.get("/rooms/lab").text_at("sections.0.status") == "planned"
+  })
+}
+
+// Yesterday's section for Cy never ran in the gym, and Ann has just started 20 minutes there.
+fn skip_art(school: School) {
+  school.plan_yesterday("gym/art", ["cy"])
+  school.plan("gym/math", "09:00", 20, ["ann"])
+  school.start("gym/math")
+}
+
+test "a section that its room has passed over holds up nothing, and can still be started"
+    with scenarios {
+  with_school(school => {
+    skip_art(school)
+    expect school.outlook(school.send("Lunch", "09:30", `"rooms":["gym"]`))
+      == (some("09:20"), false)
+    art = school.gym.get("/rooms/gym").json_at("sections.0")
+    expect art.contains(`"status":"skipped"`)
+    expect not art.contains(`"projected_start"`) and not art.contains(`"end"`)
+    expect school.room_of("cy") is none
+
+    school.finish("gym/math")
+    school.start("gym/art")
+    expect school.room_of("cy") == "gym"
+    expect school.office.get("/pupils/cy").json_at("is_testing") == "true"
+  })
+}
+
+test "a skipped section can be planned again or removed" with scenarios {
+  with_school(school => {
+    skip_art(school)
+    expect school.office.delete("/rooms/gym/sections/art").status() == 204
+
+    school.plan_yesterday("gym/art", ["cy"])
+    expect school.room_of("cy") is none
+    school.plan("gym/art", "09:30", 60, ["cy"])
+    expect school.gym.get("/rooms/gym").text_at("sections.1.projected_start") == at("09:30")
+    wait_until("09:25")
+    expect school.room_of("cy") == "gym"
+  })
+}
