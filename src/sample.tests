@@ -117,3 +117,17 @@ fn try_start(edit state: State, key: SectionKey, absent: List<Text>, now: Moment
     section.seats.any((pupil, seat) => seat is :testing and state.is_pupil_testing(pupil))
   if not state.is_testing_in(key.0) and not is_anyone_busy { state.sections.put(key, section) }
 }
+
+// Returns the pupils who are still due at a section: none once its room has started one that was
+// planned for later, and otherwise those who haven't.
+pub fn still_due(state: State, key: SectionKey) -> List<Text> {
+  section = state.sections.get(key) else panic("it was planned")
+  later = state.sections.all()
+    .to_list()
+    .filter(((_, it)) => it.phase is not :planned and it.plan.start > section.plan.start)
+  if later.any((((room, _), _)) => room == key.0) { return [] }
+  section.seats.keys().filter(pupil => {
+    section.seats.get(pupil) is some(:expected)
+      and later.all(((_, it)) => it.seats.get(pupil) is none | some(:absent))
+  })
+}

@@ -1,6 +1,9 @@
-// What becomes of a section that nobody started, once one that was planned for later has been.
 import server/scenarios
+import ./projection { project }
+import ./sample { Event, Plans, PupilId, RoomId }
 import ./scenes { School, at, wait_until, with_school }
+import ./section { Section }
+import ./whereabouts { room_of, stays }
 
 test "a pupil who has sat a later section isn't waiting at one that never ran" with scenarios {
   with_school(school => {
@@ -57,4 +60,30 @@ test "a skipped section can be planned again or removed" with scenarios {
     wait_until("09:25")
     expect school.room_of("cy") == "gym"
   })
+}
+
+fn expect_same_week(one: State, other: State, now: Moment) {
+  (a, b) = (project(one, now), project(other, now))
+  expect a.starts == b.starts
+  for room in RoomId.all { expect a.breaks(room.name) == b.breaks(room.name) }
+  for pupil in PupilId.all {
+    expect room_of(one, pupil.name, now) == room_of(other, pupil.name, now)
+    expect stays(a, pupil.name) == stays(b, pupil.name)
+  }
+}
+
+test "the week goes as if a pupil had no seat where they're no longer due" (
+  plans: Plans,
+  events: List<Event>,
+) {
+  (state, now) = sample.morning(plans, events)
+  var tidied = copy state
+  for (key, section) in state.sections.all().to_list() {
+    if section.phase is not :planned { continue }
+    due = sample.still_due(state, key)
+    tidied.sections.remove(key)
+    if not due.is_empty() { tidied.sections.put(key, Section(section.plan, due)) }
+  }
+
+  expect_same_week(state, tidied, now)
 }

@@ -4,6 +4,7 @@ import json { Json }
 import ./delivery { Recipient }
 import ./projection { Projection, Visit }
 import ./section { Phase }
+import ./skipping { is_due_at }
 import ./state { SectionKey, State }
 
 // Pupils come to a room this long before their section's planned start, even if the room is late.
@@ -13,15 +14,30 @@ const gathering = 5m
 // starts another section.
 const lingering = 15m
 
-// Whether the pupil is sitting that section, has finished it while others haven't, or is due for
+// Whether the pupil is due at that section, and it's time to gather for it.
+spec fn is_called_to(state: State, key: SectionKey, pupil: Str, now: Moment) -> Bool {
+  is_due_at(state, key, pupil)
+    and state.sections.row(key) is some(section)
+    and now >= section.plan.start - 5m
+}
+
+// Whether the pupil is sitting that section, has finished it while others haven't, or is called to
 // it.
 spec fn is_there_for(state: State, key: SectionKey, pupil: Str, now: Moment) -> Bool {
   state.sections.row(key) is some(section) and match section.seats.get(pupil) {
     some(:testing) => true
     some(:finished(_)) => section.phase is not :finished(_)
-    some(:expected) => now >= section.plan.start - 5m
+    some(:expected) => is_called_to(state, key, pupil, now)
     some(:absent) | none => false
   }
+}
+
+// Whether the pupil sat that section, and it ended less than 15 minutes ago.
+spec fn has_just_sat(state: State, key: SectionKey, pupil: Str, now: Moment) -> Bool {
+  state.sections.row(key) is some(section)
+    and section.seats.get(pupil) is some(:finished(_))
+    and section.phase is :finished(end)
+    and now - end < 15m
 }
 
 // Returns the room that the pupil is in now, if any. This needs no projection, so it's cheap.
@@ -38,6 +54,16 @@ pub fn room_of(state: State, pupil: Str, now: Moment) -> Text? {
   claim if result is some(room) and state.has_anyone_testing(room) {
     any id: Text { is_there_for(state, (room, id), pupil, now) }
   }
+
+  // Nobody waits for a section that they or its room have passed over.
+  claim if result is some(room) {
+    any id: Text {
+      is_there_for(state, (room, id), pupil, now) or has_just_sat(state, (room, id), pupil, now)
+    }
+  }
+
+  // Passing one over doesn't lose a pupil who is called to another.
+  claim if any key: SectionKey { is_called_to(state, key, pupil, now) } { result is not none }
 
   var next: (Moment, Text)? = none, last: (Moment, Text, Phase)? = none
   for row in state.sections.all_with_key(it => it.pupil, pupil) {
