@@ -1,11 +1,6 @@
 # Notes
 
 ## Open questions
-- **When has a section that nobody started been given up?** We say never, until the office removes
-  it, and nothing reminds them to. Its pupils are taken to be waiting in its room whenever they
-  aren't testing, even days later. Their messages go there, emergencies too, and look as if they'll
-  be in time. We could drop it for a pupil who has sat a later section, but that's wrong if the two
-  were only swapped.
 - **How does a proctor record a pupil who comes late, or undo a finish?** They can't. A pupil who
   was listed as absent, as when extra time kept them elsewhere, isn't known to be testing if they
   then sit the section, so routine messages reach the room once the others finish. The office can
@@ -47,15 +42,22 @@
 5. When a delay puts a deadline out of reach, the sender is warned without waiting for it to pass.
 6. A proctor sees and records things only for their own rooms.
 7. Whatever the service has acknowledged survives a crash.
+8. Nobody is taken to be waiting for a section once they, or its room, have started one planned for
+   later.
 
 ## Other rules
 - A pupil is in their next section's room from 5 minutes before its planned start, unless they're
   still testing. Before that they stay where they last tested, until 15 minutes after that section
   ends or the room starts another. Otherwise they're in no room, and even an emergency waits for
   them.
-- A section is projected to start at its planned time, or once its room and all its pupils have
-  finished what comes before and had that section's `break_minutes`, which is 0 unless it's given.
-- A section that's overdue and hasn't started holds up its room's later sections and its pupils'.
+- A section is projected to start at its planned time, or once its room and all who are due at it
+  have finished what comes before and had that section's `break_minutes`, which is 0 unless given.
+- A section that's overdue and isn't skipped holds up its room's later sections, and those of the
+  pupils who are due at it.
+- A pupil who was absent from a section hasn't started it, though its room has. Of two sections
+  planned for the same time, neither is the later.
+- A seat shows as `expected` until its section starts, even if its pupil is no longer due. A start
+  sets them testing too, unless they're listed as absent.
 - A paused section is expected to resume at once. One that overruns is expected to overrun by as
   much again, up to 15 minutes.
 - A forecast counts on a coming break only if the recipient has 2 minutes of it. A room that's quiet

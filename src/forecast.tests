@@ -80,24 +80,27 @@ fn Proctors.is_resting(self, section: section.Section, since: Moment) -> Bool {
   @now < since + 1m * section.plan.break_minutes
 }
 
-// Whether `other` keeps the section `next` from starting now.
+fn Proctors.due_at(self, key: state.SectionKey) -> List<Text> { sample.still_due(@state, key) }
+
+// Whether `other` keeps the section `next` from starting now, for the pupils who are due at it.
 fn Proctors.holds_up(
   self,
   other: (state.SectionKey, section.Section),
   next: (state.SectionKey, section.Section),
+  due: [Text],
 ) -> Bool {
   is_ahead =
     other.1.phase is :planned and (other.1.plan.start, other.0) < (next.1.plan.start, next.0)
   holds_room = other.0.0 == next.0.0 and match other.1.phase {
-    :planned => is_ahead
+    :planned => is_ahead and not @due_at(other.0).is_empty()
     :finished(at) => @is_resting(other.1, at)
     else => true
   }
 
   holds_room
     or other.1.seats.any(
-      (pupil, seat) => next.1.seats.has(pupil) and match seat {
-        :expected => is_ahead
+      (pupil, seat) => due.has(pupil) and match seat {
+        :expected => is_ahead and @due_at(other.0).has(pupil)
         :testing => true
         :finished(at) => @is_resting(other.1, at)
         :absent => false
@@ -120,10 +123,19 @@ fn Proctors.act(edit self) {
 
   for next in @state.sections.all().to_list() {
     if next.1.phase is not :planned or now < next.1.plan.start { continue }
-    if not @state.sections.all().to_list().any(other => @holds_up(other, next)) {
-      record(edit @state, next.0, it => it.start([], now))
+    due = @due_at(next.0)
+    if due.is_empty() { continue }
+    if not @state.sections.all().to_list().any(other => @holds_up(other, next, due)) {
+      absent = next.1.seats.keys().filter(pupil => not due.has(pupil))
+      record(edit @state, next.0, it => it.start(absent, now))
     }
   }
+}
+
+fn Proctors.is_done(self) -> Bool {
+  @state.sections.all()
+    .to_list()
+    .all(((key, it)) => not it.phase.is_under_way() and @due_at(key).is_empty())
 }
 
 // Returns the room in which the recipient could be given a routine message now.
@@ -149,7 +161,7 @@ fn Proctors.first_chance(edit self, recipient: Recipient) -> Moment? {
 
     @now += 30s
     if reachable is some((_, since)) and @now - since >= 2m { return since }
-    if room is none and @state.sections.all().values().all(it => it.phase is :finished(_)) { break }
+    if room is none and @is_done() { break }
   }
 
   none

@@ -13,7 +13,8 @@ pub const end_of_time = Moment.from_seconds(576_460_752_303)
 
 pub data Span { from: Moment, until: Moment }
 
-// `starts` has only the sections that haven't started.
+// `starts` has only the sections that haven't started, and neither it nor `ends` has one that's
+// skipped.
 pub type Projection {
   pub readonly now: Moment,
   pub readonly starts: Map<SectionKey, Moment> = Map(),
@@ -24,9 +25,11 @@ pub type Projection {
 
 // A room as of the sections that have been placed so far. `gaps` ends before `quiet_from`, and
 // `ready_at` is the soonest that it can start another section. `sittings` has each section's time,
-// in which one that has already started is given as starting now.
+// in which one that has already started is given as starting now. `started_through` is the latest
+// planned start of those, and nobody is due at a section that was planned for before it.
 type RoomTrack {
   is_testing: Bool = false,
+  started_through: Moment = Moment.epoch(),
   gaps: List<Span> = [],
   sittings: List<Span> = [],
   quiet_from: Moment,
@@ -39,8 +42,10 @@ pub data Visit { room: Text, planned_start: Moment, done: Moment, end: Moment }
 // `latest` is the section that the pupil is testing in, or else the last that they finished.
 pub data Itinerary { latest: Visit? = none, upcoming: List<Visit> = [] }
 
+// `started_through` is like a room's, for the sections that the pupil has started.
 type PupilTrack {
   extra_percent: ExtraPercent,
+  started_through: Moment = Moment.epoch(),
   ready_at: Moment,
   itinerary: Itinerary = Itinerary {},
 }
@@ -127,21 +132,31 @@ fn Projection.place_started(edit self, key: SectionKey, section: Section) {
   for (id, done) in finishes {
     edit pupil = @pupil(id)
     pupil.ready_at = max(pupil.ready_at, done + section.plan.rest())
+    pupil.started_through = max(pupil.started_through, section.plan.start)
     if pupil.itinerary.latest is some(other) and other.done > done { continue }
     pupil.itinerary.latest = Visit { room: key.0, planned_start: section.plan.start, done, end }
   }
 
+  edit room = @room(key.0)
+  room.started_through = max(room.started_through, section.plan.start)
   @book_room(key, section, @now, end)
 }
 
-// A section starts when it's planned to, or once its room and all its pupils have had their break.
+// A section starts when it's planned to, or once its room and all the pupils who are due at it have
+// had their break. With nobody due, it's skipped.
 fn Projection.place_planned(edit self, key: SectionKey, section: Section) {
-  var start = section.plan.start, most_extra: ExtraPercent = 0
+  if section.plan.start < @room(key.0).started_through { return }
+
+  var due = List<Str>(), start = section.plan.start, most_extra: ExtraPercent = 0
   for id, _ in section.seats {
     pupil = @pupil(id)
+    if section.plan.start < pupil.started_through { continue }
+    due.push(id)
     start = max(start, pupil.ready_at)
     most_extra = max(most_extra, pupil.extra_percent)
   }
+
+  if due.is_empty() { return }
 
   edit room = @room(key.0)
   start = max(start, room.ready_at)
@@ -150,7 +165,7 @@ fn Projection.place_planned(edit self, key: SectionKey, section: Section) {
   }
 
   end = start + allowance(section.plan.minutes, most_extra)
-  for id, _ in section.seats {
+  for id in due {
     edit pupil = @pupil(id)
     done = start + allowance(section.plan.minutes, pupil.extra_percent)
     pupil.ready_at = done + section.plan.rest()
@@ -191,9 +206,7 @@ pub fn Projection.next_start(self, room: Str, end: Moment) -> Moment {
   @room(room).sittings.first_where(it => it.until > end)?.from else end_of_time
 }
 
-// Returns when the section's last pupil finishes, or finished.
-pub fn Projection.end(self, key: SectionKey) -> Moment {
-  @ends.get(key) else panic("every section is projected")
-}
+// Returns when the section's last pupil finishes, or finished, or none if it's skipped.
+pub fn Projection.end(self, key: SectionKey) -> Moment? { @ends.get(key) }
 
 pub fn Projection.itinerary(self, pupil: Str) -> read Itinerary { @pupil(pupil).itinerary }

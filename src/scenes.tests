@@ -103,8 +103,8 @@ pub fn School.status(self, message: Str) -> Text {
   @office.get("/messages/{message}").text_at("deliveries.0.status")
 }
 
-// Returns the minute, such as "09:30", at which the message's first delivery is expected, and whether
-// it's at risk.
+// Returns the minute, such as "09:30", at which the message's first delivery is expected, and
+// whether it's at risk.
 pub fn School.outlook(self, message: Str) -> (Text?, Bool) {
   reply = @office.get("/messages/{message}")
   is_at_risk = reply.json_at("deliveries.0.is_at_risk") == "true"

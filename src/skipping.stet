@@ -14,3 +14,92 @@ pub spec fn is_due_at(state: State, key: SectionKey, pupil: Str) -> Bool {
       }
     }
 }
+
+// Whether the room has started a section that was planned for after `start`.
+fn has_passed_over(state: State, room: Str, start: Moment) -> Bool {
+  claim result == any id: Text {
+    state.sections.row((room, id)) is some(it)
+      and it.phase is not :planned
+      and it.plan.start > start
+  }
+
+  for row in state.sections.all_with_key(it => it.started_in, room) {
+    prove row.key() == (room, row.key().1)
+    if row.read(section => section.plan.start > start) { return true }
+  }
+
+  false
+}
+
+// Returns each section that expects the pupil, with its planned start, unless they've started one
+// that was planned for later.
+fn still_to_sit(state: State, pupil: Str) -> List<(Moment, SectionKey)> {
+  claim every (start, key) in result { expects(state, key, pupil, start) }
+  claim every (start, _) in result { not has_sat_later(state, pupil, start) }
+  claim every key: SectionKey {
+    if state.sections.row(key) is some(it) and is_due_at(state, key, pupil) {
+      result.has((it.plan.start, key))
+    }
+  }
+
+  var expected = List<(Moment, SectionKey)>(), started = List<Moment>()
+  for row in state.sections.all_with_key(it => it.pupil, pupil) {
+    invariant every key: SectionKey {
+      if state.sections.row(key) is some(it) and not _rest.rows_left().has(key) {
+        (if it.seats.get(pupil) is some(:expected) { expected.has((it.plan.start, key)) })
+          and if it.seats.get(pupil) is some(:testing | :finished(_)) { started.has(it.plan.start) }
+      }
+    }
+
+    invariant every start in started {
+      any key: SectionKey {
+        state.sections.row(key) is some(it)
+          and it.seats.get(pupil) is some(:testing | :finished(_))
+          and it.plan.start == start
+      }
+    }
+
+    (seat, start) = row.read(section => (section.seats.get(pupil), section.plan.start))
+    if seat is some(:expected) { expected.push((start, row.key())) }
+    if seat is some(:testing | :finished(_)) { started.push(start) }
+  }
+
+  latest = started.max() else return expected
+  expected.retain(((start, _)) => start >= latest)
+  expected
+}
+
+spec fn expects(state: State, key: SectionKey, pupil: Str, start: Moment) -> Bool {
+  state.sections.row(key) is some(it)
+    and it.seats.get(pupil) is some(:expected)
+    and it.plan.start == start
+}
+
+spec fn has_sat_later(state: State, pupil: Str, start: Moment) -> Bool {
+  any key: SectionKey {
+    state.sections.row(key) is some(it)
+      and it.seats.get(pupil) is some(:testing | :finished(_))
+      and it.plan.start > start
+  }
+}
+
+// Returns the first section at which the pupil is due, with its planned start.
+pub fn next_due(state: State, pupil: Str) -> (Moment, SectionKey)? {
+  claim if result is some((start, key)) {
+    is_due_at(state, key, pupil) and expects(state, key, pupil, start)
+  }
+
+  claim every key: SectionKey {
+    if state.sections.row(key) is some(it) and is_due_at(state, key, pupil) {
+      result is some((start, _)) and start <= it.plan.start
+    }
+  }
+
+  var sections = still_to_sit(state, pupil)
+  sections.sort_by(((start, _)) => start)
+  for (start, key) in sections {
+    if not has_passed_over(state, key.0, start) { return (start, key) }
+  }
+
+  none
+}

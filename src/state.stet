@@ -29,15 +29,22 @@ pub PupilIndexes is store.Indexes<Text, Pupil> {
 // A room's id, and the section's id within that room.
 pub type SectionKey = (Text, Text)
 
-pub data SectionIndexes { pupil: store.Index<Text> }
+// `started_in` is by room.
+pub data SectionIndexes { pupil: store.Index<Text>, started_in: store.Index<Text> }
 
 pub SectionIndexes is store.Indexes<SectionKey, Section> {
-  fn add_keys(edit self, _key: SectionKey, section: Section) {
+  fn add_keys(edit self, key: SectionKey, section: Section) {
     claim every pupil: Text {
       @pupil.has(pupil) == (section.seats.has(pupil) or (old @pupil).has(pupil))
     }
 
+    claim every room: Text {
+      @started_in.has(room)
+        == (room == key.0 and section.phase is not :planned or (old @started_in).has(room))
+    }
+
     for pupil, _ in section.seats { @pupil.add(pupil) }
+    if section.phase is not :planned { @started_in.add(key.0) }
   }
 }
 

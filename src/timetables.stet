@@ -32,6 +32,7 @@ table seat_word(seat: Seat) -> Str {
 data SeatView is Json { pupil: Text, name: Text, extra_percent: Int, status: Text }
 
 // A section has a `projected_start` until it starts. Once it has finished, `end` is when it did.
+// One that's skipped has neither.
 data SectionView is Json {
   id: Text,
   title: Text,
@@ -40,7 +41,7 @@ data SectionView is Json {
   minutes: Int,
   break_minutes: Int,
   projected_start: Moment?,
-  end: Moment,
+  end: Moment?,
   seats: List<SeatView>,
 }
 
@@ -59,15 +60,16 @@ fn section_view(state: State, week: Projection, key: SectionKey, section: Sectio
   })
 
   Plan { title, start, minutes, break_minutes } = section.plan
+  end = week.end(key)
   SectionView {
     id: key.1,
     title,
-    status: phase_word(section.phase),
+    status: if end is none { "skipped" } else { phase_word(section.phase) },
     planned_start: start,
     minutes,
     break_minutes,
     projected_start: week.starts.get(key),
-    end: week.end(key),
+    end,
     seats,
   }
 }

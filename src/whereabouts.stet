@@ -4,7 +4,7 @@ import json { Json }
 import ./delivery { Recipient }
 import ./projection { Projection, Visit }
 import ./section { Phase }
-import ./skipping { is_due_at }
+import ./skipping { is_due_at, next_due }
 import ./state { SectionKey, State }
 
 // Pupils come to a room this long before their section's planned start, even if the room is late.
@@ -65,7 +65,7 @@ pub fn room_of(state: State, pupil: Str, now: Moment) -> Text? {
   // Passing one over doesn't lose a pupil who is called to another.
   claim if any key: SectionKey { is_called_to(state, key, pupil, now) } { result is not none }
 
-  var next: (Moment, Text)? = none, last: (Moment, Text, Phase)? = none
+  var last: (Moment, Text, Phase)? = none
   for row in state.sections.all_with_key(it => it.pupil, pupil) {
     invariant every key: SectionKey {
       if state.is_testing_at(key, pupil) { _rest.rows_left().has(key) }
@@ -73,21 +73,17 @@ pub fn room_of(state: State, pupil: Str, now: Moment) -> Text? {
 
     room = row.key().0
     prove state.sections.row((room, row.key().1)) is some(section) and section.seats.has(pupil)
-    (seat, phase, planned_start) =
-      row.read(section => (section.seats.get(pupil), section.phase, section.plan.start))
+    (seat, phase) = row.read(section => (section.seats.get(pupil), section.phase))
     match seat else panic("the index lists only those with a seat") {
       :testing => return room
-      :expected => if not (next is some((start, _)) and start <= planned_start) {
-        next = (planned_start, room)
-      }
       :finished(at) => if not (last is some((done, _, _)) and done > at) {
         last = (at, room, phase)
       }
-      :absent => {}
+      :expected | :absent => {}
     }
   }
 
-  if next is some((start, room)) and now >= start - gathering { return room }
+  if next_due(state, pupil) is some((start, (room, _))) and now >= start - gathering { return room }
   (_, room, phase) = try last
   :finished(end) = phase else return room
   if now - end >= lingering or has_moved_on(state, room, end) { none } else { room }
