@@ -62,6 +62,26 @@ test "a skipped section can be planned again or removed" with scenarios {
   })
 }
 
+test "clearing away a finished section doesn't send anyone back to one that it passed over"
+    with scenarios {
+  with_school(school => {
+    school.plan_yesterday("lab/physics", ["ann", "bo"])
+    skip_art(school)
+    school.finish("gym/math")
+    before = school.lab.get("/rooms/lab").json_at("sections.0.seats")
+    expect school.office.delete("/rooms/gym/sections/math").status() == 204
+    scenarios.start([])
+
+    expect ["ann", "bo", "cy"].map(it => school.room_of(it)) == [none, some("lab"), none]
+    expect school.gym.get("/rooms/gym").text_at("sections.0.status") == "skipped"
+    expect school.lab.get("/rooms/lab").json_at("sections.0.seats") == before
+
+    school.start("lab/physics")
+    school.plan("gym/art", "09:00", 60, ["cy"])
+    expect ["ann", "bo", "cy"].map(it => school.room_of(it) else "") == ["lab", "lab", "gym"]
+  })
+}
+
 fn expect_same_week(one: State, other: State, now: Moment) {
   (a, b) = (project(one, now), project(other, now))
   expect a.starts == b.starts
