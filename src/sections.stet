@@ -6,6 +6,7 @@ import server/verbs { Verbs }
 import ./access { Office }
 import ./names { Id, Name, Time }
 import ./section { BreakMinutes, Minutes, Plan, Section }
+import ./skipping
 import ./state { State, database }
 
 const max_sections = 10_000
@@ -72,7 +73,7 @@ fn remove(office: Office, request: Request, room: Id, section: Id) -> Response {
       fail error.conflict("it's under way", code: "under_way")
     }
 
-    state.sections.remove((room, section))
+    skipping.remove_section(edit state, (room, section))
     http.empty(204)
   })
 }

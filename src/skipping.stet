@@ -103,3 +103,14 @@ pub fn next_due(state: State, pupil: Str) -> (Moment, SectionKey)? {
 
   none
 }
+
+pub fn remove_section(edit state: State, key: SectionKey) {
+  // It makes no difference to who is due at any other.
+  claim every other: SectionKey {
+    every pupil: Text {
+      is_due_at(state, other, pupil) == (other != key and is_due_at(old state, other, pupil))
+    }
+  }
+
+  state.sections.remove(key)
+}
