@@ -56,6 +56,8 @@
   pupils who are due at it.
 - A pupil who was absent from a section hasn't started it, though its room has. Of two sections
   planned for the same time, neither is the later.
+- Removing a section that has run makes nobody due again at one that it passed over. Planning that
+  one again does, unless a later one that has started is still there.
 - A seat shows as `expected` until its section starts, even if its pupil is no longer due. A start
   sets them testing too, unless they're listed as absent.
 - A paused section is expected to resume at once. One that overruns is expected to overrun by as

@@ -103,7 +103,7 @@ fn Proctors.holds_up(
         :expected => is_ahead and @due_at(other.0).has(pupil)
         :testing => true
         :finished(at) => @is_resting(other.1, at)
-        :absent => false
+        :absent | :released => false
       }
     )
 }

@@ -122,7 +122,7 @@ fn Projection.place_started(edit self, key: SectionKey, section: Section) {
         time_worked(section.phase, @now),
       )
       :finished(at) => min(at, @now)  // The machine's clock may have been set back.
-      :expected | :absent => continue
+      :expected | :absent | :released => continue
     }
 
     finishes.push((id, done))
@@ -148,9 +148,9 @@ fn Projection.place_planned(edit self, key: SectionKey, section: Section) {
   if section.plan.start < @room(key.0).started_through { return }
 
   var due = List<Str>(), start = section.plan.start, most_extra: ExtraPercent = 0
-  for id, _ in section.seats {
+  for id, seat in section.seats {
     pupil = @pupil(id)
-    if section.plan.start < pupil.started_through { continue }
+    if seat is :released or section.plan.start < pupil.started_through { continue }
     due.push(id)
     start = max(start, pupil.ready_at)
     most_extra = max(most_extra, pupil.extra_percent)

@@ -10,7 +10,8 @@ pub data Plan { title: Name, start: Time, minutes: Minutes, break_minutes: Break
 
 pub fn Plan.rest(self) -> Duration { 1m * @break_minutes }
 
-pub type Seat = expected | testing | finished(Moment) | absent
+// One that's `released` was expected until a later section started, and that one has been removed.
+pub type Seat = expected | testing | finished(Moment) | absent | released
 
 // A running section holds the time at which it would have started if it had never been paused. A
 // paused one holds how long it had run.
@@ -45,6 +46,23 @@ pub fn Section.new(plan: Plan, pupils: [Text]) -> Section {
 }
 
 pub fn Section.is_testing(self, pupil: Str) -> Bool { @seats.get(pupil) is some(:testing) }
+
+pub fn Section.has_sat(self, pupil: Str) -> Bool {
+  @seats.get(pupil) is some(:testing | :finished(_))
+}
+
+pub fn Section.release(edit self, pupils: Set<Text>) {
+  claim @plan == old @plan and @phase == old @phase
+  claim every pupil: Text {
+    was = (old @seats).get(pupil)
+    @seats.get(pupil)
+      == if was is some(:expected) and pupils.has(pupil) { some(:released) } else { was }
+  }
+
+  for pupil, edit seat in @seats {
+    if seat is :expected and pupils.has(pupil) { seat = :released }
+  }
+}
 
 pub fn Section.start(edit self, absent: [Text], now: Moment) {
   // Nobody with a seat is left out of the test unless they're listed as absent.

@@ -1,5 +1,6 @@
 // Who is still due at a section that hasn't started. Nobody records that one was given up, so it's
 // taken to have been once a section that was planned for later has started.
+import ./section { Section }
 import ./state { SectionKey, State }
 
 // Whether the pupil has yet to sit that section, and neither they nor its room have started one
@@ -104,6 +105,44 @@ pub fn next_due(state: State, pupil: Str) -> (Moment, SectionKey)? {
   none
 }
 
+// Whether the pupil is expected at `earlier`, and is no longer due there because of `later`.
+spec fn is_passed_over(earlier: Section, later: Section, is_same_room: Bool, pupil: Str) -> Bool {
+  earlier.seats.get(pupil) is some(:expected)
+    and later.plan.start > earlier.plan.start
+    and (later.seats.get(pupil) is some(:testing | :finished(_))
+      or is_same_room and later.phase is not :planned)
+}
+
+fn passed_over(earlier: Section, later: Section, is_same_room: Bool) -> Set<Text> {
+  claim every pupil: Text {
+    result.has(pupil) == is_passed_over(earlier, later, is_same_room, pupil)
+  }
+
+  if later.plan.start <= earlier.plan.start { return Set() }
+  is_by_room = is_same_room and later.phase is not :planned
+  Set.of(earlier.seats.keys().filter(pupil => {
+    earlier.seats.get(pupil) is some(:expected) and (is_by_room or later.has_sat(pupil))
+  }))
+}
+
+// Whether `after` is `before` with just the seats that `later` passed over released.
+spec fn is_released(before: Section?, after: Section?, later: Section, is_same_room: Bool) -> Bool {
+  before is some(was)
+    and after is some(it)
+    and it.plan == was.plan
+    and it.phase == was.phase
+    and every pupil: Text {
+      it.seats.get(pupil)
+        == if is_passed_over(was, later, is_same_room, pupil) {
+          some(:released)
+        } else {
+          was.seats.get(pupil)
+        }
+    }
+}
+
+// A section that has started is the only record of the seats that it passed over, so this releases
+// those.
 pub fn remove_section(edit state: State, key: SectionKey) {
   // It makes no difference to who is due at any other.
   claim every other: SectionKey {
@@ -112,5 +151,23 @@ pub fn remove_section(edit state: State, key: SectionKey) {
     }
   }
 
+  removed = state.sections.get(key) else return
   state.sections.remove(key)
+  others = state.sections.all().keys()
+  for done, other in others {
+    invariant state.sections.row(key) is none
+    invariant every it: SectionKey {
+      if others[..done].has(it) {
+        is_released((old state).sections.row(it), state.sections.row(it), removed, it.0 == key.0)
+      } else {
+        it == key or identical(state.sections.row(it), (old state).sections.row(it))
+      }
+    }
+
+    pupils = state.sections.read(other, it => passed_over(it, removed, other.0 == key.0))
+      else panic("it was just listed")
+    if pupils.is_empty() { continue }
+    if not state.rooms.has(other.0) { panic("rooms are never removed") }
+    _ = state.sections.update(other, it => it.release(pupils))
+  }
 }

@@ -82,21 +82,8 @@ test "clearing away a finished section doesn't send anyone back to one that it p
   })
 }
 
-fn expect_same_week(one: State, other: State, now: Moment) {
-  (a, b) = (project(one, now), project(other, now))
-  expect a.starts == b.starts
-  for room in RoomId.all { expect a.breaks(room.name) == b.breaks(room.name) }
-  for pupil in PupilId.all {
-    expect room_of(one, pupil.name, now) == room_of(other, pupil.name, now)
-    expect stays(a, pupil.name) == stays(b, pupil.name)
-  }
-}
-
-test "the week goes as if a pupil had no seat where they're no longer due" (
-  plans: Plans,
-  events: List<Event>,
-) {
-  (state, now) = sample.morning(plans, events)
+// Expects the week to go as if a pupil had no seat where they're no longer due.
+fn expect_only_due_seats_count(state: State, now: Moment) {
   var tidied = copy state
   for (key, section) in state.sections.all().to_list() {
     if section.phase is not :planned { continue }
@@ -105,5 +92,24 @@ test "the week goes as if a pupil had no seat where they're no longer due" (
     if not due.is_empty() { tidied.sections.put(key, Section(section.plan, due)) }
   }
 
-  expect_same_week(state, tidied, now)
+  (week, tidy_week) = (project(state, now), project(tidied, now))
+  expect week.starts == tidy_week.starts
+  for room in RoomId.all { expect week.breaks(room.name) == tidy_week.breaks(room.name) }
+  for pupil in PupilId.all {
+    expect room_of(state, pupil.name, now) == room_of(tidied, pupil.name, now)
+    expect stays(week, pupil.name) == stays(tidy_week, pupil.name)
+  }
+}
+
+test "the week goes as if a pupil had no seat where they're no longer due" (
+  plans: Plans,
+  events: List<Event>,
+) {
+  (state, now) = sample.morning(plans, events)
+  expect_only_due_seats_count(state, now)
+  for key in state.sections.all().keys() {
+    var after = copy state
+    remove_section(edit after, key)
+    expect_only_due_seats_count(after, now)
+  }
 }

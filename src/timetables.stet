@@ -27,6 +27,7 @@ table seat_word(seat: Seat) -> Str {
   :testing     => "testing"
   :finished(_) => "finished"
   :absent      => "absent"
+  :released    => "expected"
 }
 
 data SeatView is Json { pupil: Text, name: Text, extra_percent: Int, status: Text }

@@ -28,7 +28,7 @@ spec fn is_there_for(state: State, key: SectionKey, pupil: Str, now: Moment) -> 
     some(:testing) => true
     some(:finished(_)) => section.phase is not :finished(_)
     some(:expected) => is_called_to(state, key, pupil, now)
-    some(:absent) | none => false
+    some(:absent | :released) | none => false
   }
 }
 
@@ -79,7 +79,7 @@ pub fn room_of(state: State, pupil: Str, now: Moment) -> Text? {
       :finished(at) => if not (last is some((done, _, _)) and done > at) {
         last = (at, room, phase)
       }
-      :expected | :absent => {}
+      :expected | :absent | :released => {}
     }
   }
 
