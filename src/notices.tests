@@ -134,3 +134,43 @@ test "a sender who goes through their notices a page at a time sees each once" w
     expect seen == sent.reversed()
   })
 }
+
+test "an emergency for a pupil in no room is at risk, however far off its deadline is"
+    with scenarios {
+  with_school(school => {
+    school.plan("gym/math", "11:00", 60, ["ann"])
+    id = school.send("Come now", "13:00", `"pupils":["ann"],"is_emergency":true`)
+    expect school.outlook(id) == (some("10:55"), true)
+    scenarios.wait(12s)
+    expect school.notices("at_risk") == [`Come now [{"pupil":"ann"}]`]
+
+    wait_until("10:55")
+    expect school.outlook(id) == (some("10:55"), false)
+    expect school.deliver("gym") == ["Ann: Come now"]
+    expect school.notices("at_risk").size == 1
+  })
+}
+
+test "an emergency is at risk while a room that its pupil has left holds it" with scenarios {
+  with_school(school => {
+    school.plan("lab/physics", "09:00", 5, ["ann"])
+    school.plan("gym/math", "09:10", 60, ["ann"])
+    school.plan("lab/art", "11:00", 30, ["ann"])
+    school.start("lab/physics")
+    id = school.send("Come now", "13:00", `"pupils":["ann"],"is_emergency":true`)
+    held = ids_in(school.collect("lab"))
+    scenarios.wait(12s)
+    expect school.notices("at_risk") == []
+
+    school.finish("lab/physics")
+    school.start("gym/math")
+    scenarios.wait(12s)
+    expect school.outlook(id) == (some("10:55"), true)
+    expect school.notices("at_risk") == [`Come now [{"pupil":"ann"}]`]
+    expect school.deliver("gym") == []
+
+    expect school.settle("lab", "returned", held).status() == 204
+    expect not school.outlook(id).1
+    expect school.deliver("gym") == ["Ann: Come now"]
+  })
+}
