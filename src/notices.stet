@@ -7,6 +7,7 @@ import server/verbs { Verbs }
 import ./access { Office }
 import ./delivery { Delivery, Notice, NoticeKind, Recipient }
 import ./forecast { Forecast, is_out_of_reach }
+import ./offers { is_due }
 import ./paging { Page, Wanted }
 import ./projection { Projection, project }
 import ./state { State, database, has_new_warning, marks_warned_only_with_a_notice }
@@ -44,11 +45,15 @@ pub fn tell(
   id
 }
 
-// Whether the delivery's deadline is still to come, and the projected timetable can't meet it.
+// Whether the delivery's deadline is still to come, and either the projected timetable can't meet
+// it, or it's an emergency that no room's bundle would have.
 spec fn needs_warning(state: State, id: Text, now: Moment, week: Projection) -> Bool {
   state.deliveries.row(id) is some(delivery)
     and delivery.deadline >= now
-    and is_out_of_reach(week, delivery)
+    and (is_out_of_reach(week, delivery)
+      or delivery.urgency is :emergency
+        and delivery.is_open()
+        and every room: Text { not is_due(state, id, room, now) })
 }
 
 // Returns the first `limit` deliveries, by deadline, whose `is_warned` is out of date.
