@@ -16,16 +16,13 @@
   marked as late unless they withdraw it.
 - **Who may declare an emergency?** Anyone in the office, without the principal. It's recorded under
   their name.
-- **Should an emergency that can't go out at once be reported at once?** We say no. If its pupil is
-  in no room, it waits, and its sender is warned only if the deadline is at risk. It never lapses,
-  so it can interrupt a test long after its deadline unless it's withdrawn.
 - **Is a withdrawn message finished with if a room has collected it?** We say not until the room
   settles it, since it may have been read out. Until then an emergency or an authorized interruption
   still alerts the room, marked `is_withdrawn`, and its sender can still get `at_risk` and `missed`.
 - **What if a proctor collects a pupil's message and never says what became of it?** It stays with
   that room until the proctor or the office settles it, since offering it in the next room could
   hand it over twice. That goes for an emergency or an authorized interruption too. Once the pupil
-  has left, the room is only asked to settle it. Its sender is warned if the deadline is at risk.
+  has left, the room is only asked to settle it. Its sender is warned if it's at risk.
 - **Where is a pupil between sections?** Proctors record only starts, pauses and finishes, so we go
   by the timetable, as below. A proctor who can't find the pupil returns the message, and is
   offered it again for as long as the pupil is taken to be there.
@@ -44,6 +41,7 @@
 7. Whatever the service has acknowledged survives a crash.
 8. Nobody is taken to be waiting for a section once they, or its room, have started one planned for
    later.
+9. If no room can be given an emergency whose deadline is still to come, its sender is warned.
 
 ## Other rules
 - A pupil is in their next section's room from 5 minutes before its planned start, unless they're
@@ -69,6 +67,9 @@
 - A change to a pupil's extra time applies at once, even in a section that's under way.
 - A message for a group goes to those who are in it when it's sent. Its deadline has to be in the
   future, and a handover counts from when it's recorded.
+- An open emergency is at risk whenever its pupil is in no room, or in another than the one that
+  holds it, however far off its deadline is. It never lapses, so it can interrupt a test long after
+  its deadline unless it's withdrawn.
 - A warning comes within about 10 seconds, or 30 if over 20,000 deliveries slip at once, and again
   if the delivery recovers and then slips.
 - An interruption covers just the deliveries that the principal names, and lapses at the deadline.

@@ -2,18 +2,24 @@
 import ./delivery { Delivery, Recipient }
 import ./projection { Projection, Span, end_of_time, shortest_break }
 import ./state { State }
-import ./whereabouts { Stay }
+import ./whereabouts { Stay, is_in, room_of }
 
 // All that a delivery's forecast depends on. `holder` is the room that has collected it.
 type Errand { recipient: Recipient, holder: Text?, interrupts: Bool }
 
 // A forecast for one State at one moment. It remembers its answers, since many deliveries share
-// one.
-pub type Forecast { pub readonly week: Projection, known: Map<Errand, Moment?> = Map() }
+// one. `rooms` is by pupil.
+pub type Forecast {
+  pub readonly state: read State,
+  pub readonly week: Projection,
+  known: Map<Errand, Moment?> = Map(),
+  rooms: Map<Text, Text?> = Map(),
+}
   claim every errand, answer in @known { answer == first_chance(@week, errand) }
+  claim every pupil, room in @rooms { room == room_of(@state, pupil, @week.now) }
 
 pub fn Forecast.new(state: State, now: Moment) -> Forecast {
-  Forecast { week: projection.project(state, now) }
+  Forecast { state, week: projection.project(state, now) }
 }
 
 // Returns none if the delivery isn't open, or if the timetable has no chance for it.
@@ -47,11 +53,41 @@ pub spec fn is_out_of_reach(week: Projection, delivery: Delivery) -> Bool {
   }
 }
 
-// Whether the delivery is still on its way, and isn't expected by its deadline.
+// Whether the delivery's recipient is in no room, or in another than the one that holds it.
+spec fn is_stranded(state: State, delivery: Delivery, now: Moment) -> Bool {
+  every room: Text {
+    if is_in(state, delivery.recipient, room, now) {
+      delivery.progress is :collected(holder) and holder != room
+    }
+  }
+}
+
+// Whether the delivery is still on its way, and isn't expected by its deadline, or is an emergency
+// that can't go out now.
 pub fn Forecast.is_at_risk(edit self, delivery: Delivery) -> Bool {
   claim if is_out_of_reach(@week, delivery) { result }
+  claim if delivery.urgency is :emergency and delivery.is_open() {
+    result == (is_out_of_reach(@week, delivery) or is_stranded(@state, delivery, @week.now))
+  }
 
-  delivery.is_open() and not (@expected_at(delivery) is some(at) and at <= delivery.deadline)
+  if not delivery.is_open() { return false }
+  if not (@expected_at(delivery) is some(at) and at <= delivery.deadline) { return true }
+  if delivery.urgency is not :emergency { return false }
+  room = @room_of(delivery.recipient) else return true
+  prove is_in(@state, delivery.recipient, room, @week.now)
+  delivery.holder() is some(holder) and holder != room
+}
+
+// Bundles go by `room_of`, so this asks that and not the projection.
+fn Forecast.room_of(edit self, recipient: Recipient) -> Text? {
+  claim every room: Text {
+    (result == room) == is_in(@state, recipient, room, @week.now)
+  }
+
+  match recipient {
+    :room(room) => room
+    :pupil(pupil) => @rooms.get_or_insert_by(pupil, () => room_of(@state, pupil, @week.now))
+  }
 }
 
 fn Forecast.look_up(edit self, errand: Errand) -> Moment? {

@@ -126,11 +126,21 @@ fn Morning.interrupt(edit self) {
 fn Morning.wait(edit self, minutes: Int) {
   @now += minutes
   wait_until(clock(@now))
+  scenarios.wait(9s)  // for a review of the forecast
 
   page = @school.office.get("/notices?limit=200")
-  var told = List<Text>()
+  var told = List<Text>(), warned = List<Text>()
   for n in 0..page.int_at("items.size") {
     if page.text_at("items.{n}.kind") == "missed" { told.push(page.text_at("items.{n}.message")) }
+    if page.text_at("items.{n}.kind") == "at_risk" {
+      warned.push(page.text_at("items.{n}.message"))
+    }
+  }
+
+  for it in @sent {
+    if not it.is_emergency or it.handed_over_at is not none or it.deadline <= @now { continue }
+    can_go_out = RoomId.all.any(room => (it.holder else room) == room and @is_in(it.to, room))
+    expect can_go_out or warned.has(it.message)
   }
 
   missed = @sent.filter(it => it.deadline <= (it.handed_over_at else @now))

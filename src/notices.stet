@@ -81,6 +81,7 @@ fn out_of_date(state: State, now: Moment, limit: Size) -> List<(Text, Delivery)>
   var forecast = Forecast(state, now), found = List<(Text, Delivery)>()
   for done, id in watched {
     invariant identical(forecast.week, project(state, now))
+    invariant identical(forecast.state, state) and forecast.week.now == now
     invariant every seen in watched[..done] {
       if needs_warning(state, seen, now, forecast.week) {
         state.deliveries.row(seen) is some(it) and (it.is_warned or found.has((seen, it)))
@@ -89,7 +90,9 @@ fn out_of_date(state: State, now: Moment, limit: Size) -> List<(Text, Delivery)>
 
     if found.size == limit { return found }
     delivery = state.delivery(id)
-    if forecast.is_at_risk(delivery) != delivery.is_warned { found.push((id, delivery)) }
+    is_at_risk = forecast.is_at_risk(delivery)
+    prove if needs_warning(state, id, now, forecast.week) { is_at_risk }
+    if is_at_risk != delivery.is_warned { found.push((id, delivery)) }
   }
 
   found
