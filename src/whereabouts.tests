@@ -1,4 +1,6 @@
+import server/scenarios
 import ./sample { Event, Plans, PupilId, minute, plan, record }
+import ./scenes { School, wait_until, with_school }
 
 const math: SectionKey = ("gym", "math")
 const art: SectionKey = ("gym", "art")
@@ -65,4 +67,46 @@ test "a pupil's stays begin where they are now, and never overlap" (
   found = stays(projection.project(state, now), pupil.name)
   expect found.first_where(it => it.from <= now)?.room == room_of(state, pupil.name, now)
   for n in 1..found.size { expect found[n - 1].until <= found[n].from }
+}
+
+// It's 10:02. Ann finished in the gym at 10:00 and is due in the lab, where Cy tests until 11:30.
+fn lab_running_late(school: School) {
+  school.plan("gym/math", "09:00", 60, ["ann"])
+  school.plan("lab/physics", "09:00", 150, ["cy"])
+  school.plan("lab/art", "10:05", 30, ["ann"])
+  school.start("gym/math")
+  school.start("lab/physics")
+  wait_until("10:00")
+  school.finish("gym/math")
+  wait_until("10:02")
+}
+
+test "a pupil stays where they were while their next room tests another class" with scenarios {
+  with_school(school => {
+    lab_running_late(school)
+    ann = school.office.get("/pupils/ann")
+    expect ann.text_at("room") == "gym" and ann.text_at("stays.0.room") == "gym"
+    expect ann.text_at("stays.0.until").starts_with("2027-03-01T10:15")
+    expect ann.text_at("stays.1.room") == "lab"
+      and ann.text_at("stays.1.from") == ann.text_at("stays.0.until")
+
+    expect school.outlook(school.send("Bus", "10:30", `"pupils":["ann"]`)) == (some("10:02"), false)
+    _ = school.send("Come now", "10:30", `"pupils":["ann"],"is_emergency":true`)
+    expect school.deliver("lab") == []
+    expect school.deliver("gym") == ["Ann: Come now", "Ann: Bus"]
+
+    wait_until("10:16")
+    expect school.room_of("ann") == "lab"
+  })
+}
+
+test "a pupil who is kept waiting moves on as soon as their next room finishes" with scenarios {
+  with_school(school => {
+    lab_running_late(school)
+    wait_until("10:08")
+    expect school.room_of("ann") == "gym"
+    school.finish("lab/physics")
+    expect school.room_of("ann") == "lab"
+    expect school.office.get("/pupils/ann").text_at("stays.0.room") == "lab"
+  })
 }
