@@ -188,3 +188,27 @@ test "if everyone keeps to time, a message can first be handed over when it's ex
   forecast = expected(proctors.state, now, delivery_for(recipient))
   expect proctors.first_chance(recipient) == forecast
 }
+
+test "if everyone keeps to time, bundles find each pupil where the forecast put them" (
+  plans: Plans,
+  events: List<Event>,
+) {
+  set_time_limit(120s)
+  (state, now) = sample.morning(plans, events.first_items(12))
+  var proctors = Proctors { state, now }
+  for _ in 0..2 { proctors.act() }
+  week = projection.project(proctors.state, now)
+  forecasts = PupilId.all.map(pupil => (pupil, whereabouts.stays(week, pupil.name)))
+
+  var quiet_at = now + 16m
+  while proctors.now < quiet_at {
+    proctors.act()
+    for (pupil, stays) in forecasts {
+      expect stays.first_where(it => it.from <= proctors.now < it.until)?.room
+        == room_of(proctors.state, pupil.name, proctors.now)
+    }
+
+    if not proctors.is_done() { quiet_at = proctors.now + 16m }
+    proctors.now += 30s
+  }
+}

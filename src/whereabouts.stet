@@ -40,6 +40,36 @@ spec fn has_just_sat(state: State, key: SectionKey, pupil: Str, now: Moment) -> 
     and now - end < 15m
 }
 
+spec fn is_free(state: State, pupil: Str) -> Bool {
+  every key: SectionKey { not state.is_testing_at(key, pupil) }
+}
+
+// Whether that's the last section that the pupil finished, and they'd still be in its room if they
+// had nowhere else to be.
+spec fn could_stay_after(state: State, key: SectionKey, pupil: Str, now: Moment) -> Bool {
+  state.sections.row(key) is some(section)
+    and section.seats.get(pupil) is some(:finished(done))
+    and (every other: SectionKey {
+      if other != key and state.sections.row(other) is some(it) and it.seats.get(pupil) is some(:finished(at)) {
+        at < done
+      }
+    })
+    and if section.phase is :finished(end) {
+      now - end < 15m and not state.has_anyone_testing(key.0) and every id: Text {
+        if state.sections.row((key.0, id)) is some(it) and it.phase is :finished(at) { at <= end }
+      }
+    }
+}
+
+// Whether the pupil is called to that section, and is due at no other that's planned as early.
+spec fn is_called_first_to(state: State, key: SectionKey, pupil: Str, now: Moment) -> Bool {
+  is_called_to(state, key, pupil, now) and state.sections.row(key) is some(section) and every other: SectionKey {
+    if other != key and is_due_at(state, other, pupil) and state.sections.row(other) is some(it) {
+      it.plan.start > section.plan.start
+    }
+  }
+}
+
 // Returns the room that the pupil is in now, if any. This needs no projection, so it's cheap.
 pub fn room_of(state: State, pupil: Str, now: Moment) -> Text? {
   // However late they are for their next section, a pupil who is testing is where they're testing.
@@ -64,6 +94,20 @@ pub fn room_of(state: State, pupil: Str, now: Moment) -> Text? {
 
   // Passing one over doesn't lose a pupil who is called to another.
   claim if any key: SectionKey { is_called_to(state, key, pupil, now) } { result is not none }
+
+  // No other class is interrupted for a pupil who could stay in the room that they came from.
+  claim every key: SectionKey {
+    if could_stay_after(state, key, pupil, now) and is_free(state, pupil) {
+      result is some(room) and (room == key.0 or not state.has_anyone_testing(room))
+    }
+  }
+
+  // They don't stay behind once their next room is quiet.
+  claim every key: SectionKey {
+    if is_called_first_to(state, key, pupil, now) and not state.has_anyone_testing(key.0) and is_free(state, pupil) {
+      result == key.0
+    }
+  }
 
   var last: (Moment, Text, Phase)? = none
   for row in state.sections.all_with_key(it => it.pupil, pupil) {
