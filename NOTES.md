@@ -5,9 +5,6 @@
   was listed as absent, as when extra time kept them elsewhere, isn't known to be testing if they
   then sit the section, so routine messages reach the room once the others finish. The office can
   plan a section for them, but it can't start until the room's other one ends.
-- **Where does a pupil wait if their next room is still testing another class?** We say at that
-  room. An emergency for them interrupts that class, and a routine message waits for its break, even
-  if the room they came from is quiet. The alternative is to keep them in the room they came from.
 - **Can a principal be removed?** We say no, since no principal can dismiss another. One who leaves
   the school keeps every right. One who forgets their password needs a new name, and nobody reads
   the old one's notices.
@@ -48,6 +45,9 @@
   still testing. Before that they stay where they last tested, until 15 minutes after that section
   ends or the room starts another. Otherwise they're in no room, and even an emergency waits for
   them.
+- While a pupil's next room is testing another class, they stay where they last tested, for as long
+  as they would with nowhere else to be. After that, or if they came from no room, they wait at the
+  next one. If it's quiet between two classes they're there, and go back when the second starts.
 - A section is projected to start at its planned time, or once its room and all who are due at it
   have finished what comes before and had that section's `break_minutes`, which is 0 unless given.
 - A section that's overdue and isn't skipped holds up its room's later sections, and those of the

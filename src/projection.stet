@@ -200,6 +200,10 @@ pub fn Projection.breaks(self, room: Str) -> List<Span> {
   track.gaps + [Span { from: track.quiet_from, until: end_of_time }]
 }
 
+// Returns the times of the room's sections, in order. One that has started is given as starting
+// now.
+pub fn Projection.sittings(self, room: Str) -> [Span] { @room(room).sittings }
+
 // Returns when the room starts a section after the one that ends at `end`, or now if it already
 // has.
 pub fn Projection.next_start(self, room: Str, end: Moment) -> Moment {

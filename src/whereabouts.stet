@@ -2,12 +2,13 @@
 // sections a pupil is taken to follow the timetable.
 import json { Json }
 import ./delivery { Recipient }
-import ./projection { Projection, Visit }
+import ./projection { Projection, Span, Visit }
 import ./section { Phase }
 import ./skipping { is_due_at, next_due }
 import ./state { SectionKey, State }
 
-// Pupils come to a room this long before their section's planned start, even if the room is late.
+// Pupils come to a room this long before their section's planned start. While it's testing another
+// class, they stay in the room that they came from for as long as they can.
 const gathering = 5m
 
 // With nowhere else to be, they stay this long after its last pupil has finished, unless the room
@@ -50,7 +51,9 @@ spec fn could_stay_after(state: State, key: SectionKey, pupil: Str, now: Moment)
   state.sections.row(key) is some(section)
     and section.seats.get(pupil) is some(:finished(done))
     and (every other: SectionKey {
-      if other != key and state.sections.row(other) is some(it) and it.seats.get(pupil) is some(:finished(at)) {
+      if other != key
+          and state.sections.row(other) is some(it)
+          and it.seats.get(pupil) is some(:finished(at)) {
         at < done
       }
     })
@@ -63,11 +66,13 @@ spec fn could_stay_after(state: State, key: SectionKey, pupil: Str, now: Moment)
 
 // Whether the pupil is called to that section, and is due at no other that's planned as early.
 spec fn is_called_first_to(state: State, key: SectionKey, pupil: Str, now: Moment) -> Bool {
-  is_called_to(state, key, pupil, now) and state.sections.row(key) is some(section) and every other: SectionKey {
-    if other != key and is_due_at(state, other, pupil) and state.sections.row(other) is some(it) {
-      it.plan.start > section.plan.start
+  is_called_to(state, key, pupil, now)
+    and state.sections.row(key) is some(section)
+    and every other: SectionKey {
+      if other != key and is_due_at(state, other, pupil) and state.sections.row(other) is some(it) {
+        it.plan.start > section.plan.start
+      }
     }
-  }
 }
 
 // Returns the room that the pupil is in now, if any. This needs no projection, so it's cheap.
@@ -104,7 +109,9 @@ pub fn room_of(state: State, pupil: Str, now: Moment) -> Text? {
 
   // They don't stay behind once their next room is quiet.
   claim every key: SectionKey {
-    if is_called_first_to(state, key, pupil, now) and not state.has_anyone_testing(key.0) and is_free(state, pupil) {
+    if is_called_first_to(state, key, pupil, now)
+        and not state.has_anyone_testing(key.0)
+        and is_free(state, pupil) {
       result == key.0
     }
   }
@@ -113,6 +120,22 @@ pub fn room_of(state: State, pupil: Str, now: Moment) -> Text? {
   for row in state.sections.all_with_key(it => it.pupil, pupil) {
     invariant every key: SectionKey {
       if state.is_testing_at(key, pupil) { _rest.rows_left().has(key) }
+    }
+
+    invariant every key: SectionKey {
+      if state.sections.row(key) is some(it)
+          and it.seats.get(pupil) is some(:finished(at))
+          and not _rest.rows_left().has(key) {
+        last is some((done, _, _)) and done >= at
+      }
+    }
+
+    invariant if last is some((done, room, phase)) {
+      any id: Text {
+        state.sections.row((room, id)) is some(it)
+          and it.seats.get(pupil) == some(:finished(done))
+          and it.phase == phase
+      }
     }
 
     room = row.key().0
@@ -127,17 +150,43 @@ pub fn room_of(state: State, pupil: Str, now: Moment) -> Text? {
     }
   }
 
-  if next_due(state, pupil) is some((start, (room, _))) and now >= start - gathering { return room }
-  (_, room, phase) = try last
-  :finished(end) = phase else return room
-  if now - end >= lingering or has_moved_on(state, room, end) { none } else { room }
+  came_from: Text? = if last is some((_, room, phase)) and can_linger(state, room, phase, now) {
+    room
+  } else {
+    none
+  }
+
+  (start, (next, _)) = next_due(state, pupil) else return came_from
+  if now < start - gathering or came_from is not none and state.is_testing_in(next) {
+    came_from
+  } else {
+    next
+  }
+}
+
+// Whether a pupil who has finished a section that's now in this phase may still be in its room.
+fn can_linger(state: State, room: Str, phase: Phase, now: Moment) -> Bool {
+  :finished(end) = phase else return true
+  now - end < lingering and not has_moved_on(state, room, end)
 }
 
 // Whether the room has started another section since the one that finished at `end`.
 fn has_moved_on(state: State, room: Str, end: Moment) -> Bool {
+  claim if state.has_anyone_testing(room) { result }
+  claim if result and not state.has_anyone_testing(room) {
+    any id: Text {
+      state.sections.row((room, id)) is some(it) and it.phase is :finished(at) and at > end
+    }
+  }
+
   if state.is_testing_in(room) { return true }
   for row in state.sections.all().under(room) {
-    if row.read(section => section.phase is :finished(at) and at > end) { return true }
+    if row.read(section => section.phase is :finished(at) and at > end) {
+      prove state.sections.row((room, row.key().1)) is some(it)
+        and it.phase is :finished(at)
+        and at > end
+      return true
+    }
   }
 
   false
@@ -162,8 +211,21 @@ pub fn stays(week: Projection, pupil: Str) -> List<Stay> {
   }
 
   for visit in itinerary.upcoming {
-    from = max(visit.planned_start - gathering, free_at)
-    if edit found.last() is some(previous) { previous.until = min(previous.until, from) }
+    var from = max(visit.planned_start - gathering, free_at)
+    if found.pop() is some(previous) {
+      found.push(Stay { ..previous, until: min(previous.until, from) })
+
+      // They're in the previous room again for each class that's ahead of them, while it has them.
+      for ahead in week.sittings(visit.room) {
+        if ahead.until >= visit.end { break }
+        held = Span { from: max(ahead.from, from), until: min(ahead.until, previous.until) }
+        if held.from >= held.until { continue }
+        found.push(Stay { room: visit.room, from, until: held.from })
+        found.push(Stay { room: previous.room, from: held.from, until: held.until })
+        from = held.until
+      }
+    }
+
     found.push(Stay { room: visit.room, from, until: gone_by(week, visit) })
     free_at = visit.done
   }

@@ -58,6 +58,16 @@ test "a pupil leaves when their room starts another section, and doesn't come ba
   expect stays(projection.project(state, minute(72)), "ann") == []
 }
 
+test "a pupil is in their next room between the classes that are ahead of them" {
+  var state = sample.school()
+  plan(edit state, math, 0, 60, ["ann"])
+  plan(edit state, physics, 0, 63, ["cy"], break_minutes: 3)
+  plan(edit state, ("lab", "chemistry"), 60, 5, ["cy"])
+  plan(edit state, ("lab", "art"), 65, 30, ["ann"])
+  expect stays(projection.project(state, minute(0)), "ann")
+    == [stay("gym", 0, 63), stay("lab", 63, 66), stay("gym", 66, 71), stay("lab", 71, 116)]
+}
+
 test "a pupil's stays begin where they are now, and never overlap" (
   plans: Plans,
   events: List<Event>,
