@@ -1,5 +1,5 @@
 import server/scenarios
-import ./scenes { with_school }
+import ./scenes { log_in, with_school, with_server }
 
 test "the office keeps the list of pupils, and reads it in pages" with scenarios {
   with_school(school => {
@@ -33,4 +33,33 @@ test "correcting a pupil's name keeps their extra time and their groups" with sc
       expect school.office.put("/pupils/bo", "\{\"name\":\"Bo\",\"{field}\":null}").status() == 400
     }
   })
+}
+
+// Each field that's none is left out of the request.
+data Put { is_bo: Bool, extra_percent: ExtraPercent?, takes_bus: Bool? }
+type Puts = List<Put> where it.size <= 8
+
+test "a pupil has the extra time and the groups that were last sent for them" (puts: Puts)
+    with scenarios {
+  with_server(() => {
+    office = log_in("principal")
+    for n, put in puts {
+      id = if put.is_bo { "bo" } else { "ann" }
+      var form = json.object().put("name", "Pupil {n}")
+      if put.extra_percent is some(percent) { form = form.put("extra_percent", percent) }
+      if put.takes_bus is some(takes_bus) { form = form.put("groups", groups_for(takes_bus)) }
+      reply = office.put("/pupils/{id}", form.finish())
+
+      own = puts[..=n].filter(it => it.is_bo == put.is_bo)
+      expect reply.text_at("name") == "Pupil {n}"
+      expect reply.int_at("extra_percent") == (own.filter_map(it => it.extra_percent).last() else 0)
+      expect reply.json_at("groups")
+        == json.encode(groups_for(own.filter_map(it => it.takes_bus).last() else false))
+      expect office.get("/pupils").body.contains(reply.body)
+    }
+  })
+}
+
+fn groups_for(takes_bus: Bool) -> List<Text> {
+  if takes_bus { ["bus"] } else { [] }
 }
