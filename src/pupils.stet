@@ -28,7 +28,11 @@ fn list(_: Office, request: Request, wanted: Wanted) -> Page<PupilView> {
 }
 
 type Groups = List<Id> where it.size <= 20
-data PupilForm is Json { name: Name, extra_percent: ExtraPercent = 0, groups: Groups = [] }
+
+// A field that's left out keeps its saved value. A null is refused, since it could mean either that
+// or "none".
+data PupilForm { name: Name, extra_percent: ExtraPercent?, groups: Groups? }
+PupilForm is Json { null_is_none = false }
 
 fn save(office: Office, request: Request, pupil: Id, form: PupilForm) -> Response {
   database.write(request, office.caller, (state, tx) => {
@@ -37,12 +41,10 @@ fn save(office: Office, request: Request, pupil: Id, form: PupilForm) -> Respons
       fail error.conflict("a school has at most {max_pupils} pupils", code: "too_many")
     }
 
-    saved = Pupil {
-      name: form.name,
-      extra_percent: form.extra_percent,
-      groups: Set.of(form.groups).keys(),
-    }
-
+    var saved = state.pupils.get(pupil) else Pupil { name: form.name, extra_percent: 0, groups: [] }
+    saved.name = form.name
+    if form.extra_percent is some(percent) { saved.extra_percent = percent }
+    if form.groups is some(groups) { saved.groups = Set.of(groups).keys() }
     state.pupils.put(pupil, saved)
     http.json_of(200, view(pupil, saved))
   })
