@@ -1,3 +1,4 @@
+import tasks
 import server/scenarios
 import ./scenes { School, hire, wait_until, with_school, with_server }
 
@@ -86,6 +87,60 @@ test "someone whose name is an email address can be dismissed and added again" w
         == 200
       expect principal.delete("/staff/olive@example.com").status() == 204
     }
+  })
+}
+
+test "one principal dismisses another, and adds them again in any role" with scenarios {
+  with_school(school => {
+    as_sender = School { ..school, office: school.principal }
+    id = as_sender.send("Lunch", "09:30", `"rooms":["gym"]`)
+    wait_until("09:30")
+    kim = hire(school.principal, "kim", "principal")
+    expect kim.delete("/staff/kim").status() == 403
+    expect kim.delete("/staff/principal").status() == 204
+    for _ in 0..2 {
+      expect school.principal.get("/rooms").status() == 401
+      expect try_password("principal", "principal+password").status() == 401
+      scenarios.start([])  // with the same settings
+    }
+
+    back = School { ..school, office: hire(kim, "principal", "office") }
+    expect back.notices("missed") == [`Lunch [{"room":"gym"}]`]
+    expect back.office.post("/interruptions/{id}", `{"decision":"decline","deliveries":[]}`)
+        .status()
+      == 403
+  })
+}
+
+test "if two principals dismiss each other at once, just one succeeds" with scenarios {
+  set_time_limit(5m)
+  with_server(() => {
+    pat = scenes.log_in("principal")
+    both = [(pat, "kim"), (hire(pat, "kim", "principal"), "principal")]
+    lags = [each(0ms, 4ms), each(0ms, 4ms)]
+    statuses = simulate(only: [], () => tasks.map_index(2, n => {
+      scenarios.wait(lags[n])
+      both[n].0.delete("/staff/{both[n].1}").status()
+    }))
+
+    // The loser gets 401 if they were dismissed before their request was signed in.
+    expect statuses.sorted() is [204, 401 | 403]
+    for n, (client, _) in both {
+      expect client.get("/interruptions").status() == if statuses[n] == 204 { 200 } else { 401 }
+    }
+  })
+}
+
+test "a school whose only principal is locked out recovers with a new name in the settings"
+    with scenarios {
+  with_server(() => {
+    scenarios.start(["PRINCIPAL_NAME=rescuer", "PRINCIPAL_PASSWORD=rescuer password"])
+    rescuer = scenes.log_in("rescuer")
+    expect rescuer.delete("/staff/principal").status() == 204
+    form = `{"name":"principal","password":"replacement","role":"principal"}`
+    expect rescuer.post("/staff", form).status() == 201
+    pat = scenarios.as_user("principal").with_login(try_password("principal", "replacement"))
+    expect pat.delete("/staff/rescuer").status() == 204
   })
 }
 
