@@ -144,6 +144,45 @@ test "a school whose only principal is locked out recovers with a new name in th
   })
 }
 
+type Person = principal | kim | lee
+type StaffChange = add(by: Person, Person, Role) | dismiss(by: Person, Person)
+type StaffChanges = List<StaffChange> where it.size <= 10
+
+test "any principal adds or dismisses anyone else, and the school always has one" (
+  changes: StaffChanges,
+) with scenarios {
+  set_time_limit(120s)
+  with_server(() => {
+    // `roles` has those who haven't been dismissed, and `clients` everyone's latest session.
+    var roles = Map<Person, Role>(), clients = Map<Person, scenarios.TestClient>()
+    roles[:principal] = :principal
+    clients[:principal] = scenes.log_in("principal")
+    opening: List<StaffChange> = [:add(:principal, :kim, :principal)]
+    for change in opening + changes {
+      match change {
+        :add(by, who, role) => if roles.get(by) is some(:principal) and not roles.has(who) {
+          clients[who] = hire(clients.get(by) else panic("they were added"), who.name, role.name)
+          roles[who] = role
+        }
+        :dismiss(by, who) => if clients.get(by) is some(client) {
+          status = client.delete("/staff/{who.name}").status()
+          expect status == match roles.get(by) {
+            none => 401
+            some(:principal) if who != by => if roles.has(who) { 204 } else { 404 }
+            some(_) => 403
+          }
+
+          if status == 204 { _ = roles.swap_remove(who) }
+        }
+      }
+
+      deciders = Person.all.filter(it => clients.get(it)?.get("/interruptions").status() == 200)
+      expect not deciders.is_empty()
+      expect deciders == Person.all.filter(it => roles.get(it) is some(:principal))
+    }
+  })
+}
+
 fn try_password(name: Str, password: Str) -> scenarios.Reply {
   scenarios.anonymous().post("/login", "name={name}&password={password}", :form)
 }
