@@ -5,9 +5,6 @@
   was listed as absent, as when extra time kept them elsewhere, isn't known to be testing if they
   then sit the section, so routine messages reach the room once the others finish. The office can
   plan a section for them, but it can't start until the room's other one ends.
-- **Can a principal be removed?** We say no, since no principal can dismiss another. One who leaves
-  the school keeps every right. One who forgets their password needs a new name, and nobody reads
-  the old one's notices.
 - **Is a pause a break?** We say no. The papers are still open, so a paused room is still testing.
 - **Is a message still wanted after its deadline?** We say yes. Its sender is told, and it goes out
   marked as late unless they withdraw it.
@@ -39,6 +36,7 @@
 8. Nobody is taken to be waiting for a section once they, or its room, have started one planned for
    later.
 9. If no room can be given an emergency whose deadline is still to come, its sender is warned.
+10. The school always has a principal who hasn't been dismissed.
 
 ## Other rules
 - A pupil is in their next section's room from 5 minutes before its planned start, unless they're
@@ -81,6 +79,7 @@
   removed.
 - Someone who forgets their password is dismissed and added again. A name always means the same
   person, so they get back their messages and notices, but not their rooms or their old role.
+- An interruption that a principal has authorized stands if they're dismissed.
 - A school has at most 500 rooms, 5,000 pupils and 10,000 sections. A room has at most 100 sections
   and 20 proctors, and a pupil 50 sections, 20 groups and 300% extra time. A section has at most 500
   pupils, 600 minutes and a kept break of 120.

@@ -10,3 +10,5 @@ limits src/main.stet
   nobody may use saved_state.Tx.skip_proof
   // A sender's notices are under their account's id, so nobody could read them without it.
   nobody may use members.remove_account, members.delete_account
+  // The school always has a principal, since only these routes can take that role away.
+  only src/accounts may use members.allowed_by_app, members.disable, members.set_role

@@ -35,6 +35,14 @@ pub fn may_proctor(user_id: Str, rank: Int, room: Room) -> Bool {
   rank >= Role.office.rank or room.proctors.has(user_id)
 }
 
+// Whoever dismisses someone stays, so the school always has a principal. If they've been dismissed
+// since their request began, the store refuses its change.
+pub fn require_other(user_id: Str, dismissed: Str) {
+  if dismissed == user_id {
+    fail error.forbidden("nobody can dismiss themselves", code: "outranked")
+  }
+}
+
 pub fn require_sender(user_id: Str, message: Message) {
   if message.sender != user_id {
     fail error.forbidden("only its sender may do that", code: "not_sender")

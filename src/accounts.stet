@@ -1,4 +1,4 @@
-// Staff accounts. Nobody signs up: the principal's account comes from the settings, and the
+// Staff accounts. Nobody signs up: the first principal's account comes from the settings, and a
 // principal adds the others.
 import error
 import json { Json }
@@ -75,12 +75,16 @@ pub fn employed(staff: Members, name: Str) -> Member? {
   if member.disabled { none } else { member }
 }
 
-// The account is kept, with no password and no rooms.
+// The account is kept, with no password and no rooms, and the lowest role so that `add` covers it.
 fn dismiss(caller: Principal, request: Request, name: Str) -> Response {
   database.write(request, caller, (state, tx) => {
     access.require_role(tx.role, :principal)
     id = error.found(employed(tx.members, name)).id
-    permission = members.as_staff(caller)
+    access.require_other(tx.user_id, id)
+
+    // `as_staff` doesn't cover another principal.
+    permission = members.allowed_by_app()
+    members.set_role(edit tx, id, Role.proctor.rank, permission, database)
     members.set_password(edit tx, id, members.no_password(), permission, database)
     members.disable(edit tx, id, permission, database)
     for (key, room) in state.rooms.all().to_list() {
