@@ -15,7 +15,11 @@ fn ask_for(client: TestClient, id: Str) -> Reply { client.post("/messages/{id}/i
 
 // Decides about the message's nth delivery.
 fn rule_on(school: School, client: TestClient, id: Str, n: Int, decision: Str) -> Reply {
-  deliveries: List<Text> = [school.office.get("/messages/{id}").text_at("deliveries.{n}.id")]
+  rule_on_all(school, client, id, [n], decision)
+}
+
+fn rule_on_all(school: School, client: TestClient, id: Str, ns: [Int], decision: Str) -> Reply {
+  deliveries = ns.map(n => school.office.get("/messages/{id}").text_at("deliveries.{n}.id"))
   client.post(
     "/interruptions/{id}",
     json.object().put("decision", decision).put("deliveries", deliveries).finish(),
@@ -130,5 +134,41 @@ test "the principal isn't asked about a withdrawn message that a room still hold
     expect school.office.post("/messages/{id}/withdrawal", "").status() == 204
     expect school.principal.get("/interruptions").int_at("requests.size") == 0
     expect rule_on(school, school.principal, id, 0, "authorize").text_at("error") == "withdrawn"
+  })
+}
+
+test "a decision leaves out what has been handed over" with scenarios {
+  with_school(school => {
+    (decision, kind) = each(("decline", "declined"), ("authorize", "authorized"))
+    school.plan("gym/math", "09:00", 60, ["ann"])
+    school.plan("lab/physics", "09:00", 60, ["cy"])
+    school.start("gym/math")
+    school.start("lab/physics")
+    id = school.send("Bus", "09:30", `"pupils":["ann","cy"]`)
+    expect ask_for(school.office, id).int_at("recipients.size") == 2
+    school.finish("gym/math")
+    expect school.deliver("gym") == ["Ann: Bus"]
+
+    refusal = rule_on(school, school.principal, id, 0, decision)
+    expect refusal.status() == 409 and refusal.text_at("error") == "not_requested"
+    expect rule_on_all(school, school.principal, id, [], decision).text_at("error")
+      == "no_deliveries"
+    expect school.notices(kind) == []
+
+    expect rule_on_all(school, school.principal, id, [0, 1], decision).json_at("recipients")
+      == `[{"pupil":"cy"}]`
+    expect school.notices(kind) == [`Bus [{"pupil":"cy"}]`]
+  })
+}
+
+test "a decision leaves out what has been handed over, even if nobody asked about it"
+    with scenarios {
+  with_school(school => {
+    id = message_at_risk(school)
+    expect ask_for(school.office, id).json_at("recipients") == `[{"pupil":"ann"}]`
+    school.finish("lab/physics")
+    expect school.deliver("lab") == ["Cy: Bus"]
+    expect rule_on_all(school, school.principal, id, [0, 1], "decline").status() == 200
+    expect school.notices("declined") == [`Bus [{"pupil":"ann"}]`]
   })
 }
