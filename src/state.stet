@@ -239,6 +239,27 @@ spec fn tells_of_withdrawals(before: State, after: State, user_id: Str) -> Bool 
   }
 }
 
+// Whether that recipient has a delivery of the message, and it hasn't been handed over.
+pub spec fn State.is_without(self, message: Str, recipient: Recipient) -> Bool {
+  any id: Text {
+    @deliveries.row(id) is some(it)
+      and it.message == message
+      and it.recipient == recipient
+      and it.progress is not :handed_over(_, _)
+  }
+}
+
+// A miss is left out, since a late handover is one.
+spec fn tells_nothing_stale(before: State, after: State) -> Bool {
+  every key: (Text, Text) {
+    if before.notices.row(key) is none
+        and after.notices.row(key) is some(notice)
+        and notice.kind is not :missed {
+      every recipient in notice.recipients { before.is_without(notice.message, recipient) }
+    }
+  }
+}
+
 pub const database = saved_state.Database<State>.new()
 
 pub State is saved_state.Stored {
@@ -412,6 +433,7 @@ pub State is saved_state.Stored {
       proved require collects_where_recipients_are(before, after, tx.now)
       proved require marks_warned_only_with_a_notice(before, after)
       proved require tells_of_withdrawals(before, after, tx.user_id)
+      proved require tells_nothing_stale(before, after)
       proved require if before.tests_in_one_place() { after.tests_in_one_place() }
     }
   }
