@@ -72,6 +72,8 @@
   if the delivery recovers and then slips.
 - An interruption covers just the deliveries that the principal names, and lapses at the deadline.
   After a refusal, the sender may ask again.
+- A decision leaves out any named delivery of its message that has been handed over, from its reply
+  and its notice. If none is left, it gets 409 `not_requested` and sends no notice.
 - A bundle lists emergencies first, then interruptions, then the rest by deadline. What was
   collected and not settled comes again, marked `is_repeat`. If its pupil has left, it's listed in
   `to_settle` instead, with no text, and during testing only if it may interrupt.

@@ -108,11 +108,13 @@ fn decide(caller: Principal, request: Request, id: Str, form: DecisionForm) -> R
   database.write(request, caller, (state, tx) => {
     access.require_role(tx.role, :principal)
     check_still_due(error.found(state.messages.get(id)), tx.now)
+    error.check(not form.deliveries.is_empty(), "name at least one delivery", code: "no_deliveries")
     urgency: Urgency = if form.decision is :authorize { :authorized(tx.user_id) } else { :declined }
 
     var recipients = List<Recipient>()
     for key in form.deliveries {
       delivery = error.found(state.deliveries.get(key))
+      if delivery.message == id and delivery.progress is :handed_over(_, _) { continue }
       if delivery.message != id or delivery.urgency is not :requested {
         fail error.conflict(
           "one of those deliveries isn't waiting for a decision",
@@ -124,7 +126,10 @@ fn decide(caller: Principal, request: Request, id: Str, form: DecisionForm) -> R
       state.deliveries.put(key, Delivery { ..delivery, urgency })
     }
 
-    error.check(not recipients.is_empty(), "name at least one delivery", code: "no_deliveries")
+    if recipients.is_empty() {
+      fail error.conflict("those deliveries have been handed over", code: "not_requested")
+    }
+
     kind: NoticeKind = if form.decision is :authorize { :authorized } else { :declined }
     _ = notices.tell(edit state, edit tx, kind, id, recipients)
     http.json_of(200, Covered { recipients })

@@ -254,6 +254,17 @@ fn send(office: Office, request: Request, form: MessageForm) -> Response {
   })
 }
 
+fn still_to_reach(state: State, message: Str) -> List<Recipient> {
+  claim every recipient in result { state.is_without(message, recipient) }
+
+  var found = List<Recipient>()
+  for (_, delivery) in state.deliveries.all_with_key(it => it.message, message).to_list() {
+    if delivery.is_open() { found.push(delivery.recipient) }
+  }
+
+  found
+}
+
 // What a room has collected may have been read out already, so that stays for its proctor to
 // settle.
 fn withdraw(office: Office, request: Request, id: Str) -> Response {
@@ -262,8 +273,7 @@ fn withdraw(office: Office, request: Request, id: Str) -> Response {
     access.require_sender_or_principal(tx.user_id, tx.role, message)
 
     if not message.is_withdrawn and message.sender != tx.user_id {
-      open = state.deliveries.all_with_key(it => it.message, id).values().filter(it => it.is_open())
-      _ = notices.tell(edit state, edit tx, :withdrawn, id, open.map(it => it.recipient))
+      _ = notices.tell(edit state, edit tx, :withdrawn, id, still_to_reach(state, id))
     }
 
     state.messages.put(id, Message { ..message, is_withdrawn: true })

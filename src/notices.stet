@@ -58,7 +58,7 @@ spec fn needs_warning(state: State, id: Text, now: Moment, week: Projection) -> 
 
 // Returns the first `limit` deliveries, by deadline, whose `is_warned` is out of date.
 fn out_of_date(state: State, now: Moment, limit: Size) -> List<(Text, Delivery)> {
-  claim every it in result { state.deliveries.row(it.0) == some(it.1) }
+  claim every it in result { state.deliveries.row(it.0) == some(it.1) and it.1.is_open() }
   claim every it in result {
     not (it.1.is_warned and needs_warning(state, it.0, now, project(state, now)))
   }
@@ -76,12 +76,15 @@ fn out_of_date(state: State, now: Moment, limit: Size) -> List<(Text, Delivery)>
     }
   }
 
+  prove every id in watched { state.deliveries.row(id) is some(it) and it.is_open() }
+
   if watched.is_empty() { return [] }
 
   var forecast = Forecast(state, now), found = List<(Text, Delivery)>()
   for done, id in watched {
     invariant identical(forecast.week, project(state, now))
     invariant identical(forecast.state, state) and forecast.week.now == now
+    invariant every it in found { state.deliveries.row(it.0) == some(it.1) and it.1.is_open() }
     invariant every seen in watched[..done] {
       if needs_warning(state, seen, now, forecast.week) {
         state.deliveries.row(seen) is some(it) and (it.is_warned or found.has((seen, it)))
@@ -98,9 +101,21 @@ fn out_of_date(state: State, now: Moment, limit: Size) -> List<(Text, Delivery)>
   found
 }
 
+// Whether each new notice names only recipients of these deliveries.
+spec fn warns_only_of(before: State, after: State, slipped: [Delivery]) -> Bool {
+  every key: (Text, Text) {
+    if before.notices.row(key) is none and after.notices.row(key) is some(notice) {
+      every recipient in notice.recipients {
+        slipped.any(it => it.message == notice.message and it.recipient == recipient)
+      }
+    }
+  }
+}
+
 // Gives the sender of each of these deliveries one notice for each message.
 fn warn_senders(edit state: State, edit tx: Tx, slipped: [Delivery]) {
   claim every delivery in slipped { has_new_warning(old state, state, delivery) }
+  claim warns_only_of(old state, state, slipped)
 
   by_message = slipped.group_by(delivery => delivery.message)
   for message, deliveries in by_message {
@@ -111,6 +126,8 @@ fn warn_senders(edit state: State, edit tx: Tx, slipped: [Delivery]) {
     invariant every delivery in slipped {
       _rest.has(delivery.message) or has_new_warning(old state, state, delivery)
     }
+
+    invariant warns_only_of(old state, state, slipped)
 
     _ = tell(edit state, edit tx, :at_risk, message, deliveries.map(it => it.recipient))
   }
