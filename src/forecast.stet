@@ -97,13 +97,22 @@ fn Forecast.look_up(edit self, errand: Errand) -> Moment? {
   answer
 }
 
-fn first_chance(week: Projection, errand: Errand) -> Moment? {
-  stays: List<Stay> = match errand.recipient {
+fn stays_of(week: Projection, recipient: Recipient) -> List<Stay> {
+  match recipient {
     :room(room) => [Stay { room, from: week.now, until: end_of_time }]
     :pupil(pupil) => whereabouts.stays(week, pupil)
   }
+}
 
-  for stay in stays {
+fn first_chance(week: Projection, errand: Errand) -> Moment? {
+  // What one room holds is expected only while its recipient is there, even if it may interrupt.
+  claim if errand.holder is some(holder) and result is some(at) {
+    any stay in stays_of(week, errand.recipient) {
+      stay.room == holder and (at == stay.from or stay.from < at < stay.until)
+    }
+  }
+
+  for stay in stays_of(week, errand.recipient) {
     if errand.holder is some(holder) and holder != stay.room { continue }
     if errand.interrupts { return stay.from }
 

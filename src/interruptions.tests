@@ -172,3 +172,20 @@ test "a decision leaves out what has been handed over, even if nobody asked abou
     expect school.notices("declined") == [`Bus [{"pupil":"ann"}]`]
   })
 }
+
+test "an interruption that another room holds isn't expected where its pupil is" with scenarios {
+  with_school(school => {
+    school.plan("lab/physics", "09:00", 5, ["ann"])
+    school.plan("gym/math", "09:10", 60, ["ann"])
+    id = school.send("Call home", "09:30", `"pupils":["ann"]`)
+    expect scenes.ids_in(school.collect("lab")).size == 1
+    school.start("lab/physics")
+    school.finish("lab/physics")
+    school.start("gym/math")
+    expect ask_for(school.office, id).status() == 200
+    expect rule_on(school, school.principal, id, 0, "authorize").status() == 200
+
+    expect school.status(id) == "collected"
+    expect school.outlook(id) == (none, true)
+  })
+}
