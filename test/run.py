@@ -152,6 +152,21 @@ try:
     timed("POST", "/messages", dict(form, deadline=soon, is_emergency=True), 201)
     wait_until_told("missed", PUPILS)
 
+    # With nobody testing, each pupil's emergency needs a search for where they are.
+    classes = min(PUPILS // SEATS, ROOMS)
+    for n in range(1, classes):
+        call("POST", f"/rooms/{room(n)}/sections/s0-{n}/finish", {"who": "everyone"}, 204)
+    urgent = timed("POST", "/messages", dict(form, is_emergency=True), 201)["id"]
+    assert not any(it["is_at_risk"] for it in timed("GET", f"/messages/{urgent}")["deliveries"])
+
+    # Running the first room's last section skips its others, and they stay skipped without it.
+    last = f"{first_room}/sections/s{SECTIONS_PER_PUPIL - 1}-0"
+    timed("POST", f"{last}/start", {}, 204)
+    timed("POST", f"{last}/finish", {"who": "everyone"}, 204)
+    timed("DELETE", last, status=204)
+    statuses = [it["status"] for it in timed("GET", first_room)["sections"]]
+    assert statuses == ["finished"] + ["skipped"] * (SECTIONS_PER_PUPIL - 2)
+
     server.terminate()
     assert server.wait(30) == 0, "the server didn't stop cleanly"
 finally:
