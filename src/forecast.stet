@@ -2,24 +2,18 @@
 import ./delivery { Delivery, Recipient }
 import ./projection { Projection, Span, end_of_time, shortest_break }
 import ./state { State }
-import ./whereabouts { Stay, is_in, room_of }
+import ./whereabouts { Stay }
 
 // All that a delivery's forecast depends on. `holder` is the room that has collected it.
 type Errand { recipient: Recipient, holder: Text?, interrupts: Bool }
 
 // A forecast for one State at one moment. It remembers its answers, since many deliveries share
-// one. `rooms` is by pupil.
-pub type Forecast {
-  pub readonly state: read State,
-  pub readonly week: Projection,
-  known: Map<Errand, Moment?> = Map(),
-  rooms: Map<Text, Text?> = Map(),
-}
+// one.
+pub type Forecast { pub readonly week: Projection, known: Map<Errand, Moment?> = Map() }
   claim every errand, answer in @known { answer == first_chance(@week, errand) }
-  claim every pupil, room in @rooms { room == room_of(@state, pupil, @week.now) }
 
 pub fn Forecast.new(state: State, now: Moment) -> Forecast {
-  Forecast { state, week: projection.project(state, now) }
+  Forecast { week: projection.project(state, now) }
 }
 
 // Returns none if the delivery isn't open, or if the timetable has no chance for it.
@@ -44,50 +38,36 @@ spec fn has_chance(week: Projection, delivery: Delivery, interrupts: Bool) -> Bo
   first_chance(week, errand) is some(at) and at <= delivery.deadline
 }
 
-// Whether the timetable has no break for the delivery by its deadline, and no interruption either.
+// Whether the recipient's stay has begun in a room that may be given the delivery.
+spec fn can_go_out_now(week: Projection, delivery: Delivery) -> Bool {
+  any stay in stays_of(week, delivery.recipient) {
+    stay.from <= week.now
+      and (delivery.progress is :waiting or delivery.progress == :collected(stay.room))
+  }
+}
+
+// Whether the timetable has no break for the delivery by its deadline, and no interruption either,
+// or it's an emergency that can't go out now.
 pub spec fn is_out_of_reach(week: Projection, delivery: Delivery) -> Bool {
   delivery.progress is :waiting | :collected(_) and match delivery.urgency {
-    :emergency => not has_chance(week, delivery, true)
+    :emergency => not has_chance(week, delivery, true) or not can_go_out_now(week, delivery)
     :authorized(_) => not has_chance(week, delivery, true) and not has_chance(week, delivery, false)
     :routine | :requested | :declined => not has_chance(week, delivery, false)
   }
 }
 
-// Whether the delivery's recipient is in no room, or in another than the one that holds it.
-spec fn is_stranded(state: State, delivery: Delivery, now: Moment) -> Bool {
-  every room: Text {
-    if is_in(state, delivery.recipient, room, now) {
-      delivery.progress is :collected(holder) and holder != room
-    }
-  }
-}
-
-// Whether the delivery is still on its way, and isn't expected by its deadline, or is an emergency
-// that can't go out now.
+// Whether the delivery is still on its way, and isn't expected by its deadline. An emergency is
+// also at risk if it isn't expected now.
 pub fn Forecast.is_at_risk(edit self, delivery: Delivery) -> Bool {
   claim if is_out_of_reach(@week, delivery) { result }
-  claim if delivery.urgency is :emergency and delivery.is_open() {
-    result == (is_out_of_reach(@week, delivery) or is_stranded(@state, delivery, @week.now))
+
+  needed_by = if delivery.urgency is :emergency {
+    min(delivery.deadline, @week.now)
+  } else {
+    delivery.deadline
   }
 
-  if not delivery.is_open() { return false }
-  if not (@expected_at(delivery) is some(at) and at <= delivery.deadline) { return true }
-  if delivery.urgency is not :emergency { return false }
-  room = @room_of(delivery.recipient) else return true
-  prove is_in(@state, delivery.recipient, room, @week.now)
-  delivery.holder() is some(holder) and holder != room
-}
-
-// Bundles go by `room_of`, so this asks that and not the projection.
-fn Forecast.room_of(edit self, recipient: Recipient) -> Text? {
-  claim every room: Text {
-    (result == room) == is_in(@state, recipient, room, @week.now)
-  }
-
-  match recipient {
-    :room(room) => room
-    :pupil(pupil) => @rooms.get_or_insert_by(pupil, () => room_of(@state, pupil, @week.now))
-  }
+  delivery.is_open() and not (@expected_at(delivery) is some(at) and at <= needed_by)
 }
 
 fn Forecast.look_up(edit self, errand: Errand) -> Moment? {
@@ -105,10 +85,12 @@ fn stays_of(week: Projection, recipient: Recipient) -> List<Stay> {
 }
 
 fn first_chance(week: Projection, errand: Errand) -> Moment? {
-  // What one room holds is expected only while its recipient is there, even if it may interrupt.
-  claim if errand.holder is some(holder) and result is some(at) {
+  // It's during one of the recipient's stays. If a room holds it, the stay is in that room, even if
+  // it may interrupt.
+  claim if result is some(at) {
     any stay in stays_of(week, errand.recipient) {
-      stay.room == holder and (at == stay.from or stay.from < at < stay.until)
+      (errand.holder is none or errand.holder == stay.room)
+        and (at == stay.from or stay.from < at < stay.until)
     }
   }
 

@@ -1,3 +1,5 @@
+import ./delivery { Progress }
+import ./offers { offer_for }
 import ./sample { Event, Plans, PupilId, RoomId, minute, plan, record }
 import ./section
 
@@ -169,6 +171,26 @@ fn Proctors.first_chance(edit self, recipient: Recipient) -> Moment? {
 
 type Target = room(RoomId) | pupil(PupilId)
 
+test "an emergency is at risk just when no room is offered it" (plans: Plans, events: List<Event>) {
+  (morning, now) = sample.morning(plans, events)
+  var state = morning
+  for pupil in PupilId.all {
+    for progress in [Progress.waiting, :collected("gym"), :collected("lab")] {
+      emergency = Delivery {
+        ..delivery_for(:pupil(pupil.name)),
+        deadline: now + 48h,
+        urgency: :emergency,
+        progress,
+      }
+
+      state.deliveries.put("m", emergency)
+      var forecast = Forecast(state, now)
+      expect forecast.is_at_risk(emergency)
+        == RoomId.all.all(room => offer_for(state, room.name, now).ready.is_empty())
+    }
+  }
+}
+
 test "if everyone keeps to time, a message can first be handed over when it's expected" (
   plans: Plans,
   events: List<Event>,
@@ -205,7 +227,7 @@ test "if everyone keeps to time, bundles find each pupil where the forecast put 
     proctors.act()
     for (pupil, stays) in forecasts {
       expect stays.first_where(it => it.from <= proctors.now < it.until)?.room
-        == room_of(proctors.state, pupil.name, proctors.now)
+        == whereabouts.room_of(proctors.state, pupil.name, proctors.now)
     }
 
     if not proctors.is_done() { quiet_at = proctors.now + 16m }

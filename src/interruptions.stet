@@ -26,9 +26,8 @@ fn ask(office: Office, request: Request, id: Str) -> Response {
     check_still_due(message, tx.now)
 
     var forecast = Forecast(state, tx.now), recipients = List<Recipient>()
-    var at_risk = state.deliveries.all_with_key(it => it.message, id).to_list()
-    at_risk.retain(((_, it)) => not it.may_interrupt(tx.now) and forecast.is_at_risk(it))
-    for (key, delivery) in at_risk {
+    for (key, delivery) in state.deliveries.all_with_key(it => it.message, id).to_list() {
+      if delivery.may_interrupt(tx.now) or not forecast.is_at_risk(delivery) { continue }
       recipients.push(delivery.recipient)
       state.deliveries.put(key, Delivery { ..delivery, urgency: :requested })
     }

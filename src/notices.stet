@@ -7,7 +7,6 @@ import server/verbs { Verbs }
 import ./access { Office }
 import ./delivery { Delivery, Notice, NoticeKind, Recipient }
 import ./forecast { Forecast, is_out_of_reach }
-import ./offers { is_due }
 import ./paging { Page, Wanted }
 import ./projection { Projection, project }
 import ./state { State, database, has_new_warning, marks_warned_only_with_a_notice }
@@ -45,15 +44,12 @@ pub fn tell(
   id
 }
 
-// Whether the delivery's deadline is still to come, and either the projected timetable can't meet
-// it, or it's an emergency that no room's bundle would have.
+// Whether the delivery's deadline is still to come, and it's out of the projected timetable's
+// reach.
 spec fn needs_warning(state: State, id: Text, now: Moment, week: Projection) -> Bool {
   state.deliveries.row(id) is some(delivery)
     and delivery.deadline >= now
-    and (is_out_of_reach(week, delivery)
-      or delivery.urgency is :emergency
-        and delivery.is_open()
-        and every room: Text { not is_due(state, id, room, now) })
+    and is_out_of_reach(week, delivery)
 }
 
 // Returns the first `limit` deliveries, by deadline, whose `is_warned` is out of date.
@@ -83,7 +79,6 @@ fn out_of_date(state: State, now: Moment, limit: Size) -> List<(Text, Delivery)>
   var forecast = Forecast(state, now), found = List<(Text, Delivery)>()
   for done, id in watched {
     invariant identical(forecast.week, project(state, now))
-    invariant identical(forecast.state, state) and forecast.week.now == now
     invariant every it in found { state.deliveries.row(it.0) == some(it.1) and it.1.is_open() }
     invariant every seen in watched[..done] {
       if needs_warning(state, seen, now, forecast.week) {
@@ -93,9 +88,7 @@ fn out_of_date(state: State, now: Moment, limit: Size) -> List<(Text, Delivery)>
 
     if found.size == limit { return found }
     delivery = state.delivery(id)
-    is_at_risk = forecast.is_at_risk(delivery)
-    prove if needs_warning(state, id, now, forecast.week) { is_at_risk }
-    if is_at_risk != delivery.is_warned { found.push((id, delivery)) }
+    if forecast.is_at_risk(delivery) != delivery.is_warned { found.push((id, delivery)) }
   }
 
   found

@@ -152,7 +152,7 @@ try:
     timed("POST", "/messages", dict(form, deadline=soon, is_emergency=True), 201)
     wait_until_told("missed", PUPILS)
 
-    # With nobody testing, each pupil's emergency needs a search for where they are.
+    # With nobody testing, every pupil is still in the room where they finished.
     classes = min(PUPILS // SEATS, ROOMS)
     for n in range(1, classes):
         call("POST", f"/rooms/{room(n)}/sections/s0-{n}/finish", {"who": "everyone"}, 204)
