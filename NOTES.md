@@ -5,24 +5,6 @@
   was listed as absent, as when extra time kept them elsewhere, isn't known to be testing if they
   then sit the section, so routine messages reach the room once the others finish. The office can
   plan a section for them, but it can't start until the room's other one ends.
-- **Is a pause a break?** We say no. The papers are still open, so a paused room is still testing.
-- **Is a message still wanted after its deadline?** We say yes. Its sender is told, and it goes out
-  marked as late unless they withdraw it.
-- **Who may declare an emergency?** Anyone in the office, without the principal. It's recorded under
-  their name.
-- **Is a withdrawn message finished with if a room has collected it?** We say not until the room
-  settles it, since it may have been read out. Until then an emergency or an authorized interruption
-  still alerts the room, marked `is_withdrawn`, and its sender can still get `at_risk` and `missed`.
-- **What if a proctor collects a pupil's message and never says what became of it?** It stays with
-  that room until the proctor or the office settles it, since offering it in the next room could
-  hand it over twice. That goes for an emergency or an authorized interruption too. Once the pupil
-  has left, the room is only asked to settle it. Its sender is warned if it's at risk.
-- **Where is a pupil between sections?** Proctors record only starts, pauses and finishes, so we go
-  by the timetable, as below. A proctor who can't find the pupil returns the message, and is
-  offered it again for as long as the pupil is taken to be there.
-- **Is a notice enough to tell a sender?** We say yes, and send no mail. If a sender is dismissed,
-  nobody reads their notices or can ask to interrupt for them until they're added to the office
-  again, though the office can still see how each message stands. As a proctor, they can do neither.
 
 ## Rules that must always hold
 1. Nothing reaches a room while anyone there is still testing, except an emergency or an
@@ -39,6 +21,9 @@
 10. The school always has a principal who hasn't been dismissed.
 
 ## Other rules
+- Proctors record only starts, pauses and finishes, so between sections we go by the timetable. A
+  proctor who can't find a pupil returns the message, and is offered it again for as long as the
+  pupil is taken to be there.
 - A pupil is in their next section's room from 5 minutes before its planned start, unless they're
   still testing. Before that they stay where they last tested, until 15 minutes after that section
   ends or the room starts another. Otherwise they're in no room, and even an emergency waits for
@@ -56,6 +41,7 @@
   one again does, unless a later one that has started is still there.
 - A seat shows as `expected` until its section starts, even if its pupil is no longer due. A start
   sets them testing too, unless they're listed as absent.
+- A pause isn't a break. The papers are still open, so a paused room is still testing.
 - A paused section is expected to resume at once. One that overruns is expected to overrun by as
   much again, up to 15 minutes.
 - A forecast counts on a coming break only if the recipient has 2 minutes of it. A room that's quiet
@@ -65,11 +51,18 @@
 - A change to a pupil's extra time applies at once, even in a section that's under way.
 - A message for a group goes to those who are in it when it's sent. Its deadline has to be in the
   future, and a handover counts from when it's recorded.
+- A message is still wanted after its deadline. Its sender is told, and it goes out marked as late
+  unless they withdraw it.
+- Anyone in the office may declare an emergency, without the principal. It's recorded under their
+  name.
 - An open emergency is at risk whenever its pupil is in no room, or in another than the one that
   holds it, however far off its deadline is. It never lapses, so it can interrupt a test long after
   its deadline unless it's withdrawn.
 - A warning comes within about 10 seconds, or 30 if over 20,000 deliveries slip at once, and again
   if the delivery recovers and then slips.
+- A notice is all that tells a sender, and no mail is sent. If a sender is dismissed, nobody reads
+  their notices or can ask to interrupt for them until they're added to the office again, though the
+  office can still see how each message stands. As a proctor, they can do neither.
 - An interruption covers just the deliveries that the principal names, and lapses at the deadline.
   After a refusal, the sender may ask again.
 - A decision leaves out any named delivery of its message that has been handed over, from its reply
@@ -77,6 +70,12 @@
 - A bundle lists emergencies first, then interruptions, then the rest by deadline. What was
   collected and not settled comes again, marked `is_repeat`. If its pupil has left, it's listed in
   `to_settle` instead, with no text, and during testing only if it may interrupt.
+- What a room has collected stays with it until its proctor or the office settles it, since offering
+  it in the next room could hand it over twice. That goes for an emergency or an authorized
+  interruption too. Its sender is warned if it's at risk.
+- A withdrawn message that a room has collected may have been read out, so it stays open until the
+  room settles it. Until then an emergency or an authorized interruption still alerts the room,
+  marked `is_withdrawn`, and its sender can still get `at_risk` and `missed`.
 - Ids are 1 to 40 lower-case letters, digits, `-` or `_`. Rooms, pupils and messages are never
   removed.
 - Someone who forgets their password is dismissed and added again. A name always means the same
