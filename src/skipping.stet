@@ -167,6 +167,8 @@ pub fn remove_section(edit state: State, key: SectionKey) {
     pupils = state.sections.read(other, it => passed_over(it, removed, other.0 == key.0))
       else panic("it was just listed")
     if pupils.is_empty() { continue }
+
+    // `State.rules` lets the office change only the sections of a room that exists.
     if not state.rooms.has(other.0) { panic("rooms are never removed") }
     _ = state.sections.update(other, it => it.release(pupils))
   }

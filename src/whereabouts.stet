@@ -157,11 +157,8 @@ pub fn room_of(state: State, pupil: Str, now: Moment) -> Text? {
   }
 
   (start, (next, _)) = next_due(state, pupil) else return came_from
-  if now < start - gathering or came_from is not none and state.is_testing_in(next) {
-    came_from
-  } else {
-    next
-  }
+  if now < start - gathering { return came_from }
+  if came_from is not none and state.is_testing_in(next) { came_from } else { next }
 }
 
 // Whether a pupil who has finished a section that's now in this phase may still be in its room.
@@ -215,7 +212,7 @@ pub fn stays(week: Projection, pupil: Str) -> List<Stay> {
     if found.pop() is some(previous) {
       found.push(Stay { ..previous, until: min(previous.until, from) })
 
-      // They're in the previous room again for each class that's ahead of them, while it has them.
+      // While each class that's ahead of them tests, they linger in the previous room if they can.
       for ahead in week.sittings(visit.room) {
         if ahead.until >= visit.end { break }
         held = Span { from: max(ahead.from, from), until: min(ahead.until, previous.until) }
