@@ -1,14 +1,17 @@
 # Notes
 
 ## Open questions
-- **How does a proctor record a pupil who comes late, or undo a finish?** They can't. A pupil who
-  was listed as absent, as when extra time kept them elsewhere, isn't known to be testing if they
-  then sit the section, so routine messages reach the room once the others finish. The office can
-  plan a section for them, but it can't start until the room's other one ends.
+- **Does a move into a quiet room end the stay of those who linger there?** It does, as a start
+  would, so that the moved pupil isn't interrupted for a class that's over. We took "a move isn't a
+  start" to be about who is due at a section. An emergency for one of them is then at risk.
+- **Does a pause outlast its section's finish?** No. If a paused section is finished by mistake, the
+  time from then until it's reopened counts as worked.
+- **How long had a pupil worked, in a section that finished before this version?** That wasn't
+  saved. If they're reopened, it's taken to have run from its planned start, with no pause.
 
 ## Rules that must always hold
 1. Nothing reaches a room while anyone there is still testing, except an emergency or an
-   interruption that the principal has authorized.
+   interruption that the principal has authorized. That includes a late, moved or reopened pupil.
 2. Only the principal authorizes an interruption, and only one that the sender asked for.
 3. A pupil's message goes to the room where the pupil is, and is handed over once.
 4. No message passes its deadline without its sender being told.
@@ -19,24 +22,31 @@
    later.
 9. If no room can be given an emergency whose deadline is still to come, its sender is warned.
 10. The school always has a principal who hasn't been dismissed.
+11. A move or an undone finish never gives a pupil time, or takes any away.
+12. Calling standard time never finishes a pupil who came late or has moved.
 
 ## Other rules
-- Proctors record only starts, pauses and finishes, so between sections we go by the timetable. A
+- Proctors record only what happens in a section, so between sections we go by the timetable. A
   proctor who can't find a pupil returns the message, and is offered it again for as long as the
   pupil is taken to be there.
 - A pupil is in their next section's room from 5 minutes before its planned start, unless they're
   still testing. Before that they stay where they last tested, until 15 minutes after that section
-  ends or the room starts another. Otherwise they're in no room, and even an emergency waits for
-  them.
+  ends or another gets under way there. Otherwise they're in no room, and even an emergency waits
+  for them.
+- When a finished section runs again, those who last tested in it are taken to be in its room again,
+  like anyone who finishes early.
 - While a pupil's next room is testing another class, they stay where they last tested, for as long
   as they would with nowhere else to be. After that, or if they came from no room, they wait at the
   next one. If it's quiet between two classes they're there, and go back when the second starts.
 - A section is projected to start at its planned time, or once its room and all who are due at it
   have finished what comes before and had that section's `break_minutes`, which is 0 unless given.
+  Planning it again keeps those if they're left out.
 - A section that's overdue and isn't skipped holds up its room's later sections, and those of the
   pupils who are due at it.
-- A pupil who was absent from a section hasn't started it, though its room has. Of two sections
-  planned for the same time, neither is the later.
+- A pupil who is absent from a section hasn't started it until they're seated, though its room has.
+  Of two sections planned for the same time, neither is the later.
+- A move makes no difference to who is due at any section. The pupil has still started the one that
+  they began, and not the one that they join. A room hasn't started one that a move opened.
 - Removing a section that has run makes nobody due again at one that it passed over. Planning that
   one again does, unless a later one that has started is still there.
 - A seat shows as `expected` until its section starts, even if its pupil is no longer due. A start
@@ -47,7 +57,14 @@
 - A forecast counts on a coming break only if the recipient has 2 minutes of it. A room that's quiet
   now is expected to collect now, so a proctor who never collects causes a miss with no warning.
 - A room has one section under way at a time. A section can't start while one of its pupils is
-  testing elsewhere, unless they're listed as absent. A start, an absence or a finish is final.
+  testing elsewhere, unless they're listed as absent. A start is final.
+- Each pupil has their own clock, which a pause stops for everyone in that section. A late pupil has
+  their full time from when they're seated. For one who is reopened, the time since their finish
+  counts as worked, except while the section was paused.
+- A pupil who moves keeps the time that they've worked, and the minutes and kept break of the
+  section that they began. The room that they join keeps its own section's break.
+- A pupil who moves back to a seat has still moved, and one who came late is still late once they're
+  reopened. A `moved` seat counts toward the limits on a section's pupils and a pupil's sections.
 - A change to a pupil's extra time applies at once, even in a section that's under way.
 - A message for a group goes to those who are in it when it's sent. Its deadline has to be in the
   future, and a handover counts from when it's recorded.
