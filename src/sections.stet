@@ -20,13 +20,17 @@ pub fn add_routes(edit router: http.Router<Text>) {
 
 type Seated = List<Id> where 1 <= it.size <= 500
 
-data PlanForm is Json {
+// If `break_minutes` is left out, it keeps its saved value. A null is refused, as it is for a
+// pupil.
+data PlanForm {
   title: Name,
   start: Time,
   minutes: Minutes,
-  break_minutes: BreakMinutes = 0,
+  break_minutes: BreakMinutes?,
   pupils: Seated,
 }
+
+PlanForm is Json { null_is_none = false }
 
 fn plan(office: Office, request: Request, room: Id, section: Id, form: PlanForm) -> Response {
   database.write(request, office.caller, (state, tx) => {
@@ -36,11 +40,13 @@ fn plan(office: Office, request: Request, room: Id, section: Id, form: PlanForm)
       error.check(state.pupils.has(pupil), "pupils[{at}] isn't a pupil", code: "unknown_pupil")
     }
 
-    if state.sections.get((room, section)) is some(earlier) and earlier.phase is not :planned {
+    saved = state.sections.get((room, section))
+    if saved is some(earlier) and earlier.phase is not :planned {
       fail error.conflict("it has already started", code: "already_started")
     }
 
-    PlanForm { title, start, minutes, break_minutes, pupils } = form
+    PlanForm { title, start, minutes, pupils, .. } = form
+    break_minutes = form.break_minutes else saved?.plan.break_minutes else 0
     state.sections.put(
       (room, section),
       Section(Plan { title, start, minutes, break_minutes }, pupils),

@@ -43,3 +43,24 @@ test "a pupil has at most 50 sections, and a room 100" with scenarios {
     school.plan("gym/s0", "10:00", 1, ["ann"])
   })
 }
+
+test "planning a section again keeps its break, unless that's given" with scenarios {
+  with_school(school => {
+    with_zero = section_form("11:30", 60, ["ann"])
+    without = with_zero.replace(`"break_minutes":0,`, "")
+    school.plan("lab/art", "11:00", 60, ["ann"], break_minutes: 10)
+    for (form, status, kept) in [
+      (copy without, 204, 10),
+      (with_zero.replace(`"break_minutes":0`, `"break_minutes":null`), 400, 10),
+      (with_zero, 204, 0),
+    ] {
+      expect school.office.put("/rooms/lab/sections/art", form).status() == status
+      room = school.lab.get("/rooms/lab")
+      expect room.text_at("sections.0.planned_start") == at("11:30")
+      expect room.int_at("sections.0.break_minutes") == kept
+    }
+
+    expect school.office.put("/rooms/gym/sections/art", without).status() == 204
+    expect school.gym.get("/rooms/gym").int_at("sections.0.break_minutes") == 0
+  })
+}
