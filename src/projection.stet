@@ -1,6 +1,6 @@
 // Works out how the rest of the week will go, from what the proctors have recorded so far. Nothing
 // here is stored, since a paused or overdue room slips with every minute.
-import ./section { Minutes, Phase, Section }
+import ./section { Section, allowance }
 import ./state { ExtraPercent, SectionKey, State }
 
 // A gap that's shorter than this leaves no time to hand anything over.
@@ -50,25 +50,12 @@ type PupilTrack {
   itinerary: Itinerary = Itinerary {},
 }
 
-fn allowance(minutes: Minutes, extra_percent: ExtraPercent) -> Duration {
-  1m * minutes * (100 + extra_percent) / 100
-}
-
 // Someone who is past their time is expected to overrun by as much again. If they were always
 // expected to finish at once, no deadline would look doubtful until it had passed.
-fn time_left(allowed: Duration, worked: Duration) -> Duration {
+fn time_to_finish(left: Duration) -> Duration {
   claim result > 0s
 
-  if worked < allowed { allowed - worked } else { (worked - allowed).clamp(1ms, longest_overrun) }
-}
-
-// A paused section is expected to resume at once.
-fn time_worked(phase: Phase, now: Moment) -> Duration {
-  match phase {
-    :running(since) => max(now - since, 0s)
-    :paused(worked) => worked
-    :planned | :finished(_) => panic("only a section that's under way has anyone testing")
-  }
+  if left > 0s { left } else { (-left).clamp(1ms, longest_overrun) }
 }
 
 pub fn project(state: State, now: Moment) -> Projection {
@@ -117,10 +104,8 @@ fn Projection.place_started(edit self, key: SectionKey, section: Section) {
   var finishes = List<(Str, Moment)>()
   for id, seat in section.seats {
     done = match seat {
-      :testing => @now + time_left(
-        allowance(section.plan.minutes, @pupil(id).extra_percent),
-        time_worked(section.phase, @now),
-      )
+      // A paused section is expected to resume at once.
+      :testing => @now + time_to_finish(section.paper(id, @now).time_left(@pupil(id).extra_percent))
       :finished(at) => min(at, @now)  // The machine's clock may have been set back.
       :expected | :absent | :released => continue
     }

@@ -117,10 +117,39 @@ pub fn School.room_of(self, pupil: Str) -> Text? {
   json.parse(@office.get("/pupils/{pupil}").body).at("room").opt_text()
 }
 
-// Lets time pass until a few seconds after that minute of the scene's day.
-pub fn wait_until(time_of_day: Str) {
+// Returns the seats of a section, such as "ann finished, bo testing 1800". The number is the
+// seconds that they have left.
+pub fn School.seats(self, path: Str) -> Text {
+  var shown = List<Text>()
+  section = json.parse(@section(path))
+  for seat in section.at("seats").items() {
+    left = if seat.at("seconds_left").opt_int() is some(seconds) { " {seconds}" } else { "" }
+    shown.push("{seat.at("pupil").text()} {seat.at("status").text()}{left}")
+  }
+
+  shown.join(", ")
+}
+
+// Returns the JSON that the room's proctor is shown for a section.
+pub fn School.section(self, path: Str) -> Text {
+  (room, id) = path.cut('/')
+  reply = @proctor(room).get("/rooms/{room}")
+  for n in 0..reply.int_at("sections.size") {
+    if reply.text_at("sections.{n}.id") == id { return reply.json_at("sections.{n}") }
+  }
+
+  panic("the room has no such section")
+}
+
+// Sets the clock to exactly that minute of the scene's day.
+pub fn set_clock(time_of_day: Str) {
   target = time.parse(at(time_of_day)) else panic("write the time as 09:30")
   scenarios.move_clock(target - Moment.from_ms(checkpoint().at))
+}
+
+// Lets time pass until a few seconds after that minute of the scene's day.
+pub fn wait_until(time_of_day: Str) {
+  set_clock(time_of_day)
   scenarios.wait(3s)
 }
 

@@ -1,6 +1,7 @@
 // One sitting of a test section, in one room.
 import server/store
 import ./names { Name, Time }
+import ./state { ExtraPercent }
 
 pub type Minutes = Int where 1 <= it <= 600
 pub type BreakMinutes = Int where 0 <= it <= 120
@@ -9,6 +10,10 @@ pub type BreakMinutes = Int where 0 <= it <= 120
 pub data Plan { title: Name, start: Time, minutes: Minutes, break_minutes: BreakMinutes }
 
 pub fn Plan.rest(self) -> Duration { 1m * @break_minutes }
+
+pub fn allowance(minutes: Minutes, extra_percent: ExtraPercent) -> Duration {
+  1m * minutes * (100 + extra_percent) / 100
+}
 
 // One that's `released` was expected until a later section started, and that one has been removed.
 pub type Seat = expected | testing | finished(Moment) | absent | released
@@ -19,6 +24,14 @@ pub type Phase = planned | running(Moment) | paused(Duration) | finished(Moment)
 
 // A pause isn't a break, since the papers are still open.
 pub fn Phase.is_under_way(self) -> Bool { self is :running(_) | :paused(_) }
+
+// How a pupil's test stands at one moment. `minutes` is their standard time.
+pub data Paper { minutes: Minutes, break_minutes: BreakMinutes, worked: Duration }
+
+// This is negative once they're past their time.
+pub fn Paper.time_left(self, extra_percent: ExtraPercent) -> Duration {
+  allowance(@minutes, extra_percent) - @worked
+}
 
 // `seats` is by pupil.
 pub type Section {
@@ -49,6 +62,19 @@ pub fn Section.is_testing(self, pupil: Str) -> Bool { @seats.get(pupil) is some(
 
 pub fn Section.has_sat(self, pupil: Str) -> Bool {
   @seats.get(pupil) is some(:testing | :finished(_))
+}
+
+// Returns how long the section has run, leaving out its pauses.
+fn Section.time_run(self, now: Moment) -> Duration {
+  match @phase {
+    :running(since) => max(now - since, 0s)
+    :paused(worked) => worked
+    :planned | :finished(_) => panic("only a section that's under way has anyone testing")
+  }
+}
+
+pub fn Section.paper(self, _pupil: Str, now: Moment) -> Paper {
+  Paper { minutes: @plan.minutes, break_minutes: @plan.break_minutes, worked: @time_run(now) }
 }
 
 pub fn Section.release(edit self, pupils: Set<Text>) {

@@ -30,7 +30,19 @@ table seat_word(seat: Seat) -> Str {
   :released    => "expected"
 }
 
-data SeatView is Json { pupil: Text, name: Text, extra_percent: Int, status: Text }
+// Only a pupil who is testing has `seconds_left`.
+data SeatView is Json {
+  pupil: Text,
+  name: Text,
+  extra_percent: Int,
+  status: Text,
+  seconds_left: Int?,
+}
+
+fn nearest_second(time: Duration) -> Int { (time + 500ms).round_down(1s).seconds() }
+
+expect [1499ms, 1500ms, 499ms, -499ms, -501ms, -1499ms].map(it => nearest_second(it))
+  == [1, 2, 0, 0, -1, -1]
 
 // A section has a `projected_start` until it starts. Once it has finished, `end` is when it did.
 // One that's skipped has neither.
@@ -57,7 +69,13 @@ data RoomTimetable is Json {
 fn section_view(state: State, week: Projection, key: SectionKey, section: Section) -> SectionView {
   seats = section.seats.map((pupil, seat) => {
     Pupil { name, extra_percent, .. } = state.pupil(pupil)
-    SeatView { pupil, name, extra_percent, status: seat_word(seat) }
+    seconds_left: Int? = if seat is :testing {
+      nearest_second(section.paper(pupil, week.now).time_left(extra_percent))
+    } else {
+      none
+    }
+
+    SeatView { pupil, name, extra_percent, status: seat_word(seat), seconds_left }
   })
 
   Plan { title, start, minutes, break_minutes } = section.plan
