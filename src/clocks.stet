@@ -1,4 +1,4 @@
-// The routes by which a proctor records a section's start, pauses and finish.
+// The routes by which a proctor records a section's start, pauses and finish, or undoes a finish.
 import error
 import json { Json }
 import server/http { Request, Response, SignedIn }
@@ -7,13 +7,14 @@ import server/verbs { Verbs }
 import ./access
 import ./names { Id }
 import ./section { Refusal, Section }
-import ./state { State, database }
+import ./state { SectionKey, State, database }
 
 pub fn add_routes(edit router: http.Router<Text>) {
   router.write("POST /rooms/:room/sections/:section/start", start)
   router.write("POST /rooms/:room/sections/:section/pause", pause)
   router.write("POST /rooms/:room/sections/:section/resume", resume)
   router.write("POST /rooms/:room/sections/:section/finish", finish)
+  router.write("POST /rooms/:room/sections/:section/reopen", reopen)
 }
 
 table explain(refusal: Refusal) -> error.Error {
@@ -23,11 +24,18 @@ table explain(refusal: Refusal) -> error.Error {
   :not_under_way   => error.conflict("it isn't under way", code: "not_under_way")
   :not_seated      => error.conflict("one of those pupils has no seat in it", code: "not_seated")
   :not_testing     => error.conflict("name only pupils who are testing, and at least one", code: "not_testing")
+  :not_finished    => error.conflict("name only pupils who have finished it", code: "not_finished")
 }
 
 fn own_section(state: State, tx: Tx, room: Str, section: Str) -> Section {
   _ = access.room(state, tx.user_id, tx.role, room)
   error.found(state.sections.get((room, section)))
+}
+
+fn require_room(state: State, key: SectionKey) {
+  if state.under_way_in(key.0) is some(id) and id != key.1 {
+    fail error.conflict("another section is under way in this room", code: "room_busy")
+  }
 }
 
 data StartForm is Json { absent: List<Text> = [] }
@@ -42,10 +50,7 @@ fn start(
   database.write(request, caller, (state, tx) => {
     var sitting = own_section(state, tx, room, section)
     sitting.start(form.absent, tx.now) catch refusal { fail explain(refusal) }
-    if state.is_testing_in(room) {
-      fail error.conflict("another section is under way in this room", code: "room_busy")
-    }
-
+    require_room(state, (room, section))
     if sitting.seats.any((pupil, seat) => seat is :testing and state.is_pupil_testing(pupil)) {
       fail error.conflict(
         "a pupil is still testing in another room: wait, or list them as absent",
@@ -108,6 +113,33 @@ fn finish(
       fail explain(refusal)
     }
 
+    state.sections.put((room, section), sitting)
+    http.empty(204)
+  })
+}
+
+pub type Named = List<Text> where not it.is_empty(), "must name at least one pupil"
+data PupilsForm is Json { pupils: Named }
+
+fn require_free(state: State, pupils: [Text]) {
+  if pupils.any(pupil => state.is_pupil_testing(pupil)) {
+    fail error.conflict("a pupil is still testing in another room", code: "pupil_busy")
+  }
+}
+
+fn reopen(
+  caller: SignedIn<Text>,
+  request: Request,
+  room: Id,
+  section: Id,
+  form: PupilsForm,
+) -> Response {
+  database.write(request, caller, (state, tx) => {
+    var sitting = own_section(state, tx, room, section)
+    pupils = Set.of(form.pupils).keys()
+    sitting.reopen(pupils, tx.now) catch refusal { fail explain(refusal) }
+    require_room(state, (room, section))
+    require_free(state, pupils)
     state.sections.put((room, section), sitting)
     http.empty(204)
   })

@@ -1,6 +1,6 @@
 import json
 import server/scenarios { Reply }
-import ./scenes { School, section_form, with_school }
+import ./scenes { School, ids_in, refusal, section_form, set_clock, with_school }
 
 test "a room is testing until its last pupil finishes" with scenarios {
   with_school(school => {
@@ -97,5 +97,79 @@ test "the office can't plan away a section that's under way" with scenarios {
         .status()
       == 409
     expect school.office.delete("/rooms/gym/sections/math").status() == 409
+  })
+}
+
+test "a finish that was made by mistake is undone, and the room is testing again" with scenarios {
+  with_school(school => {
+    school.start_math()
+    _ = school.send("Call home", "12:00", `"pupils":["ann"]`)
+    set_clock("10:00")
+    school.finish("gym/math")
+    held = ids_in(school.collect("gym"))
+    expect held.size == 1
+
+    set_clock("10:05")
+    expect school.record_for("gym/math", "reopen", ["bo"]).status() == 204
+    for _ in 0..2 {
+      expect school.field("gym/math", "status") == "running"
+      expect school.seats("gym/math") == "ann finished, bo testing 1500, cy finished"
+      scenarios.power_loss()
+      scenarios.start([])
+      set_clock("10:05")
+    }
+
+    lunch = school.send("Lunch", "12:00", `"rooms":["gym"]`)
+    expect ids_in(school.collect("gym")) == []
+    expect school.outlook(lunch) == (some("10:30"), false)
+    expect school.settle("gym", "handed_over", held).status() == 204
+  })
+}
+
+test "the time since a finish counts as worked, except while the section was paused"
+    with scenarios {
+  with_school(school => {
+    school.start_math()
+    set_clock("09:10")
+    school.finish("gym/math", "standard_time")
+    set_clock("09:15")
+    expect school.record("gym/math", "pause").status() == 204
+    set_clock("09:25")
+    expect school.record_for("gym/math", "reopen", ["ann", "ann"]).status() == 204
+    expect school.field("gym/math", "status") == "paused"
+    expect school.seats("gym/math") == "ann testing 2700, bo testing 4500, cy finished"
+
+    // The pause ends with the section.
+    set_clock("09:30")
+    school.finish("gym/math")
+    set_clock("09:35")
+    expect school.record_for("gym/math", "reopen", ["bo", "cy"]).status() == 204
+    expect school.seats("gym/math") == "ann finished, bo testing 4200, cy testing 2400"
+    school.finish("gym/math", "standard_time")
+    expect school.seats("gym/math") == "ann finished, bo testing 4200, cy finished"
+  })
+}
+
+test "only pupils who have finished are reopened, and only if they and the room are free"
+    with scenarios {
+  with_school(school => {
+    school.start_math(absent: ["cy"])
+    school.finish("gym/math", "standard_time")
+    for other in ["bo", "cy", "zed"] {
+      expect refusal(school.record_for("gym/math", "reopen", ["ann", other])) == "409 not_finished"
+    }
+
+    expect school.record_for("gym/math", "reopen", []).status() == 400
+    expect school.lab.post("/rooms/gym/sections/math/reopen", `{"pupils":["ann"]}`).status() == 404
+
+    school.finish("gym/math")
+    school.plan("lab/physics", "09:00", 30, ["ann"])
+    school.start("lab/physics")
+    expect refusal(school.record_for("gym/math", "reopen", ["bo", "ann"])) == "409 pupil_busy"
+
+    school.plan("gym/art", "09:00", 30, ["cy"])
+    school.start("gym/art")
+    expect refusal(school.record_for("gym/math", "reopen", ["bo"])) == "409 room_busy"
+    expect school.seats("gym/math") == "ann finished, bo finished, cy absent"
   })
 }

@@ -117,9 +117,10 @@ test "a bundle that races a start is collected before it, or is empty" with scen
 }
 
 // two_worlds finds no arguments for these by itself.
-fn try_office_routes(outsider: TestClient, message: Str) {
+fn try_other_routes(outsider: TestClient, message: Str) {
   _ = outsider.post("/messages/{message}/interruption", "")
   _ = outsider.delete("/rooms/gym/sections/math")
+  _ = outsider.post("/rooms/gym/sections/math/reopen", `{"pupils":["ann"]}`)
 }
 
 test "a proctor can't tell that a message was sent to another room" with scenarios {
@@ -135,8 +136,8 @@ test "a proctor can't tell that a message was sent to another room" with scenari
       outsiders: [school.gym, scenarios.anonymous()],
       () => school.office.post("/messages", form),
     )
-    try_office_routes(school.gym, sent.text_at("id"))
-    try_office_routes(scenarios.anonymous(), sent.text_at("id"))
+    try_other_routes(school.gym, sent.text_at("id"))
+    try_other_routes(scenarios.anonymous(), sent.text_at("id"))
   })
 }
 
@@ -154,7 +155,7 @@ test "a room that's testing can't tell that a routine message is waiting for it"
         outsiders: [school.gym],
         () => school.office.post("/messages", form),
       )
-      try_office_routes(school.gym, sent.text_at("id"))
+      try_other_routes(school.gym, sent.text_at("id"))
     },
     except: ["POST /rooms/:room/sections/:section/finish"],  // That's meant to let it in.
   )
@@ -186,6 +187,9 @@ fn set_up_room(name: Str) -> Customer {
   }
 
   expect proctor.post("{room}/sections/art/start", `{}`).status() == 204
+  named = json.object().put("pupils", pupils[..1]).finish()
+  expect proctor.post("{room}/sections/art/finish", "\{\"who\":{named}}").status() == 204
+  expect proctor.post("{room}/sections/art/reopen", named).status() == 204
   for event in ["pause", "resume"] {
     expect proctor.post("{room}/sections/art/{event}", "").status() == 204
   }

@@ -86,6 +86,21 @@ pub fn School.finish(self, path: Str, who: Str = "everyone") {
   expect @record(path, "finish", json.object().put("who", who).finish()).status() == 204
 }
 
+// Records an event that takes a list of pupils, such as "reopen".
+pub fn School.record_for(self, path: Str, event: Str, pupils: List<Text>) -> Reply {
+  @record(path, event, json.object().put("pupils", pupils).finish())
+}
+
+// Returns a refusal's status and code, such as "409 room_busy".
+pub fn refusal(reply: Reply) -> Text { "{reply.status()} {reply.text_at("error")}" }
+
+// The gym's hour of math for Ann, Bo and Cy starts at exactly 09:00.
+pub fn School.start_math(self, absent: List<Text> = [], break_minutes: Int = 0) {
+  @plan("gym/math", "09:00", 60, ["ann", "bo", "cy"], break_minutes)
+  set_clock("09:00")
+  expect @record("gym/math", "start", json.object().put("absent", absent).finish()).status() == 204
+}
+
 // `to` is the rest of the JSON object, as in `"rooms":["gym"]`.
 pub fn message_form(text: Str, deadline: Str, to: Str) -> Text {
   "\{\"text\":{json.quote(text)},\"deadline\":\"{at(deadline)}\",{to}}"
@@ -130,8 +145,15 @@ pub fn School.seats(self, path: Str) -> Text {
   shown.join(", ")
 }
 
+// Returns one of a section's fields, such as "status". A time is given as its minute.
+pub fn School.field(self, path: Str, name: Str) -> Text {
+  section = json.parse(@section(path))
+  text = section.at(name).text()
+  if text.starts_with("2027-03-01T") { text[11..16] } else { text }
+}
+
 // Returns the JSON that the room's proctor is shown for a section.
-pub fn School.section(self, path: Str) -> Text {
+fn School.section(self, path: Str) -> Text {
   (room, id) = path.cut('/')
   reply = @proctor(room).get("/rooms/{room}")
   for n in 0..reply.int_at("sections.size") {

@@ -33,11 +33,13 @@ pub fn Paper.time_left(self, extra_percent: ExtraPercent) -> Duration {
   allowance(@minutes, extra_percent) - @worked
 }
 
-// `seats` is by pupil.
+// `seats` is by pupil. Once it has finished, `ran_since` is the time that it will hold if it runs
+// again. Older data has none.
 pub type Section {
   pub readonly plan: Plan,
   pub readonly seats: Map<Text, Seat>,
   pub readonly phase: Phase = :planned,
+  pub readonly ran_since: Moment? = none,
 }
   // A section is under way for just as long as anyone is testing, extra time included.
   claim @phase.is_under_way() == any _, seat in @seats { seat is :testing }
@@ -51,6 +53,7 @@ pub type Refusal =
   | not_under_way
   | not_seated
   | not_testing
+  | not_finished
 
 pub fn Section.new(plan: Plan, pupils: [Text]) -> Section {
   var seats = Map<Text, Seat>()
@@ -64,13 +67,19 @@ pub fn Section.has_sat(self, pupil: Str) -> Bool {
   @seats.get(pupil) is some(:testing | :finished(_))
 }
 
-// Returns how long the section has run, leaving out its pauses.
-fn Section.time_run(self, now: Moment) -> Duration {
+// Returns when the section would have started if it had never been paused.
+fn Section.since(self, now: Moment) -> Moment {
   match @phase {
-    :running(since) => max(now - since, 0s)
-    :paused(worked) => worked
-    :planned | :finished(_) => panic("only a section that's under way has anyone testing")
+    :planned => now
+    :running(since) => since
+    :paused(worked) => now - worked
+    :finished(end) => @ran_since else min(@plan.start, end)
   }
+}
+
+// Only a pause stops this. It goes on after a finish, in case that was a mistake.
+fn Section.time_run(self, now: Moment) -> Duration {
+  if @phase is :paused(worked) { worked } else { max(now - @since(now), 0s) }
 }
 
 pub fn Section.paper(self, _pupil: Str, now: Moment) -> Paper {
@@ -118,7 +127,18 @@ pub fn Section.resume(edit self, now: Moment) {
   @phase = :running(now - worked)
 }
 
-// The section finishes with its last pupil.
+// The section finishes with its last pupil, and runs again if anyone is then set testing.
+fn Section.set_seats(edit self, pupils: [Text], seat: Seat, now: Moment) {
+  since = @since(now)
+  for pupil in pupils { @seats[pupil] = seat }
+  if not @seats.any((_, it) => it is :testing) {
+    @phase = :finished(now)
+    @ran_since = since
+  } else if not @phase.is_under_way() {
+    @phase = :running(since)
+  }
+}
+
 pub fn Section.finish(edit self, pupils: [Text], now: Moment) {
   // Whoever isn't named goes on testing.
   claim every pupil: Text {
@@ -136,9 +156,12 @@ pub fn Section.finish(edit self, pupils: [Text], now: Moment) {
   if not @phase.is_under_way() { fail Refusal.not_under_way }
   if pupils.is_empty() or not pupils.all(pupil => @is_testing(pupil)) { fail Refusal.not_testing }
 
-  for pupil, edit seat in @seats {
-    if pupils.has(pupil) { seat = :finished(now) }
-  }
+  @set_seats(pupils, :finished(now), now)
+}
 
-  if not @seats.any((_, seat) => seat is :testing) { @phase = :finished(now) }
+// A pupil's clock isn't stopped by their finish, so there's nothing to put back.
+pub fn Section.reopen(edit self, pupils: [Text], now: Moment) {
+  if not pupils.all(pupil => @seats.get(pupil) is some(:finished(_))) { fail Refusal.not_finished }
+
+  @set_seats(pupils, :testing, now)
 }

@@ -123,6 +123,15 @@ pub fn State.is_testing_in(self, room: Str) -> Bool {
   false
 }
 
+// Returns the id of the room's section that's under way.
+pub fn State.under_way_in(self, room: Str) -> Text? {
+  for row in @sections.all().under(room) {
+    if row.read(section => section.phase.is_under_way()) { return row.key().1 }
+  }
+
+  none
+}
+
 pub fn State.is_pupil_testing(self, pupil: Str) -> Bool {
   claim if not result {
     every key: SectionKey { not @is_testing_at(key, pupil) }
