@@ -1,4 +1,5 @@
-// The routes by which a proctor records a section's start, pauses and finish, or undoes a finish.
+// The routes by which a proctor records a section's start, pauses and finish, seats a late pupil,
+// or undoes a finish.
 import error
 import json { Json }
 import server/http { Request, Response, SignedIn }
@@ -14,6 +15,7 @@ pub fn add_routes(edit router: http.Router<Text>) {
   router.write("POST /rooms/:room/sections/:section/pause", pause)
   router.write("POST /rooms/:room/sections/:section/resume", resume)
   router.write("POST /rooms/:room/sections/:section/finish", finish)
+  router.write("POST /rooms/:room/sections/:section/seat", seat_late)
   router.write("POST /rooms/:room/sections/:section/reopen", reopen)
 }
 
@@ -25,6 +27,7 @@ table explain(refusal: Refusal) -> error.Error {
   :not_seated      => error.conflict("one of those pupils has no seat in it", code: "not_seated")
   :not_testing     => error.conflict("name only pupils who are testing, and at least one", code: "not_testing")
   :not_finished    => error.conflict("name only pupils who have finished it", code: "not_finished")
+  :not_absent      => error.conflict("name only pupils who are absent from it", code: "not_absent")
 }
 
 fn own_section(state: State, tx: Tx, room: Str, section: Str) -> Section {
@@ -92,9 +95,16 @@ fn finishers(state: State, section: Section, who: Who) -> List<Text> {
     every pupil in result { state.pupils.row(pupil)?.extra_percent == 0 }
   }
 
+  // Nor does it finish anyone who has a clock of their own.
+  claim if who is :standard_time {
+    every pupil in result { not section.own_clocks.has(pupil) }
+  }
+
   testing = section.seats.keys().filter(pupil => section.is_testing(pupil))
   match who {
-    :standard_time => testing.filter(pupil => state.pupil(pupil).extra_percent == 0)
+    :standard_time => testing.filter(pupil => {
+      state.pupil(pupil).extra_percent == 0 and not section.own_clocks.has(pupil)
+    })
     :everyone => testing
     :pupils(named) => named
   }
@@ -125,6 +135,24 @@ fn require_free(state: State, pupils: [Text]) {
   if pupils.any(pupil => state.is_pupil_testing(pupil)) {
     fail error.conflict("a pupil is still testing in another room", code: "pupil_busy")
   }
+}
+
+fn seat_late(
+  caller: SignedIn<Text>,
+  request: Request,
+  room: Id,
+  section: Id,
+  form: PupilsForm,
+) -> Response {
+  database.write(request, caller, (state, tx) => {
+    var sitting = own_section(state, tx, room, section)
+    pupils = Set.of(form.pupils).keys()
+    sitting.seat_late(pupils, tx.now) catch refusal { fail explain(refusal) }
+    require_room(state, (room, section))
+    require_free(state, pupils)
+    state.sections.put((room, section), sitting)
+    http.empty(204)
+  })
 }
 
 fn reopen(

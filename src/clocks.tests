@@ -173,3 +173,94 @@ test "only pupils who have finished are reopened, and only if they and the room 
     expect school.seats("gym/math") == "ann finished, bo finished, cy absent"
   })
 }
+
+test "a late pupil has their full time, and keeps the room testing" with scenarios {
+  with_school(school => {
+    school.start_math(absent: ["cy"])
+    set_clock("09:10")
+    _ = school.send("Come now", "12:00", `"pupils":["cy"],"is_emergency":true`)
+    lunch = school.send("Lunch", "10:35", `"rooms":["gym"]`)
+    expect school.outlook(lunch) == (some("10:30"), false)
+    expect school.deliver("gym") == []
+
+    set_clock("09:40")
+    expect school.record_for("gym/math", "seat", ["cy"]).status() == 204
+    expect school.seats("gym/math") == "ann testing 1200, bo testing 3000, cy testing 3600"
+    expect school.deliver("gym") == ["Cy: Come now"]
+    expect school.outlook(lunch) == (some("10:40"), true)
+    scenarios.wait(11s)
+    expect school.notices("at_risk").has(`Lunch [{"room":"gym"}]`)
+
+    set_clock("10:00")
+    school.finish("gym/math", "standard_time")
+    expect school.seats("gym/math") == "ann finished, bo testing 1800, cy testing 2400"
+    expect finish_named(school, ["bo"]).status() == 204
+    expect school.deliver("gym") == []
+
+    // He's still late once he's reopened.
+    school.finish("gym/math")
+    expect school.record_for("gym/math", "reopen", ["ann", "cy"]).status() == 204
+    school.finish("gym/math", "standard_time")
+    expect school.seats("gym/math") == "ann finished, bo finished, cy testing 2400"
+  })
+}
+
+test "a pause stops the clock of a pupil who comes during it" with scenarios {
+  with_school(school => {
+    school.start_math(absent: ["cy"])
+    set_clock("09:10")
+    expect school.record("gym/math", "pause").status() == 204
+    set_clock("09:15")
+    expect school.record_for("gym/math", "seat", ["cy"]).status() == 204
+    set_clock("09:20")
+    expect school.record("gym/math", "resume").status() == 204
+
+    set_clock("09:30")
+    expect school.seats("gym/math") == "ann testing 2400, bo testing 4200, cy testing 3000"
+    expect school.office.put("/pupils/cy", `{"name":"Cy","extra_percent":25}`).status() == 200
+    expect school.seats("gym/math") == "ann testing 2400, bo testing 4200, cy testing 3900"
+    set_clock("10:15")
+    expect school.seats("gym/math") == "ann testing -300, bo testing 1500, cy testing 1200"
+  })
+}
+
+test "a late pupil has started the section, even if it had finished" with scenarios {
+  with_school(school => {
+    school.plan_yesterday("lab/physics", ["cy"])
+    school.start_math(absent: ["ann", "bo", "cy"])
+    expect school.field("gym/math", "status") == "finished" and school.room_of("cy") == "lab"
+
+    set_clock("09:20")
+    expect school.record_for("gym/math", "seat", ["cy", "cy"]).status() == 204
+    expect school.field("gym/math", "status") == "running"
+    expect school.seats("gym/math") == "ann absent, bo absent, cy testing 3600"
+    school.finish("gym/math")
+    expect school.field("lab/physics", "status") == "skipped" and school.room_of("cy") == "gym"
+  })
+}
+
+test "only absent pupils are seated, and only if they and the room are free" with scenarios {
+  with_school(school => {
+    school.plan("gym/art", "09:00", 30, ["ann"])
+    expect refusal(school.record_for("gym/art", "seat", ["ann"])) == "409 not_absent"
+
+    school.start_math(absent: ["cy"])
+    school.finish("gym/math", "standard_time")
+    for other in ["ann", "bo", "zed"] {
+      expect refusal(school.record_for("gym/math", "seat", ["cy", other])) == "409 not_absent"
+    }
+
+    expect school.record_for("gym/math", "seat", []).status() == 400
+    expect school.lab.post("/rooms/gym/sections/math/seat", `{"pupils":["cy"]}`).status() == 404
+
+    school.plan("lab/physics", "09:00", 30, ["cy"])
+    school.start("lab/physics")
+    expect refusal(school.record_for("gym/math", "seat", ["cy"])) == "409 pupil_busy"
+
+    school.finish("lab/physics")
+    school.finish("gym/math")
+    school.start("gym/art")
+    expect refusal(school.record_for("gym/math", "seat", ["cy"])) == "409 room_busy"
+    expect school.seats("gym/math") == "ann finished, bo finished, cy absent"
+  })
+}

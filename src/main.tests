@@ -120,7 +120,9 @@ test "a bundle that races a start is collected before it, or is empty" with scen
 fn try_other_routes(outsider: TestClient, message: Str) {
   _ = outsider.post("/messages/{message}/interruption", "")
   _ = outsider.delete("/rooms/gym/sections/math")
-  _ = outsider.post("/rooms/gym/sections/math/reopen", `{"pupils":["ann"]}`)
+  for event in ["seat", "reopen"] {
+    _ = outsider.post("/rooms/gym/sections/math/{event}", `{"pupils":["ann"]}`)
+  }
 }
 
 test "a proctor can't tell that a message was sent to another room" with scenarios {
@@ -186,8 +188,10 @@ fn set_up_room(name: Str) -> Customer {
       == 204
   }
 
-  expect proctor.post("{room}/sections/art/start", `{}`).status() == 204
+  absent = json.object().put("absent", pupils[..1]).finish()
+  expect proctor.post("{room}/sections/art/start", absent).status() == 204
   named = json.object().put("pupils", pupils[..1]).finish()
+  expect proctor.post("{room}/sections/art/seat", named).status() == 204
   expect proctor.post("{room}/sections/art/finish", "\{\"who\":{named}}").status() == 204
   expect proctor.post("{room}/sections/art/reopen", named).status() == 204
   for event in ["pause", "resume"] {

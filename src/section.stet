@@ -28,18 +28,28 @@ pub fn Phase.is_under_way(self) -> Bool { self is :running(_) | :paused(_) }
 // How a pupil's test stands at one moment. `minutes` is their standard time.
 pub data Paper { minutes: Minutes, break_minutes: BreakMinutes, worked: Duration }
 
+fn Plan.paper(self, worked: Duration) -> Paper {
+  Paper { minutes: @minutes, break_minutes: @break_minutes, worked }
+}
+
 // This is negative once they're past their time.
 pub fn Paper.time_left(self, extra_percent: ExtraPercent) -> Duration {
   allowance(@minutes, extra_percent) - @worked
 }
 
-// `seats` is by pupil. Once it has finished, `ran_since` is the time that it will hold if it runs
-// again. Older data has none.
+// `lead` is how much longer the pupil has worked than the section has run, so the two pause
+// together.
+pub data OwnClock { minutes: Minutes, break_minutes: BreakMinutes, lead: Duration }
+
+// `seats` is by pupil, and `own_clocks` has those who came late. The others keep the section's
+// time. Once it has finished, `ran_since` is the time that it will hold if it runs again. Older
+// data has none.
 pub type Section {
   pub readonly plan: Plan,
   pub readonly seats: Map<Text, Seat>,
   pub readonly phase: Phase = :planned,
   pub readonly ran_since: Moment? = none,
+  pub readonly own_clocks: Map<Text, OwnClock> = Map(),
 }
   // A section is under way for just as long as anyone is testing, extra time included.
   claim @phase.is_under_way() == any _, seat in @seats { seat is :testing }
@@ -54,6 +64,7 @@ pub type Refusal =
   | not_seated
   | not_testing
   | not_finished
+  | not_absent
 
 pub fn Section.new(plan: Plan, pupils: [Text]) -> Section {
   var seats = Map<Text, Seat>()
@@ -82,8 +93,15 @@ fn Section.time_run(self, now: Moment) -> Duration {
   if @phase is :paused(worked) { worked } else { max(now - @since(now), 0s) }
 }
 
-pub fn Section.paper(self, _pupil: Str, now: Moment) -> Paper {
-  Paper { minutes: @plan.minutes, break_minutes: @plan.break_minutes, worked: @time_run(now) }
+pub fn Section.paper(self, pupil: Str, now: Moment) -> Paper {
+  run = @time_run(now)
+  own = @own_clocks.get(pupil) else return @plan.paper(run)
+  Paper { minutes: own.minutes, break_minutes: own.break_minutes, worked: max(run + own.lead, 0s) }
+}
+
+fn Section.set_clock(edit self, pupil: Str, paper: Paper, now: Moment) {
+  Paper { minutes, break_minutes, worked } = paper
+  @own_clocks[pupil] = OwnClock { minutes, break_minutes, lead: worked - @time_run(now) }
 }
 
 pub fn Section.release(edit self, pupils: Set<Text>) {
@@ -163,5 +181,12 @@ pub fn Section.finish(edit self, pupils: [Text], now: Moment) {
 pub fn Section.reopen(edit self, pupils: [Text], now: Moment) {
   if not pupils.all(pupil => @seats.get(pupil) is some(:finished(_))) { fail Refusal.not_finished }
 
+  @set_seats(pupils, :testing, now)
+}
+
+pub fn Section.seat_late(edit self, pupils: [Text], now: Moment) {
+  if not pupils.all(pupil => @seats.get(pupil) is some(:absent)) { fail Refusal.not_absent }
+
+  for pupil in pupils { @set_clock(pupil, @plan.paper(0s), now) }
   @set_seats(pupils, :testing, now)
 }
