@@ -19,7 +19,7 @@ pub fn add_routes(edit router: http.Router<Text>) {
   router.write("POST /rooms/:room/sections/:section/reopen", reopen)
 }
 
-table explain(refusal: Refusal) -> error.Error {
+pub table explain(refusal: Refusal) -> error.Error {
   :already_started => error.conflict("it has already started", code: "already_started")
   :not_running     => error.conflict("it isn't running", code: "not_running")
   :not_paused      => error.conflict("it isn't paused", code: "not_paused")
@@ -28,9 +28,10 @@ table explain(refusal: Refusal) -> error.Error {
   :not_testing     => error.conflict("name only pupils who are testing, and at least one", code: "not_testing")
   :not_finished    => error.conflict("name only pupils who have finished it", code: "not_finished")
   :not_absent      => error.conflict("name only pupils who are absent from it", code: "not_absent")
+  :already_seated  => error.conflict("one of those pupils has a seat in that room's section", code: "already_seated")
 }
 
-fn own_section(state: State, tx: Tx, room: Str, section: Str) -> Section {
+pub fn own_section(state: State, tx: Tx, room: Str, section: Str) -> Section {
   _ = access.room(state, tx.user_id, tx.role, room)
   error.found(state.sections.get((room, section)))
 }

@@ -105,7 +105,7 @@ fn Proctors.holds_up(
         :expected => is_ahead and @due_at(other.0).has(pupil)
         :testing => true
         :finished(at) => @is_resting(other.1, at)
-        :absent | :released => false
+        :absent | :released | :moved => false
       }
     )
 }

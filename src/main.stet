@@ -15,6 +15,7 @@ import ./rooms
 import ./pupils
 import ./sections
 import ./clocks
+import ./moves
 import ./timetables
 import ./messages
 import ./bundles
@@ -28,6 +29,7 @@ fn add_routes(edit router: http.Router<Text>) {
   pupils.add_routes(edit router)
   sections.add_routes(edit router)
   clocks.add_routes(edit router)
+  moves.add_routes(edit router)
   timetables.add_routes(edit router)
   messages.add_routes(edit router)
   bundles.add_routes(edit router)

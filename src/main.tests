@@ -6,7 +6,8 @@ import server/request_search
 import server/scenarios { Reply, TestClient }
 import server/two_worlds
 import ./scenes {
-  School, hire, ids_in, log_in, message_form, section_form, wait_until, with_school, with_server,
+  School, hire, ids_in, log_in, message_form, move_form, section_form, wait_until, with_school,
+  with_server,
 }
 
 fn send_once(school: School) -> Reply {
@@ -123,6 +124,8 @@ fn try_other_routes(outsider: TestClient, message: Str) {
   for event in ["seat", "reopen"] {
     _ = outsider.post("/rooms/gym/sections/math/{event}", `{"pupils":["ann"]}`)
   }
+
+  _ = outsider.post("/rooms/gym/sections/math/move", move_form(["ann"], "lab"))
 }
 
 test "a proctor can't tell that a message was sent to another room" with scenarios {
@@ -194,6 +197,11 @@ fn set_up_room(name: Str) -> Customer {
   expect proctor.post("{room}/sections/art/seat", named).status() == 204
   expect proctor.post("{room}/sections/art/finish", "\{\"who\":{named}}").status() == 204
   expect proctor.post("{room}/sections/art/reopen", named).status() == 204
+  annex = json.object().put("name", name).put("proctors", proctors).finish()
+  expect office.put("{room}-annex", annex).status() == 200
+  moved = proctor.post("{room}/sections/art/move", move_form([name], "{name}-annex"))
+  opened = "{room}-annex/sections/{moved.text_at("section")}"
+  expect proctor.post("{opened}/move", move_form([name], name)).status() == 200
   for event in ["pause", "resume"] {
     expect proctor.post("{room}/sections/art/{event}", "").status() == 204
   }

@@ -26,7 +26,8 @@ pub type Projection {
 // A room as of the sections that have been placed so far. `gaps` ends before `quiet_from`, and
 // `ready_at` is the soonest that it can start another section. `sittings` has each section's time,
 // in which one that has already started is given as starting now. `started_through` is the latest
-// planned start of those, and nobody is due at a section that was planned for before it.
+// planned start of those that no move opened, and nobody is due at a section that was planned for
+// before it.
 type RoomTrack {
   is_testing: Bool = false,
   started_through: Moment = Moment.epoch(),
@@ -100,31 +101,40 @@ fn Projection.pupil(self, id: Str) -> edit PupilTrack {
 }
 
 fn Projection.place_started(edit self, key: SectionKey, section: Section) {
-  var end = if section.phase is :finished(at) { min(at, @now) } else { @now }
+  now = @now
+  var end = if section.phase is :finished(at) { min(at, now) } else { now }
   var finishes = List<(Str, Moment)>()
   for id, seat in section.seats {
-    done = match seat {
-      // A paused section is expected to resume at once.
-      :testing => @now + time_to_finish(section.paper(id, @now).time_left(@pupil(id).extra_percent))
-      :finished(at) => min(at, @now)  // The machine's clock may have been set back.
-      :expected | :absent | :released => continue
+    edit pupil = @pupil(id)
+    if section.was_started_by(id) {
+      pupil.started_through = max(pupil.started_through, section.plan.start)
     }
 
+    paper = section.paper(id, now)
+    done = match seat {
+      // A paused section is expected to resume at once.
+      :testing => now + time_to_finish(paper.time_left(pupil.extra_percent))
+      :finished(at) => min(at, now)  // The machine's clock may have been set back.
+      :expected | :absent | :released | :moved => continue
+    }
+
+    pupil.ready_at = max(pupil.ready_at, done + paper.rest())
     finishes.push((id, done))
     end = max(end, done)
   }
 
   for (id, done) in finishes {
     edit pupil = @pupil(id)
-    pupil.ready_at = max(pupil.ready_at, done + section.plan.rest())
-    pupil.started_through = max(pupil.started_through, section.plan.start)
     if pupil.itinerary.latest is some(other) and other.done > done { continue }
     pupil.itinerary.latest = Visit { room: key.0, planned_start: section.plan.start, done, end }
   }
 
   edit room = @room(key.0)
-  room.started_through = max(room.started_through, section.plan.start)
-  @book_room(key, section, @now, end)
+  if section.was_started() {
+    room.started_through = max(room.started_through, section.plan.start)
+  }
+
+  @book_room(key, section, now, end)
 }
 
 // A section starts when it's planned to, or once its room and all the pupils who are due at it have

@@ -91,6 +91,21 @@ pub fn School.record_for(self, path: Str, event: Str, pupils: List<Text>) -> Rep
   @record(path, event, json.object().put("pupils", pupils).finish())
 }
 
+pub fn move_form(pupils: List<Text>, to: Str) -> Text {
+  json.object().put("pupils", pupils).put("to", to).finish()
+}
+
+pub fn School.try_move(self, path: Str, pupils: List<Text>, to: Str) -> Reply {
+  @office.post("/rooms/{path.replace("/", "/sections/")}/move", move_form(pupils, to))
+}
+
+// Has the office move them, and returns the path of the section that they joined.
+pub fn School.move(self, path: Str, pupils: List<Text>, to: Str) -> Text {
+  reply = @try_move(path, pupils, to)
+  expect reply.status() == 200
+  "{to}/{reply.text_at("section")}"
+}
+
 // Returns a refusal's status and code, such as "409 room_busy".
 pub fn refusal(reply: Reply) -> Text { "{reply.status()} {reply.text_at("error")}" }
 

@@ -16,7 +16,7 @@ pub fn allowance(minutes: Minutes, extra_percent: ExtraPercent) -> Duration {
 }
 
 // One that's `released` was expected until a later section started, and that one has been removed.
-pub type Seat = expected | testing | finished(Moment) | absent | released
+pub type Seat = expected | testing | finished(Moment) | absent | released | moved
 
 // A running section holds the time at which it would have started if it had never been paused. A
 // paused one holds how long it had run.
@@ -32,6 +32,8 @@ fn Plan.paper(self, worked: Duration) -> Paper {
   Paper { minutes: @minutes, break_minutes: @break_minutes, worked }
 }
 
+pub fn Paper.rest(self) -> Duration { 1m * @break_minutes }
+
 // This is negative once they're past their time.
 pub fn Paper.time_left(self, extra_percent: ExtraPercent) -> Duration {
   allowance(@minutes, extra_percent) - @worked
@@ -41,15 +43,18 @@ pub fn Paper.time_left(self, extra_percent: ExtraPercent) -> Duration {
 // together.
 pub data OwnClock { minutes: Minutes, break_minutes: BreakMinutes, lead: Duration }
 
-// `seats` is by pupil, and `own_clocks` has those who came late. The others keep the section's
-// time. Once it has finished, `ran_since` is the time that it will hold if it runs again. Older
-// data has none.
+// `seats` is by pupil.
 pub type Section {
   pub readonly plan: Plan,
   pub readonly seats: Map<Text, Seat>,
   pub readonly phase: Phase = :planned,
+  // Once it has finished, the time that it will hold if it runs again. Older data has none.
   pub readonly ran_since: Moment? = none,
+  // Those who came late or have moved here. The others keep the section's time.
   pub readonly own_clocks: Map<Text, OwnClock> = Map(),
+  // Those who have a seat only because they moved here.
+  pub readonly guests: Set<Text> = Set(),
+  pub readonly is_opened_by_move: Bool = false,
 }
   // A section is under way for just as long as anyone is testing, extra time included.
   claim @phase.is_under_way() == any _, seat in @seats { seat is :testing }
@@ -65,6 +70,7 @@ pub type Refusal =
   | not_testing
   | not_finished
   | not_absent
+  | already_seated
 
 pub fn Section.new(plan: Plan, pupils: [Text]) -> Section {
   var seats = Map<Text, Seat>()
@@ -72,10 +78,18 @@ pub fn Section.new(plan: Plan, pupils: [Text]) -> Section {
   Section { plan, seats }
 }
 
+// It runs as soon as anyone joins it.
+pub fn Section.for_move(plan: Plan) -> Section {
+  Section { plan, seats: Map(), is_opened_by_move: true }
+}
+
 pub fn Section.is_testing(self, pupil: Str) -> Bool { @seats.get(pupil) is some(:testing) }
 
-pub fn Section.has_sat(self, pupil: Str) -> Bool {
-  @seats.get(pupil) is some(:testing | :finished(_))
+// A move isn't a start, for the room or for the pupil.
+pub fn Section.was_started(self) -> Bool { @phase is not :planned and not @is_opened_by_move }
+
+pub fn Section.was_started_by(self, pupil: Str) -> Bool {
+  @seats.get(pupil) is some(:testing | :finished(_) | :moved) and not @guests.has(pupil)
 }
 
 // Returns when the section would have started if it had never been paused.
@@ -188,5 +202,29 @@ pub fn Section.seat_late(edit self, pupils: [Text], now: Moment) {
   if not pupils.all(pupil => @seats.get(pupil) is some(:absent)) { fail Refusal.not_absent }
 
   for pupil in pupils { @set_clock(pupil, @plan.paper(0s), now) }
+  @set_seats(pupils, :testing, now)
+}
+
+// Returns the papers that those pupils take with them.
+pub fn Section.leave(edit self, pupils: [Text], now: Moment) -> Map<Text, Paper> {
+  if not pupils.all(pupil => @is_testing(pupil)) { fail Refusal.not_testing }
+
+  var papers = Map<Text, Paper>()
+  for pupil in pupils { papers[pupil] = @paper(pupil, now) }
+  @set_seats(pupils, :moved, now)
+  papers
+}
+
+pub fn Section.join(edit self, papers: Map<Text, Paper>, now: Moment) {
+  pupils = papers.keys()
+  if not pupils.all(pupil => @seats.get(pupil) is none | some(:moved)) {
+    fail Refusal.already_seated
+  }
+
+  for pupil, paper in papers {
+    if not @seats.has(pupil) { @guests.add(pupil) }
+    @set_clock(pupil, paper, now)
+  }
+
   @set_seats(pupils, :testing, now)
 }

@@ -7,18 +7,19 @@ import ./access { Office }
 import ./names { Id, Name, Time }
 import ./section { BreakMinutes, Minutes, Plan, Section }
 import ./skipping
-import ./state { State, database }
+import ./state { SectionKey, State, database }
 
 const max_sections = 10_000
 const max_sections_per_room = 100
 const max_sections_per_pupil = 50
+const max_seats = 500
 
 pub fn add_routes(edit router: http.Router<Text>) {
   router.write("PUT /rooms/:room/sections/:section", plan)
   router.write("DELETE /rooms/:room/sections/:section", remove)
 }
 
-type Seated = List<Id> where 1 <= it.size <= 500
+type Seated = List<Id> where 1 <= it.size <= max_seats
 
 // If `break_minutes` is left out, it keeps its saved value. A null is refused, as it is for a
 // pupil.
@@ -51,18 +52,23 @@ fn plan(office: Office, request: Request, room: Id, section: Id, form: PlanForm)
       (room, section),
       Section(Plan { title, start, minutes, break_minutes }, pupils),
     )
-    check_quotas(state, room, pupils)
+    check_quotas(state, (room, section))
     http.empty(204)
   })
 }
 
-// These bound the work of projecting the whole school.
-fn check_quotas(state: State, room: Str, pupils: [Id]) {
+// For a section that has just been saved. These bound the work of projecting the whole school.
+pub fn check_quotas(state: State, key: SectionKey) {
+  pupils = state.section(key).seats.keys()
+  if pupils.size > max_seats {
+    fail error.conflict("a section has at most {max_seats} pupils", code: "too_many")
+  }
+
   if state.sections.size() > max_sections {
     fail error.conflict("a school has at most {max_sections} sections", code: "too_many")
   }
 
-  if state.sections.count_under(room) > max_sections_per_room {
+  if state.sections.count_under(key.0) > max_sections_per_room {
     fail error.conflict("a room has at most {max_sections_per_room} sections", code: "too_many")
   }
 

@@ -3,6 +3,16 @@
 import ./section { Section }
 import ./state { SectionKey, State }
 
+// A move isn't a start, for the room or for the pupil.
+spec fn room_began(section: Section) -> Bool {
+  section.phase is not :planned and not section.is_opened_by_move
+}
+
+spec fn pupil_began(section: Section, pupil: Str) -> Bool {
+  section.seats.get(pupil) is some(:testing | :finished(_) | :moved)
+    and not section.guests.has(pupil)
+}
+
 // Whether the pupil has yet to sit that section, and neither they nor its room have started one
 // that was planned for later.
 pub spec fn is_due_at(state: State, key: SectionKey, pupil: Str) -> Bool {
@@ -10,8 +20,7 @@ pub spec fn is_due_at(state: State, key: SectionKey, pupil: Str) -> Bool {
     and section.seats.get(pupil) is some(:expected)
     and every other: SectionKey {
       if state.sections.row(other) is some(later) and later.plan.start > section.plan.start {
-        later.seats.get(pupil) is not some(:testing | :finished(_))
-          and (other.0 != key.0 or later.phase is :planned)
+        not pupil_began(later, pupil) and not (other.0 == key.0 and room_began(later))
       }
     }
 }
@@ -19,9 +28,7 @@ pub spec fn is_due_at(state: State, key: SectionKey, pupil: Str) -> Bool {
 // Whether the room has started a section that was planned for after `start`.
 fn has_passed_over(state: State, room: Str, start: Moment) -> Bool {
   claim result == any id: Text {
-    state.sections.row((room, id)) is some(it)
-      and it.phase is not :planned
-      and it.plan.start > start
+    state.sections.row((room, id)) is some(it) and room_began(it) and it.plan.start > start
   }
 
   for row in state.sections.all_with_key(it => it.started_in, room) {
@@ -48,21 +55,21 @@ fn still_to_sit(state: State, pupil: Str) -> List<(Moment, SectionKey)> {
     invariant every key: SectionKey {
       if state.sections.row(key) is some(it) and not _rest.rows_left().has(key) {
         (if it.seats.get(pupil) is some(:expected) { expected.has((it.plan.start, key)) })
-          and if it.seats.get(pupil) is some(:testing | :finished(_)) { started.has(it.plan.start) }
+          and if pupil_began(it, pupil) { started.has(it.plan.start) }
       }
     }
 
     invariant every start in started {
       any key: SectionKey {
-        state.sections.row(key) is some(it)
-          and it.seats.get(pupil) is some(:testing | :finished(_))
-          and it.plan.start == start
+        state.sections.row(key) is some(it) and pupil_began(it, pupil) and it.plan.start == start
       }
     }
 
-    (seat, start) = row.read(section => (section.seats.get(pupil), section.plan.start))
+    (seat, has_started, start) = row.read(
+      section => (section.seats.get(pupil), section.was_started_by(pupil), section.plan.start)
+    )
     if seat is some(:expected) { expected.push((start, row.key())) }
-    if seat is some(:testing | :finished(_)) { started.push(start) }
+    if has_started { started.push(start) }
   }
 
   latest = started.max() else return expected
@@ -78,9 +85,7 @@ spec fn expects(state: State, key: SectionKey, pupil: Str, start: Moment) -> Boo
 
 spec fn has_sat_later(state: State, pupil: Str, start: Moment) -> Bool {
   any key: SectionKey {
-    state.sections.row(key) is some(it)
-      and it.seats.get(pupil) is some(:testing | :finished(_))
-      and it.plan.start > start
+    state.sections.row(key) is some(it) and pupil_began(it, pupil) and it.plan.start > start
   }
 }
 
@@ -109,8 +114,7 @@ pub fn next_due(state: State, pupil: Str) -> (Moment, SectionKey)? {
 spec fn is_passed_over(earlier: Section, later: Section, is_same_room: Bool, pupil: Str) -> Bool {
   earlier.seats.get(pupil) is some(:expected)
     and later.plan.start > earlier.plan.start
-    and (later.seats.get(pupil) is some(:testing | :finished(_))
-      or is_same_room and later.phase is not :planned)
+    and (pupil_began(later, pupil) or is_same_room and room_began(later))
 }
 
 fn passed_over(earlier: Section, later: Section, is_same_room: Bool) -> Set<Text> {
@@ -119,9 +123,9 @@ fn passed_over(earlier: Section, later: Section, is_same_room: Bool) -> Set<Text
   }
 
   if later.plan.start <= earlier.plan.start { return Set() }
-  is_by_room = is_same_room and later.phase is not :planned
+  is_by_room = is_same_room and later.was_started()
   Set.of(earlier.seats.keys().filter(pupil => {
-    earlier.seats.get(pupil) is some(:expected) and (is_by_room or later.has_sat(pupil))
+    earlier.seats.get(pupil) is some(:expected) and (is_by_room or later.was_started_by(pupil))
   }))
 }
 

@@ -40,11 +40,11 @@ pub SectionIndexes is store.Indexes<SectionKey, Section> {
 
     claim every room: Text {
       @started_in.has(room)
-        == (room == key.0 and section.phase is not :planned or (old @started_in).has(room))
+        == (room == key.0 and section.was_started() or (old @started_in).has(room))
     }
 
     for pupil, _ in section.seats { @pupil.add(pupil) }
-    if section.phase is not :planned { @started_in.add(key.0) }
+    if section.was_started() { @started_in.add(key.0) }
   }
 }
 
@@ -92,6 +92,11 @@ pub State is store.Tables
 // For an id that another row holds.
 pub fn State.pupil(self, id: Str) -> Pupil {
   @pupils.get(id) else panic("pupils are never removed")
+}
+
+// For a key that was found or saved in the same change.
+pub fn State.section(self, key: SectionKey) -> Section {
+  @sections.get(key) else panic("it was just there")
 }
 
 // For an id that an index or another row holds.
@@ -300,7 +305,11 @@ pub State is saved_state.Stored {
       earlier = was else return true
       earlier.seats.all((pupil, seat) => {
         seat is not :testing
-          or now is some(later) and later.seats.get(pupil) is some(:testing | :finished(_))
+          or now is some(later) and match later.seats.get(pupil) {
+            some(:testing | :finished(_)) => true
+            some(:moved) => after.is_pupil_testing(pupil)
+            some(:expected | :absent | :released) | none => false
+          }
       })
     })
 

@@ -1,6 +1,7 @@
 // These tests break each rule in `State.rules` on purpose. The routes never do, so nothing else
 // would notice if a rule were weakened.
 import ./delivery { Outcome, Progress, Urgency }
+import ./moves
 import ./sample { minute, plan, record }
 
 // The gym is testing and the lab is quiet. Olive's message "m" for Ann is due at minute 30.
@@ -81,6 +82,17 @@ test "a pupil is testing until they're recorded as finished" {
       pupil,
     ]))
   }
+}
+
+test "a pupil who moves has to be testing somewhere else" {
+  math: SectionKey = ("gym", "math")
+  expect allows(start_with(), "olive", state => {
+    _ = moves.move_pupils(edit state, math, ["ann"], "lab", "new", minute(10))
+  })
+
+  expect not allows(start_with(), "olive", state => record(edit state, math, it => {
+    _ = it.leave(["ann"], minute(10))
+  }))
 }
 
 test "a message is sent under its sender's name, and then keeps its recipients" {

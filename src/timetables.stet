@@ -28,6 +28,7 @@ table seat_word(seat: Seat) -> Str {
   :finished(_) => "finished"
   :absent      => "absent"
   :released    => "expected"
+  :moved       => "moved"
 }
 
 // Only a pupil who is testing has `seconds_left`.

@@ -1,4 +1,4 @@
-// Where each pupil is, and will be. Proctors record only starts, pauses and finishes, so between
+// Where each pupil is, and will be. Proctors record only what happens in a section, so between
 // sections a pupil is taken to follow the timetable.
 import json { Json }
 import ./delivery { Recipient }
@@ -11,8 +11,8 @@ import ./state { SectionKey, State }
 // class, they stay in the room that they came from for as long as they can.
 const gathering = 5m
 
-// With nowhere else to be, they stay this long after its last pupil has finished, unless the room
-// starts another section.
+// With nowhere else to be, they stay this long after its last pupil has finished, unless another
+// section gets under way there.
 const lingering = 15m
 
 // Whether the pupil is due at that section, and it's time to gather for it.
@@ -29,7 +29,7 @@ spec fn is_there_for(state: State, key: SectionKey, pupil: Str, now: Moment) -> 
     some(:testing) => true
     some(:finished(_)) => section.phase is not :finished(_)
     some(:expected) => is_called_to(state, key, pupil, now)
-    some(:absent | :released) | none => false
+    some(:absent | :released | :moved) | none => false
   }
 }
 
@@ -146,7 +146,7 @@ pub fn room_of(state: State, pupil: Str, now: Moment) -> Text? {
       :finished(at) => if not (last is some((done, _, _)) and done > at) {
         last = (at, room, phase)
       }
-      :expected | :absent | :released => {}
+      :expected | :absent | :released | :moved => {}
     }
   }
 
@@ -167,7 +167,7 @@ fn can_linger(state: State, room: Str, phase: Phase, now: Moment) -> Bool {
   now - end < lingering and not has_moved_on(state, room, end)
 }
 
-// Whether the room has started another section since the one that finished at `end`.
+// Whether the room has had another section under way since the one that finished at `end`.
 fn has_moved_on(state: State, room: Str, end: Moment) -> Bool {
   claim if state.has_anyone_testing(room) { result }
   claim if result and not state.has_anyone_testing(room) {
