@@ -78,8 +78,8 @@ test "what one room holds isn't expected in another" {
 // through the day half a minute at a time.
 type Proctors { state: State, now: Moment }
 
-fn Proctors.is_resting(self, section: section.Section, since: Moment) -> Bool {
-  @now < since + 1m * section.plan.break_minutes
+fn Proctors.is_resting(self, break_minutes: Int, since: Moment) -> Bool {
+  @now < since + 1m * break_minutes
 }
 
 fn Proctors.due_at(self, key: state.SectionKey) -> List<Text> { sample.still_due(@state, key) }
@@ -95,7 +95,7 @@ fn Proctors.holds_up(
     other.1.phase is :planned and (other.1.plan.start, other.0) < (next.1.plan.start, next.0)
   holds_room = other.0.0 == next.0.0 and match other.1.phase {
     :planned => is_ahead and not @due_at(other.0).is_empty()
-    :finished(at) => @is_resting(other.1, at)
+    :finished(at) => @is_resting(other.1.plan.break_minutes, at)
     else => true
   }
 
@@ -104,7 +104,7 @@ fn Proctors.holds_up(
       (pupil, seat) => due.has(pupil) and match seat {
         :expected => is_ahead and @due_at(other.0).has(pupil)
         :testing => true
-        :finished(at) => @is_resting(other.1, at)
+        :finished(at) => @is_resting(other.1.paper(pupil, @now).break_minutes, at)
         :absent | :released | :moved => false
       }
     )
@@ -114,10 +114,11 @@ fn Proctors.act(edit self) {
   now = @now
   for (key, section) in @state.sections.all().to_list() {
     if section.phase is :paused(_) { record(edit @state, key, it => it.resume(now)) }
-    :running(since) = section.phase else continue
+    if section.phase is not :running(_) { continue }
     done = section.seats.keys().filter(pupil => {
+      paper = section.paper(pupil, now)
       section.is_testing(pupil)
-        and now - since >= 30s * section.plan.minutes * if pupil == "bo" { 3 } else { 2 }
+        and paper.worked >= 30s * paper.minutes * if pupil == "bo" { 3 } else { 2 }
     })
 
     if not done.is_empty() { record(edit @state, key, it => it.finish(done, now)) }

@@ -1,5 +1,6 @@
 // Builds a State by hand, for the tests that need no server. Times are minutes after 09:00.
 import ./delivery { Delivery, Message, Recipient }
+import ./moves
 import ./section { BreakMinutes, Minutes, Plan, Section }
 import ./state { Pupil, Room, SectionKey, State }
 
@@ -67,7 +68,16 @@ pub data Planned {
   second: PupilId,
 }
 
-pub type Event = start(Few, PupilId?) | pause(Few) | resume(Few) | finish(Few, PupilId) | wait(Few)
+pub type Event =
+  | start(Few, PupilId?)
+  | pause(Few)
+  | resume(Few)
+  | finish(Few, PupilId)
+  | seat(Few, PupilId)
+  | reopen(Few, PupilId)
+  | move(PupilId, RoomId)
+  | wait(Few)
+
 pub type Plans = List<Planned> where 1 <= it.size <= 6
 
 // Returns the school after those events, and the time by then. An event's number picks a section,
@@ -85,15 +95,12 @@ pub fn morning(plans: Plans, events: [Event]) -> (State, Moment) {
     )
   }
 
-  keys = state.sections.all().keys()
-  for event in events {
+  for step, event in events {
+    keys = state.sections.all().keys()
     match event {
-      :start(n, absent) => try_start(
-        edit state,
-        keys[n % keys.size],
-        if absent is some(pupil) { [pupil.name] } else { [] },
-        now,
-      )
+      :start(n, absent) => admit(edit state, keys[n % keys.size], section => {
+        section.start(if absent is some(pupil) { [pupil.name] } else { [] }, now) catch _ {}
+      })
       :pause(n) => record(edit state, keys[n % keys.size], section => {
         section.pause(now) catch _ {}
       })
@@ -103,6 +110,18 @@ pub fn morning(plans: Plans, events: [Event]) -> (State, Moment) {
       :finish(n, pupil) => record(edit state, keys[n % keys.size], section => {
         section.finish([pupil.name], now) catch _ {}
       })
+      :seat(n, pupil) => admit(edit state, keys[n % keys.size], section => {
+        section.seat_late([pupil.name], now) catch _ {}
+      })
+      :reopen(n, pupil) => admit(edit state, keys[n % keys.size], section => {
+        section.reopen([pupil.name], now) catch _ {}
+      })
+      :move(pupil, room) => if keys.first_where(key => state.section(key).is_testing(pupil.name))
+          is some(key) {
+        _ = moves.move_pupils(edit state, key, [pupil.name], room.name, "m{step}", now) catch _ {
+          continue
+        }
+      }
       :wait(minutes) => now += 1m * minutes
     }
   }
@@ -110,24 +129,35 @@ pub fn morning(plans: Plans, events: [Event]) -> (State, Moment) {
   (state, now)
 }
 
-fn try_start(edit state: State, key: SectionKey, absent: List<Text>, now: Moment) {
-  var section = state.sections.get(key) else panic("it was planned")
-  section.start(absent, now) catch _ { return }
-  is_anyone_busy =
-    section.seats.any((pupil, seat) => seat is :testing and state.is_pupil_testing(pupil))
-  if not state.is_testing_in(key.0) and not is_anyone_busy { state.sections.put(key, section) }
+// Records an event that sets pupils testing, unless they or the room are busy.
+fn admit(edit state: State, key: SectionKey, event: fn(edit Section)) {
+  before = state.section(key)
+  var section = copy before
+  event(edit section)
+  is_anyone_busy = section.seats.any((pupil, seat) => {
+    seat is :testing and not before.is_testing(pupil) and state.is_pupil_testing(pupil)
+  })
+
+  is_room_busy = state.is_testing_in(key.0) and not before.phase.is_under_way()
+  if not is_room_busy and not is_anyone_busy { state.sections.put(key, section) }
 }
 
 // Returns the pupils who are still due at a section: none once its room has started one that was
-// planned for later, and otherwise those who haven't.
+// planned for later, and otherwise those who haven't. A move isn't a start.
 pub fn still_due(state: State, key: SectionKey) -> List<Text> {
   section = state.sections.get(key) else panic("it was planned")
   later = state.sections.all()
     .to_list()
-    .filter(((_, it)) => it.phase is not :planned and it.plan.start > section.plan.start)
+    .filter(
+      ((_, it)) => it.phase is not :planned
+        and not it.is_opened_by_move
+        and it.plan.start > section.plan.start
+    )
   if later.any((((room, _), _)) => room == key.0) { return [] }
   section.seats.keys().filter(pupil => {
     section.seats.get(pupil) is some(:expected)
-      and later.all(((_, it)) => it.seats.get(pupil) is none | some(:absent))
+      and later.all(
+        ((_, it)) => it.seats.get(pupil) is none | some(:absent) or it.guests.has(pupil)
+      )
   })
 }
