@@ -1,3 +1,4 @@
+import tasks
 import server/scenarios
 import ./scenes { School, move_form, refusal, set_clock, with_school }
 
@@ -109,6 +110,31 @@ test "a section that a move opens holds up its room's others, and skips none" wi
   })
 }
 
+test "a pupil has still started the section that she left, and once she's back in it"
+    with scenarios {
+  with_school(school => {
+    school.plan_yesterday("lab/physics", ["ann"])
+    school.start_math()
+    opened = school.move("gym/math", ["ann"], "lab")
+    expect school.field("lab/physics", "status") == "skipped"
+    expect school.move(opened, ["ann"], "gym") == "gym/math"
+    school.finish("gym/math")
+    expect school.field("lab/physics", "status") == "skipped" and school.room_of("ann") == "gym"
+  })
+}
+
+test "those who linger in a room leave it when a move opens a section there" with scenarios {
+  with_school(school => {
+    school.start_math()
+    start_art(school, "09:30", 20)
+    school.finish("lab/art")
+    set_clock("09:35")
+    expect school.room_of("ed") == "lab"
+    _ = school.move("gym/math", ["bo"], "lab")
+    expect school.room_of("ed") is none
+  })
+}
+
 test "a pupil who has moved is paused and reopened through the section that he joined"
     with scenarios {
   with_school(school => {
@@ -182,5 +208,44 @@ test "a move keeps to the limits on a pupil's sections and a room's" with scenar
     expect school.office.delete("/rooms/lab/sections/s0").status() == 204
     opened = school.move("gym/math", ["ann", "cy"], "lab")
     expect school.move(opened, ["ann"], "gym") == "gym/math"
+  })
+}
+
+test "pupils who are moved at the same time join one section, and each is moved once"
+    with scenarios {
+  set_time_limit(5m)
+  with_school(school => {
+    school.start_math()
+    pupils: List<Text> = ["ann", "bo", "ann"]
+    replies = simulate(
+      only: [],
+      () => tasks.map_index(3, n => school.try_move("gym/math", [pupils[n]], "lab")),
+    )
+    expect replies.map(it => it.status()).sorted() == [200, 200, 409]
+
+    lab = school.lab.get("/rooms/lab")
+    expect lab.int_at("sections.size") == 1 and lab.int_at("sections.0.seats.size") == 2
+    for reply in replies {
+      if reply.status() == 200 {
+        expect reply.text_at("section") == lab.text_at("sections.0.id")
+      }
+    }
+  })
+}
+
+test "whatever fails during a move, the pupil is testing in one room, with the same time"
+    with scenarios {
+  set_time_limit(5m)
+  with_school(school => {
+    school.start_math()
+    reply = simulate(() => school.try_move("gym/math", ["bo"], "lab"))
+    set_clock("09:30")
+    lab = school.lab.get("/rooms/lab")
+    if reply.end is :status(200) or lab.int_at("sections.size") > 0 {
+      expect school.seats("lab/{lab.text_at("sections.0.id")}") == "bo testing 3600"
+      expect school.seats("gym/math") == "ann testing 1800, bo moved, cy testing 1800"
+    } else {
+      expect school.seats("gym/math") == "ann testing 1800, bo testing 3600, cy testing 1800"
+    }
   })
 }

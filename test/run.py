@@ -167,6 +167,27 @@ try:
     statuses = [it["status"] for it in timed("GET", first_room)["sections"]]
     assert statuses == ["finished"] + ["skipped"] * (SECTIONS_PER_PUPIL - 2)
 
+    # A whole class comes late, is finished by mistake, and moves, which takes a new seat each.
+    late = f"{first_room}/sections/s1-0"
+    seats = next(it for it in call("GET", first_room)["sections"] if it["id"] == "s1-0")["seats"]
+    named = {"pupils": [it["pupil"] for it in seats]}
+    timed("POST", f"{late}/start", {"absent": named["pupils"]}, 204)
+    timed("POST", f"{late}/seat", named, 204)
+    timed("POST", f"{late}/finish", {"who": "everyone"}, 204)
+    timed("POST", f"{late}/reopen", named, 204)
+    away = dict(named, to=room(ROOMS - 1))
+    assert timed("POST", f"{late}/move", away, 409)["error"] == "too_many"
+    for n in range(classes):
+        call("DELETE", f"/rooms/{room(n)}/sections/s2-{n}", status=204)
+    opened = timed("POST", f"{late}/move", away)["section"]
+    shown = next(it for it in timed("GET", f"/rooms/{away['to']}")["sections"] if it["id"] == opened)
+    assert [3000 < it["seconds_left"] <= 3600 for it in shown["seats"]] == [True] * SEATS
+
+    # One more can join them only if their section isn't full.
+    other = f"/rooms/{room(1)}/sections/s1-1"
+    call("POST", f"{other}/start", {}, 204)
+    timed("POST", f"{other}/move", dict(away, pupils=[pupil(SEATS + 7)]), 409 if SEATS == 500 else 200)
+
     server.terminate()
     assert server.wait(30) == 0, "the server didn't stop cleanly"
 finally:
