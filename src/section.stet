@@ -43,6 +43,11 @@ pub fn Paper.time_left(self, extra_percent: ExtraPercent) -> Duration {
 // together.
 pub data OwnClock { minutes: Minutes, break_minutes: BreakMinutes, lead: Duration }
 
+// For a pupil who comes into a section that has run for that long.
+fn Paper.clock(self, run: Duration) -> OwnClock {
+  OwnClock { minutes: @minutes, break_minutes: @break_minutes, lead: @worked - run }
+}
+
 // `seats` is by pupil.
 pub type Section {
   pub readonly plan: Plan,
@@ -104,7 +109,7 @@ fn Section.since(self, now: Moment) -> Moment {
 
 // Only a pause stops this. It goes on after a finish, in case that was a mistake.
 fn Section.time_run(self, now: Moment) -> Duration {
-  if @phase is :paused(worked) { worked } else { max(now - @since(now), 0s) }
+  max(if @phase is :paused(worked) { worked } else { now - @since(now) }, 0s)
 }
 
 pub fn Section.paper(self, pupil: Str, now: Moment) -> Paper {
@@ -113,13 +118,17 @@ pub fn Section.paper(self, pupil: Str, now: Moment) -> Paper {
   Paper { minutes: own.minutes, break_minutes: own.break_minutes, worked: max(run + own.lead, 0s) }
 }
 
-fn Section.set_clock(edit self, pupil: Str, paper: Paper, now: Moment) {
-  Paper { minutes, break_minutes, worked } = paper
-  @own_clocks[pupil] = OwnClock { minutes, break_minutes, lead: worked - @time_run(now) }
+pub spec fn Section.differs_only_in_seats(self, other: Section) -> Bool {
+  @plan == other.plan
+    and @phase == other.phase
+    and @ran_since == other.ran_since
+    and identical(@own_clocks, other.own_clocks)
+    and identical(@guests, other.guests)
+    and @is_opened_by_move == other.is_opened_by_move
 }
 
 pub fn Section.release(edit self, pupils: Set<Text>) {
-  claim @plan == old @plan and @phase == old @phase
+  claim @differs_only_in_seats(old self)
   claim every pupil: Text {
     was = (old @seats).get(pupil)
     @seats.get(pupil)
@@ -159,8 +168,18 @@ pub fn Section.resume(edit self, now: Moment) {
   @phase = :running(now - worked)
 }
 
+// Whether those pupils now have that seat, and no other has changed.
+pub spec fn sets_seats(before: Section, after: Section, pupils: [Text], seat: Seat) -> Bool {
+  every pupil: Text {
+    after.seats.get(pupil) == if pupils.has(pupil) { some(seat) } else { before.seats.get(pupil) }
+  }
+}
+
 // The section finishes with its last pupil, and runs again if anyone is then set testing.
 fn Section.set_seats(edit self, pupils: [Text], seat: Seat, now: Moment) {
+  claim sets_seats(old self, self, pupils, seat)
+  claim if seat is :testing and not pupils.is_empty() { @time_run(now) == (old self).time_run(now) }
+
   since = @since(now)
   for pupil in pupils { @seats[pupil] = seat }
   if not @seats.any((_, it) => it is :testing) {
@@ -168,6 +187,16 @@ fn Section.set_seats(edit self, pupils: [Text], seat: Seat, now: Moment) {
     @ran_since = since
   } else if not @phase.is_under_way() {
     @phase = :running(since)
+  }
+}
+
+// Whether a running section's clocks all go on as they would have, so that a finish can be undone
+// at any time.
+spec fn leaves_clocks_running(before: Section, after: Section) -> Bool {
+  if before.phase is :running(_) {
+    every pupil: Text {
+      every then: Moment { after.paper(pupil, then) == before.paper(pupil, then) }
+    }
   }
 }
 
@@ -185,6 +214,8 @@ pub fn Section.finish(edit self, pupils: [Text], now: Moment) {
     every pupil in pupils { @seats.get(pupil) == some(:finished(now)) }
   }
 
+  claim leaves_clocks_running(old self, self)
+
   if not @phase.is_under_way() { fail Refusal.not_under_way }
   if pupils.is_empty() or not pupils.all(pupil => @is_testing(pupil)) { fail Refusal.not_testing }
 
@@ -193,21 +224,72 @@ pub fn Section.finish(edit self, pupils: [Text], now: Moment) {
 
 // A pupil's clock isn't stopped by their finish, so there's nothing to put back.
 pub fn Section.reopen(edit self, pupils: [Text], now: Moment) {
-  if not pupils.all(pupil => @seats.get(pupil) is some(:finished(_))) { fail Refusal.not_finished }
+  claim succeeds
+    == (not pupils.is_empty()
+      and every pupil in pupils { (old @seats).get(pupil) is some(:finished(_)) })
+  claim if succeeds { sets_seats(old self, self, pupils, :testing) }
+
+  if pupils.is_empty() or not pupils.all(pupil => @seats.get(pupil) is some(:finished(_))) {
+    fail Refusal.not_finished
+  }
 
   @set_seats(pupils, :testing, now)
 }
 
-pub fn Section.seat_late(edit self, pupils: [Text], now: Moment) {
-  if not pupils.all(pupil => @seats.get(pupil) is some(:absent)) { fail Refusal.not_absent }
+// Whether those pupils now have their own clocks, and nobody has lost one.
+spec fn gives_clocks(before: Section, after: Section, pupils: [Text]) -> Bool {
+  every pupil: Text {
+    after.own_clocks.has(pupil) == (pupils.has(pupil) or before.own_clocks.has(pupil))
+  }
+}
 
-  for pupil in pupils { @set_clock(pupil, @plan.paper(0s), now) }
+pub fn Section.seat_late(edit self, pupils: [Text], now: Moment) {
+  claim succeeds
+    == (not pupils.is_empty()
+      and every pupil in pupils { (old @seats).get(pupil) is some(:absent) })
+  claim if succeeds { sets_seats(old self, self, pupils, :testing) }
+
+  claim if succeeds { gives_clocks(old self, self, pupils) }
+
+  // They have their full time from now.
+  claim if succeeds {
+    every pupil in pupils {
+      @paper(pupil, now).worked == 0s and @paper(pupil, now).minutes == @plan.minutes
+    }
+  }
+
+  if pupils.is_empty() or not pupils.all(pupil => @seats.get(pupil) is some(:absent)) {
+    fail Refusal.not_absent
+  }
+
+  clock = @plan.paper(0s).clock(@time_run(now))
+  for pupil in pupils { @own_clocks[pupil] = clock }
   @set_seats(pupils, :testing, now)
+}
+
+spec fn has_same_starts(before: Section, after: Section) -> Bool {
+  after.plan == before.plan
+    and after.was_started() == before.was_started()
+    and every pupil: Text { after.was_started_by(pupil) == before.was_started_by(pupil) }
 }
 
 // Returns the papers that those pupils take with them.
 pub fn Section.leave(edit self, pupils: [Text], now: Moment) -> Map<Text, Paper> {
-  if not pupils.all(pupil => @is_testing(pupil)) { fail Refusal.not_testing }
+  claim succeeds
+    == (not pupils.is_empty() and every pupil in pupils { (old self).is_testing(pupil) })
+  claim if succeeds {
+    sets_seats(old self, self, pupils, :moved) and has_same_starts(old self, self)
+  }
+
+  claim if succeeds {
+    every pupil: Text {
+      result.get(pupil) == if pupils.has(pupil) { some((old self).paper(pupil, now)) } else { none }
+    }
+  }
+
+  claim leaves_clocks_running(old self, self)
+
+  if pupils.is_empty() or not pupils.all(pupil => @is_testing(pupil)) { fail Refusal.not_testing }
 
   var papers = Map<Text, Paper>()
   for pupil in pupils { papers[pupil] = @paper(pupil, now) }
@@ -216,14 +298,37 @@ pub fn Section.leave(edit self, pupils: [Text], now: Moment) -> Map<Text, Paper>
 }
 
 pub fn Section.join(edit self, papers: Map<Text, Paper>, now: Moment) {
+  claim succeeds == every pupil, _ in papers { (old @seats).get(pupil) is none | some(:moved) }
+  claim if succeeds { sets_seats(old self, self, papers.keys(), :testing) }
+  claim if succeeds and ((old @phase).is_under_way() or old @is_opened_by_move) {
+    has_same_starts(old self, self)
+  }
+
+  claim if succeeds { gives_clocks(old self, self, papers.keys()) }
+  claim if succeeds {
+    every pupil, paper in papers {
+      if paper.worked >= 0s { @paper(pupil, now) == paper }
+    }
+  }
+
   pupils = papers.keys()
   if not pupils.all(pupil => @seats.get(pupil) is none | some(:moved)) {
     fail Refusal.already_seated
   }
 
+  run = @time_run(now)
   for pupil, paper in papers {
+    invariant every it: Text {
+      @guests.has(it)
+        == ((old @guests).has(it) or papers.has(it) and not _rest.has(it) and not @seats.has(it))
+    }
+
+    invariant every it, its in papers {
+      _rest.has(it) or @own_clocks.get(it) == some(its.clock(run))
+    }
+
     if not @seats.has(pupil) { @guests.add(pupil) }
-    @set_clock(pupil, paper, now)
+    @own_clocks[pupil] = paper.clock(run)
   }
 
   @set_seats(pupils, :testing, now)

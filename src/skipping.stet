@@ -133,8 +133,7 @@ fn passed_over(earlier: Section, later: Section, is_same_room: Bool) -> Set<Text
 spec fn is_released(before: Section?, after: Section?, later: Section, is_same_room: Bool) -> Bool {
   before is some(was)
     and after is some(it)
-    and it.plan == was.plan
-    and it.phase == was.phase
+    and it.differs_only_in_seats(was)
     and every pupil: Text {
       it.seats.get(pupil)
         == if is_passed_over(was, later, is_same_room, pupil) {

@@ -114,30 +114,35 @@ pub spec fn State.has_anyone_testing(self, room: Str) -> Bool {
   }
 }
 
-pub fn State.is_testing_in(self, room: Str) -> Bool {
-  claim result == @has_anyone_testing(room)
+// Returns the id of the room's section that's under way.
+pub fn State.under_way_in(self, room: Str) -> Text? {
+  claim (result is not none) == @has_anyone_testing(room)
+  claim if result is some(id) {
+    @sections.row((room, id)) is some(it) and it.phase.is_under_way()
+  }
 
   for row in @sections.all().under(room) {
     if row.read(section => section.phase.is_under_way()) {
       prove @sections.row((room, row.key().1)) is some(section)
         and any _, seat in section.seats { seat is :testing }
-      return true
+      return row.key().1
     }
-  }
-
-  false
-}
-
-// Returns the id of the room's section that's under way.
-pub fn State.under_way_in(self, room: Str) -> Text? {
-  for row in @sections.all().under(room) {
-    if row.read(section => section.phase.is_under_way()) { return row.key().1 }
   }
 
   none
 }
 
+pub fn State.is_testing_in(self, room: Str) -> Bool {
+  claim result == @has_anyone_testing(room)
+
+  @under_way_in(room) is not none
+}
+
 pub fn State.is_pupil_testing(self, pupil: Str) -> Bool {
+  claim if result {
+    any key: SectionKey { @is_testing_at(key, pupil) }
+  }
+
   claim if not result {
     every key: SectionKey { not @is_testing_at(key, pupil) }
   }
@@ -205,6 +210,43 @@ pub spec fn State.tests_in_one_place(self) -> Bool {
 }
 
 pub proof fn nobody_is_testing_at_first() { claim State {}.tests_in_one_place() }
+
+// Whether everyone who has been moved or reopened has the same minutes, kept break and time worked.
+spec fn keeps_pupils_time(before: State, after: State, now: Moment) -> Bool {
+  every pupil: Text {
+    every from: SectionKey {
+      every to: SectionKey {
+        if before.sections.row(from) is some(was)
+            and after.sections.row(to) is some(it)
+            and it.is_testing(pupil)
+            and (if from == to {
+              was.seats.get(pupil) is some(:finished(_))
+            } else {
+              was.is_testing(pupil)
+            }) {
+          it.paper(pupil, now) == was.paper(pupil, now)
+        }
+      }
+    }
+  }
+}
+
+// Whether everyone who comes late or is moved gets their own clock, and keeps it.
+spec fn gives_own_clocks(before: State, after: State) -> Bool {
+  every pupil: Text {
+    every key: SectionKey {
+      if after.sections.row(key) is some(it) and not it.own_clocks.has(pupil) {
+        (if before.sections.row(key) is some(was) and was.phase is not :planned {
+          not was.own_clocks.has(pupil)
+            and not (was.seats.get(pupil) is some(:absent) and it.is_testing(pupil))
+        })
+          and every from: SectionKey {
+            not (from != key and before.is_testing_at(from, pupil) and it.is_testing(pupil))
+          }
+      }
+    }
+  }
+}
 
 spec fn collects_where_recipients_are(before: State, after: State, now: Moment) -> Bool {
   every id: Text {
@@ -453,6 +495,8 @@ pub State is saved_state.Stored {
       proved require tells_of_withdrawals(before, after, tx.user_id)
       proved require tells_nothing_stale(before, after)
       proved require if before.tests_in_one_place() { after.tests_in_one_place() }
+      proved require if before.tests_in_one_place() { keeps_pupils_time(before, after, tx.now) }
+      proved require if before.tests_in_one_place() { gives_own_clocks(before, after) }
     }
   }
 }
