@@ -14,41 +14,27 @@ pub fn add_routes(edit router: http.Router<Text>) {
   router.write("POST /rooms/:room/sections/:section/move", move)
 }
 
-// Whether just those pupils have gone from testing in one section to testing in the other, with the
-// same time.
-spec fn is_move(
-  before: State,
-  after: State,
-  from: SectionKey,
-  to: SectionKey,
-  pupils: [Text],
-  now: Moment,
-) -> Bool {
-  from != to
-    and (every key: SectionKey {
-      key == from or key == to or identical(after.sections.row(key), before.sections.row(key))
-    })
-    and before.sections.row(from) is some(was)
-    and after.sections.row(from) is some(left)
-    and after.sections.row(to) is some(joined)
-    and sets_seats(was, left, pupils, :moved)
-    and identical(left.own_clocks, was.own_clocks)
-    and every pupil: Text {
-      if pupils.has(pupil) {
-        was.is_testing(pupil)
-          and joined.is_testing(pupil)
-          and joined.own_clocks.has(pupil)
-          and joined.paper(pupil, now) == was.paper(pupil, now)
-          and (if before.sections.row(to) is some(it) {
-            it.seats.get(pupil) is none | some(:moved)
-          })
-      } else if before.sections.row(to) is some(it) {
-        joined.seats.get(pupil) == it.seats.get(pupil)
-          and joined.own_clocks.has(pupil) == it.own_clocks.has(pupil)
-      } else {
-        not joined.seats.has(pupil)
-      }
+// Whether just those pupils have stopped testing in the section, and their seats show that they
+// moved.
+spec fn have_left(before: Section?, after: Section?, pupils: [Text]) -> Bool {
+  before is some(was)
+    and after is some(it)
+    and sets_seats(was, it, pupils, :moved)
+    and identical(it.own_clocks, was.own_clocks)
+    and every pupil in pupils { was.is_testing(pupil) }
+}
+
+// Whether just those pupils have begun testing in the section, each with their own clock.
+spec fn have_joined(before: Section?, after: Section?, pupils: [Text]) -> Bool {
+  after is some(it) and every pupil: Text {
+    seat = before?.seats.get(pupil)
+    if pupils.has(pupil) {
+      seat is none | some(:moved) and it.is_testing(pupil) and it.own_clocks.has(pupil)
+    } else {
+      it.seats.get(pupil) == seat
+        and it.own_clocks.has(pupil) == (before is some(was) and was.own_clocks.has(pupil))
     }
+  }
 }
 
 // They join the room's section that's under way, or else one that opens with `new_id`. Returns its
@@ -61,7 +47,32 @@ pub fn move_pupils(
   new_id: Str,
   now: Moment,
 ) -> Text {
-  claim if succeeds { is_move(old state, state, from, (room, result), pupils, now) }
+  claim if succeeds {
+    have_left((old state).sections.row(from), state.sections.row(from), pupils)
+  }
+
+  claim if succeeds {
+    have_joined(
+      (old state).sections.row((room, result)),
+      state.sections.row((room, result)),
+      pupils,
+    )
+  }
+
+  claim if succeeds {
+    every key: SectionKey {
+      key == from
+        or key == (room, result)
+        or identical(state.sections.row(key), (old state).sections.row(key))
+    }
+  }
+
+  // They keep their minutes, their break and the time that they've worked.
+  claim if succeeds {
+    (old state).sections.row(from) is some(was)
+      and state.sections.row((room, result)) is some(it)
+      and every pupil in pupils { it.paper(pupil, now) == was.paper(pupil, now) }
+  }
 
   // It makes no difference to who is due at any section.
   claim if succeeds {
@@ -84,6 +95,10 @@ pub fn move_pupils(
 
   prove every _, paper in papers { paper.worked >= 0s }
   joined.join(papers, now)
+
+  // A move within one room has been refused by now, since they're already seated there.
+  prove papers.has(pupils[0])
+  prove if under_way is some(id) { (room, id) != from }
   prove every pupil: Text { papers.keys().has(pupil) == pupils.has(pupil) }
   prove every pupil in pupils {
     joined.paper(pupil, now) == state.section(from).paper(pupil, now)

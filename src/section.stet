@@ -287,7 +287,7 @@ pub fn Section.leave(edit self, pupils: [Text], now: Moment) -> Map<Text, Paper>
     }
   }
 
-  claim leaves_clocks_running(old self, self)
+  claim leaves_clocks_running(old self, self) and identical(@own_clocks, old @own_clocks)
 
   if pupils.is_empty() or not pupils.all(pupil => @is_testing(pupil)) { fail Refusal.not_testing }
 
