@@ -105,8 +105,11 @@ fn Projection.place_started(edit self, key: SectionKey, section: Section) {
   var end = if section.phase is :finished(at) { min(at, now) } else { now }
   var finishes = List<(Str, Moment)>()
   for id, seat in section.seats {
+    if seat is :expected | :absent | :released { continue }
+
+    // This is `was_started_by`, without looking the seat up again.
     edit pupil = @pupil(id)
-    if section.was_started_by(id) {
+    if not section.guests.has(id) {
       pupil.started_through = max(pupil.started_through, section.plan.start)
     }
 
