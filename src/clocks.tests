@@ -1,5 +1,4 @@
 import json
-import tasks
 import server/scenarios { Reply }
 import ./scenes { School, ids_in, refusal, section_form, set_clock, with_school }
 
@@ -263,26 +262,5 @@ test "only absent pupils are seated, and only if they and the room are free" wit
     school.start("gym/art")
     expect refusal(school.record_for("gym/math", "seat", ["cy"])) == "409 room_busy"
     expect school.seats("gym/math") == "ann finished, bo finished, cy absent"
-  })
-}
-
-test "a pupil who is seated in one room as she's reopened in another tests in just one"
-    with scenarios {
-  set_time_limit(5m)
-  with_school(school => {
-    school.start_math(absent: ["ann"])
-    school.plan("lab/physics", "09:00", 30, ["ann"])
-    school.start("lab/physics")
-    school.finish("lab/physics")
-    (seated, reopened) = simulate(
-      only: [],
-      () => tasks.all(
-        () => school.record_for("gym/math", "seat", ["ann"]),
-        () => school.record_for("lab/physics", "reopen", ["ann"]),
-      ),
-    )
-
-    expect (seated.status(), reopened.status()) is (204, 409) | (409, 204)
-    expect school.room_of("ann") == if seated.status() == 204 { "gym" } else { "lab" }
   })
 }

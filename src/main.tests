@@ -117,6 +117,27 @@ test "a bundle that races a start is collected before it, or is empty" with scen
   })
 }
 
+test "a pupil who is seated in one room as she's reopened in another tests in just one"
+    with scenarios {
+  set_time_limit(5m)
+  with_math_planned(school => {
+    expect school.record("gym/math", "start", `{"absent":["ann"]}`).status() == 204
+    expect school.office.put("/rooms/lab", `{"name":"Lab","proctors":[]}`).status() == 200
+    school.plan("lab/physics", "09:00", 30, ["ann"])
+    school.start("lab/physics")
+    school.finish("lab/physics")
+    lags = [each(lags_to_try), each(lags_to_try)]
+    events = [("gym/math", "seat"), ("lab/physics", "reopen")]
+    statuses = simulate(only: [], () => tasks.map_index(2, n => {
+      scenarios.wait(lags[n])
+      school.record_for(events[n].0, events[n].1, ["ann"]).status()
+    }))
+
+    expect statuses.sorted() == [204, 409]
+    expect school.room_of("ann") == if statuses[0] == 204 { "gym" } else { "lab" }
+  })
+}
+
 // two_worlds finds no arguments for these by itself.
 fn try_other_routes(outsider: TestClient, message: Str) {
   _ = outsider.post("/messages/{message}/interruption", "")
