@@ -1,20 +1,22 @@
 # Notes
 
 ## Open questions
-- **Does a move into a quiet room end the stay of those who linger there?** It does, as a start
-  would, so that the moved pupil isn't interrupted for a class that's over. We took "a move isn't a
-  start" to be about who is due at a section. An emergency for one of them is then at risk.
-- **Does a pause outlast its section's finish?** No. If a paused section is finished by mistake, the
-  time from then until it's reopened counts as worked.
-- **How long had a pupil worked, in a section that finished before this version?** That wasn't
-  saved. If they're reopened, it's taken to have run from its planned start, with no pause.
+- **Does a later deadline extend an authorized interruption?** No, since the sender could then
+  interrupt a test that the principal never agreed to (rules 1 and 2). It stands until the deadline
+  that it was given for, even if it's no longer needed, and one that has lapsed stays so.
+- **Does a request to interrupt outlast a change of deadline?** It does, and the principal sees it
+  with the new deadline, even if the old one had passed with no decision.
+- **May a new deadline take the school past 50,000 waiting deliveries?** No. If the old one has
+  passed, its open deliveries count again, and the change gets 409 `too_many` as sending would. That
+  comes after the ticket's refusals, and never applies to an emergency.
 
 ## Rules that must always hold
 1. Nothing reaches a room while anyone there is still testing, except an emergency or an
    interruption that the principal has authorized. That includes a late, moved or reopened pupil.
 2. Only the principal authorizes an interruption, and only one that the sender asked for.
 3. A pupil's message goes to the room where the pupil is, and is handed over once.
-4. No message passes its deadline without its sender being told.
+4. No message passes its deadline without its sender being told. That goes for each deadline that
+   it's given, unless it's changed before it comes.
 5. When a delay puts a deadline out of reach, the sender is warned without waiting for it to pass.
 6. A proctor sees and records things only for their own rooms.
 7. Whatever the service has acknowledged survives a crash.
@@ -24,6 +26,8 @@
 10. The school always has a principal who hasn't been dismissed.
 11. A move or an undone finish never gives a pupil time, or takes any away.
 12. Calling standard time never finishes a pupil who came late or has moved.
+13. Only its sender changes a message's deadline.
+14. Changing a deadline never gives anyone the message a second time.
 
 ## Other rules
 - Proctors record only what happens in a section, so between sections we go by the timetable. A
@@ -31,8 +35,8 @@
   pupil is taken to be there.
 - A pupil is in their next section's room from 5 minutes before its planned start, unless they're
   still testing. Before that they stay where they last tested, until 15 minutes after that section
-  ends or another gets under way there. Otherwise they're in no room, and even an emergency waits
-  for them.
+  ends or another gets under way there, even by a move. Otherwise they're in no room, and even an
+  emergency waits for them.
 - When a finished section runs again, those who last tested in it are taken to be in its room again,
   like anyone who finishes early.
 - While a pupil's next room is testing another class, they stay where they last tested, for as long
@@ -51,7 +55,8 @@
   one again does, unless a later one that has started is still there.
 - A seat shows as `expected` until its section starts, even if its pupil is no longer due. A start
   sets them testing too, unless they're listed as absent.
-- A pause isn't a break. The papers are still open, so a paused room is still testing.
+- A pause isn't a break. The papers are still open, so a paused room is still testing. A pause ends
+  when its section finishes, so the time from then until it's reopened counts as worked.
 - A paused section is expected to resume at once. One that overruns is expected to overrun by as
   much again, up to 15 minutes.
 - A forecast counts on a coming break only if the recipient has 2 minutes of it. A room that's quiet
@@ -61,6 +66,8 @@
 - Each pupil has their own clock, which a pause stops for everyone in that section. A late pupil has
   their full time from when they're seated. For one who is reopened, the time since their finish
   counts as worked, except while the section was paused.
+- A section that finished before pupils had their own clocks didn't save how long it ran. If a pupil
+  is reopened in one, it's taken to have run from its planned start, with no pause.
 - A pupil who moves keeps the time that they've worked, and the minutes and kept break of the
   section that they began. The room that they join keeps its own section's break.
 - A pupil who moves back to a seat has still moved, and one who came late is still late once they're
@@ -70,6 +77,8 @@
   future, and a handover counts from when it's recorded.
 - A message is still wanted after its deadline. Its sender is told, and it goes out marked as late
   unless they withdraw it.
+- A new deadline gets its own `at_risk` and `missed` notices, whatever the old one had. If the old
+  one has passed, its miss is still reported. Giving the same deadline again changes nothing.
 - Anyone in the office may declare an emergency, without the principal. It's recorded under their
   name.
 - An open emergency is at risk whenever its pupil is in no room, or in another than the one that
@@ -80,8 +89,9 @@
 - A notice is all that tells a sender, and no mail is sent. If a sender is dismissed, nobody reads
   their notices or can ask to interrupt for them until they're added to the office again, though the
   office can still see how each message stands. As a proctor, they can do neither.
-- An interruption covers just the deliveries that the principal names, and lapses at the deadline.
-  After a refusal, the sender may ask again.
+- An interruption covers just the deliveries that the principal names, and lapses at the earliest
+  deadline that the message has had since then, though it still shows as `authorized`. The sender
+  may ask again after a refusal, or if it lapses too soon for a new deadline.
 - A decision leaves out any named delivery of its message that has been handed over, from its reply
   and its notice. If none is left, it gets 409 `not_requested` and sends no notice.
 - A bundle lists emergencies first, then interruptions, then the rest by deadline. What was
