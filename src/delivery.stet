@@ -64,6 +64,11 @@ pub fn Delivery.may_interrupt(self, now: Moment) -> Bool {
   }
 }
 
+// Any warning was about the old deadline, so the new one gets its own.
+pub fn Delivery.with_deadline(self, deadline: Moment) -> Delivery {
+  Delivery { ..self, deadline, is_warned: false }
+}
+
 // Returns the room that has collected it and not yet settled it.
 pub fn Delivery.holder(self) -> Text? {
   if @progress is :collected(room) { room } else { none }

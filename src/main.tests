@@ -6,8 +6,8 @@ import server/request_search
 import server/scenarios { Reply, TestClient }
 import server/two_worlds
 import ./scenes {
-  School, hire, ids_in, log_in, message_form, move_form, section_form, wait_until, with_school,
-  with_server,
+  School, deadline_form, hire, ids_in, log_in, message_form, move_form, section_form, wait_until,
+  with_school, with_server,
 }
 
 fn send_once(school: School) -> Reply {
@@ -141,6 +141,7 @@ test "a pupil who is seated in one room as she's reopened in another tests in ju
 // two_worlds finds no arguments for these by itself.
 fn try_other_routes(outsider: TestClient, message: Str) {
   _ = outsider.post("/messages/{message}/interruption", "")
+  _ = outsider.post("/messages/{message}/deadline", deadline_form("13:00"))
   _ = outsider.delete("/rooms/gym/sections/math")
   for event in ["seat", "reopen"] {
     _ = outsider.post("/rooms/gym/sections/math/{event}", `{"pupils":["ann"]}`)
@@ -230,6 +231,7 @@ fn set_up_room(name: Str) -> Customer {
   to = "\"rooms\":[\"{name}\"],\"groups\":[\"{name}\"]"
   id = office.post("/messages", message_form("For {name}", "09:30", to)).text_at("id")
   _ = office.post("/messages", message_form("Still waiting for {name}", "09:30", to))
+  expect office.post("/messages/{id}/deadline", deadline_form("09:40")).status() == 200
   expect office.post("/messages/{id}/interruption", "").status() == 200
   both = [0, 1].map(n => office.get("/messages/{id}").text_at("deliveries.{n}.id"))
   decision = json.object().put("decision", "authorize").put("deliveries", both).finish()

@@ -20,6 +20,7 @@ pub fn add_routes(edit router: http.Router<Text>) {
   router.read("GET /messages", list)
   router.read("GET /messages/:id", show)
   router.write("POST /messages/:id/withdrawal", withdraw)
+  router.write("POST /messages/:id/deadline", change_deadline)
 }
 
 // `room` is where it was collected or handed over.
@@ -221,12 +222,16 @@ fn add_deliveries(
   }
 }
 
+fn check_in_future(deadline: Moment, now: Moment) {
+  error.check(deadline > now, "the deadline has already passed", code: "deadline_passed")
+}
+
 // The reply has no forecast, so that an emergency never waits for one.
 fn send(office: Office, request: Request, form: MessageForm) -> Response {
   database.write(request, office.caller, (state, tx) => {
     access.require_role(tx.role, :office)
     MessageForm { text, deadline, is_emergency, .. } = form
-    error.check(deadline > tx.now, "the deadline has already passed", code: "deadline_passed")
+    check_in_future(deadline, tx.now)
     everyone = recipients(state, form)
     error.check(not everyone.is_empty(), "name a room, a group or a pupil", code: "no_recipients")
 
@@ -285,5 +290,41 @@ fn withdraw(office: Office, request: Request, id: Str) -> Response {
     }
 
     http.empty(204)
+  })
+}
+
+// The message is watched afresh, whatever became of its old deadline.
+fn set_deadline(edit state: State, id: Str, deadline: Moment) {
+  state.messages.put(id, Message { ..state.message(id), deadline, outcome: :pending })
+  for (key, delivery) in state.deliveries.all_with_key(it => it.message, id).to_list() {
+    state.deliveries.put(key, delivery.with_deadline(deadline))
+  }
+}
+
+// This takes any Moment, so that even one before 2000 is refused as having passed.
+data DeadlineForm is Json { deadline: Moment }
+
+fn change_deadline(
+  office: Office,
+  request: Request,
+  id: Str,
+  form: http.Later<DeadlineForm>,
+) -> Response {
+  database.write(request, office.caller, (state, tx) => {
+    message = error.found(state.messages.get(id))
+    access.require_sender(tx.user_id, message)
+    if message.is_withdrawn {
+      fail error.conflict("it has been withdrawn", code: "withdrawn")
+    }
+
+    if still_to_reach(state, id).is_empty() {
+      fail error.conflict("every delivery of it has been handed over", code: "not_needed")
+    }
+
+    wanted = form.read().deadline
+    check_in_future(wanted, tx.now)
+    deadline = error.check_field("deadline", Time.of(wanted), "must be in the years 2000 to 2999")
+    if deadline != message.deadline { set_deadline(edit state, id, deadline) }
+    http.json_of(200, summary(id, state.message(id)))
   })
 }

@@ -128,6 +128,16 @@ pub fn School.send(self, text: Str, deadline: Str, to: Str) -> Text {
   reply.text_at("id")
 }
 
+pub fn deadline_form(deadline: Str) -> Text { json.object().put("deadline", at(deadline)).finish() }
+
+pub fn School.try_deadline(self, message: Str, deadline: Str) -> Reply {
+  @office.post("/messages/{message}/deadline", deadline_form(deadline))
+}
+
+pub fn School.change_deadline(self, message: Str, deadline: Str) {
+  expect @try_deadline(message, deadline).status() == 200
+}
+
 // Returns how the message's first delivery stands.
 pub fn School.status(self, message: Str) -> Text {
   @office.get("/messages/{message}").text_at("deliveries.0.status")

@@ -154,6 +154,10 @@ pub fn State.is_pupil_testing(self, pupil: Str) -> Bool {
   false
 }
 
+fn State.deliveries_are_due_at(self, message: Str, deadline: Moment) -> Bool {
+  @deliveries.all_with_key(it => it.message, message).values().all(it => it.deadline == deadline)
+}
+
 // Whether that delivery of the message was neither handed over nor withdrawn by its deadline.
 pub spec fn State.is_late(self, message: Str, id: Text) -> Bool {
   @deliveries.row(id) is some(delivery)
@@ -389,15 +393,29 @@ pub State is saved_state.Stored {
         and new.progress is :waiting
       (some(earlier), some(later)) => later.message == earlier.message
         and later.recipient == earlier.recipient
-        and later.deadline == earlier.deadline
+        and (later.deadline == earlier.deadline
+          or messages.get(later.message)?.deadline == later.deadline
+            and later.progress == earlier.progress)
       (_, none) => false
     })
 
     kept_as_sent = tx.keeps_rule(
-      "a message keeps the recipients and the deadline that it was sent with",
+      "a message keeps its recipients, and a new deadline leaves each delivery where it is",
       as_sent,
     )
     proved require kept_as_sent
+
+    senders_deadline = messages.all_changes(before.messages, (id, was, now) => {
+      (some(earlier), some(later)) = (was, now) else return true
+      later.deadline == earlier.deadline
+        or earlier.sender == tx.user_id and after.deliveries_are_due_at(id, later.deadline)
+    })
+
+    kept_senders_deadline = tx.keeps_rule(
+      "only its sender changes a message's deadline, and for all of its deliveries",
+      senders_deadline,
+    )
+    proved require kept_senders_deadline
 
     undisturbed = deliveries.all_changes(before.deliveries, (_, was, now) => {
       if now is some(new)
@@ -464,8 +482,9 @@ pub State is saved_state.Stored {
     // that.
     sender_told = messages.all_changes(before.messages, (id, was, now) => match (was, now) {
       (none, some(new)) => new.outcome is :pending
-      (some(earlier), some(later)) => later.deadline == earlier.deadline
-        and later.sender == earlier.sender
+      (some(earlier), some(later)) if later.deadline != earlier.deadline =>
+        later.sender == earlier.sender and later.outcome is :pending
+      (some(earlier), some(later)) => later.sender == earlier.sender
         and (later.outcome == earlier.outcome or match later.outcome {
           :pending => false
           :met => after.missed_by(id).is_empty()

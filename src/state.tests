@@ -99,7 +99,6 @@ test "a message is sent under its sender's name, and then keeps its recipients" 
   expect allows(start_with(), "olive", state => sample.send(edit state, "n", :room("gym"), 30))
   expect not allows(start_with(), "oscar", state => sample.send(edit state, "n", :room("gym"), 30))
   expect not allows(start_with(), "olive", state => sample.send(edit state, "m", :room("gym"), 30))
-  expect not allows(start_with(), "olive", state => sample.send(edit state, "m", :pupil("ann"), 40))
   expect not allows(start_with(), "olive", state => state.deliveries.remove("m"))
 }
 
@@ -116,6 +115,37 @@ test "a message keeps its text, and only its sender or the principal withdraws i
     ..sent,
     text: "Goodbye",
   }))
+}
+
+// Gives "m" and its delivery a deadline of minute 40.
+fn postpone(edit state: State, outcome: Outcome = :pending) {
+  state.messages.put("m", Message { ..state.message("m"), deadline: minute(40), outcome })
+  state.deliveries.put("m", state.delivery("m").with_deadline(minute(40)))
+}
+
+test "only its sender changes a message's deadline, and for all of its deliveries" {
+  for user_id in ["olive", "oscar", "principal", "gym", ""] {
+    expect allows(start_with(), user_id, state => postpone(edit state)) == (user_id == "olive")
+  }
+
+  expect not allows(start_with(), "olive", state => {
+    expect state.messages.update("m", it => { it.deadline = minute(40) })
+  })
+
+  expect not allows(start_with(), "olive", state => {
+    expect state.deliveries.update("m", it => { it.deadline = minute(40) })
+  })
+}
+
+test "a new deadline is watched, and leaves each delivery where it is" {
+  expect not allows(start_with(), "olive", state => postpone(edit state, :met))
+  for progress in [Progress.collected("gym"), :handed_over("gym", minute(5))] {
+    expect allows(start_with(progress), "olive", state => postpone(edit state))
+    expect not allows(start_with(progress), "olive", state => {
+      postpone(edit state)
+      expect state.deliveries.update("m", it => { it.progress = :waiting })
+    })
+  }
 }
 
 test "only an interruption reaches a room where anyone is testing" {
