@@ -167,6 +167,19 @@ test "a new deadline can be missed too, by those who are still without the messa
   })
 }
 
+test "a miss is reported even if the deadline is changed before the timer has seen it"
+    with scenarios {
+  during_math(school => {
+    id = school.send("Bus", "09:30", `"rooms":["gym"]`)
+    set_clock("09:31")
+    expect school.notices("missed") == []
+    school.change_deadline(id, "11:00")
+    expect school.notices("missed") == [`Bus [{"room":"gym"}]`]
+    wait_until("09:32")
+    expect school.notices("missed").size == 1
+  })
+}
+
 test "each deadline that's out of reach gets one warning" with scenarios {
   during_math(school => {
     id = school.send("Bus", "10:00", `"rooms":["gym"]`)

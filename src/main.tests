@@ -6,8 +6,8 @@ import server/request_search
 import server/scenarios { Reply, TestClient }
 import server/two_worlds
 import ./scenes {
-  School, deadline_form, hire, ids_in, log_in, message_form, move_form, section_form, wait_until,
-  with_school, with_server,
+  School, deadline_form, hire, ids_in, log_in, message_form, move_form, section_form, set_clock,
+  wait_until, with_school, with_server,
 }
 
 fn send_once(school: School) -> Reply {
@@ -114,6 +114,27 @@ test "a bundle that races a start is collected before it, or is empty" with scen
 
     expect (once_started, ids_in(bundle).size) is ("collected", 1) | ("waiting", 0)
     expect school.status(id) == once_started
+  })
+}
+
+test "a change that races the old deadline leaves the new one watched" with scenarios {
+  set_time_limit(5m)
+  with_math_planned(school => {
+    id = school.send("Lunch", "09:30", `"rooms":["gym"]`)
+    set_clock("09:30")
+    scenarios.move_clock(-3s)
+    lag = each(-12ms, -4ms, -1ms, 0ms, 4ms)
+    scenarios.wait(3s - 12ms)
+    simulate(only: [], () => {
+      scenarios.wait(12ms + lag)
+      school.change_deadline(id, "10:00")
+    })
+
+    wait_until("09:59")
+    misses = school.notices("missed").size
+    expect misses == 1 or misses == 0 and lag < 0ms
+    wait_until("10:00")
+    expect school.notices("missed").size == misses + 1
   })
 }
 

@@ -294,8 +294,15 @@ fn withdraw(office: Office, request: Request, id: Str) -> Response {
 }
 
 // The message is watched afresh, whatever became of its old deadline.
-fn set_deadline(edit state: State, id: Str, deadline: Moment) {
-  state.messages.put(id, Message { ..state.message(id), deadline, outcome: :pending })
+fn set_deadline(edit state: State, edit tx: Tx, id: Str, deadline: Moment) {
+  message = state.message(id)
+
+  // The timer may be late, and would never see the old deadline after this.
+  if message.outcome is :pending and message.deadline <= tx.now {
+    _ = notices.tell_of_miss(edit state, edit tx, id)
+  }
+
+  state.messages.put(id, Message { ..message, deadline, outcome: :pending })
   for (key, delivery) in state.deliveries.all_with_key(it => it.message, id).to_list() {
     state.deliveries.put(key, delivery.with_deadline(deadline))
   }
@@ -324,7 +331,7 @@ fn change_deadline(
     wanted = form.read().deadline
     check_in_future(wanted, tx.now)
     deadline = error.check_field("deadline", Time.of(wanted), "must be in the years 2000 to 2999")
-    if deadline != message.deadline { set_deadline(edit state, id, deadline) }
+    if deadline != message.deadline { set_deadline(edit state, edit tx, id, deadline) }
     http.json_of(200, summary(id, state.message(id)))
   })
 }

@@ -5,7 +5,7 @@ import server/jobs
 import server/saved_state { Tx }
 import server/verbs { Verbs }
 import ./access { Office }
-import ./delivery { Delivery, Notice, NoticeKind, Recipient }
+import ./delivery { Delivery, Notice, NoticeKind, Outcome, Recipient }
 import ./forecast { Forecast, is_out_of_reach }
 import ./paging { Page, Wanted }
 import ./projection { Projection, project }
@@ -155,21 +155,21 @@ fn review(edit state: State, edit tx: Tx) {
   }
 }
 
-// This may run late, as after a restart, so it goes by when each delivery was handed over and not
-// just by whether it has been.
+// Tells the sender who was without the message at its deadline, if anyone was. This may run late,
+// as after a restart, so it goes by when each delivery was handed over and not just by whether it
+// has been.
+pub fn tell_of_miss(edit state: State, edit tx: Tx, id: Str) -> Outcome {
+  late = state.missed_by(id)
+  if late.is_empty() { :met } else { :missed(tell(edit state, edit tx, :missed, id, late)) }
+}
+
 fn close_deadline(edit state: State, edit tx: Tx, id: Str) {
   // It always deals with the deadline, and `State.rules` says what that takes.
   claim state.messages.row(id) is some(closed) and closed.outcome is not :pending
 
   tx.allow_when_full()
   var message = state.message(id)
-  late = state.missed_by(id)
-  message.outcome = if late.is_empty() {
-    :met
-  } else {
-    :missed(tell(edit state, edit tx, :missed, id, late))
-  }
-
+  message.outcome = tell_of_miss(edit state, edit tx, id)
   state.messages.put(id, message)
 }
 

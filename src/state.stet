@@ -320,6 +320,19 @@ spec fn tells_nothing_stale(before: State, after: State) -> Bool {
   }
 }
 
+// Whether a new notice tells the sender of those who have missed the message's deadline, if any
+// have.
+fn tells_of_any_miss(before: State, after: State, message: Str, sender: Str) -> Bool {
+  late = before.missed_by(message)
+  late.is_empty() or not after.notices.all_changes(before.notices, ((reader, _), _, now) => {
+    told = now else return true
+    not (reader == sender
+      and told.kind is :missed
+      and told.message == message
+      and told.recipients == late)
+  })
+}
+
 pub const database = saved_state.Database<State>.new()
 
 pub State is saved_state.Stored {
@@ -482,8 +495,12 @@ pub State is saved_state.Stored {
     // that.
     sender_told = messages.all_changes(before.messages, (id, was, now) => match (was, now) {
       (none, some(new)) => new.outcome is :pending
-      (some(earlier), some(later)) if later.deadline != earlier.deadline =>
-        later.sender == earlier.sender and later.outcome is :pending
+      (some(earlier), some(later)) if later.deadline != earlier.deadline => later.sender
+          == earlier.sender
+        and later.outcome is :pending
+        and (earlier.outcome is not :pending
+          or earlier.deadline > tx.now
+          or tells_of_any_miss(before, after, id, earlier.sender))
       (some(earlier), some(later)) => later.sender == earlier.sender
         and (later.outcome == earlier.outcome or match later.outcome {
           :pending => false

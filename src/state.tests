@@ -214,6 +214,25 @@ test "a deadline is watched until it's met or its sender is told" {
   expect not allows(state, "olive", after => after.notices.remove(("olive", "told")))
 }
 
+test "a deadline that has passed is changed only once its sender is told" {
+  expect allows(start_with(), "olive", state => postpone(edit state), at: 29)
+  expect not allows(start_with(), "olive", state => postpone(edit state), at: 30)
+
+  miss = Notice { kind: :missed, message: "m", at: minute(31), recipients: [:pupil("ann")] }
+  for (reader, notice, is_enough) in [
+    ("olive", miss, true),
+    ("oscar", miss, false),
+    ("olive", Notice { ..miss, kind: :at_risk }, false),
+    ("olive", Notice { ..miss, message: "n" }, false),
+    ("olive", Notice { ..miss, recipients: [] }, false),
+  ] {
+    expect allows(start_with(), "olive", state => {
+      state.notices.put((reader, "told"), notice)
+      postpone(edit state)
+    }, at: 31) == is_enough
+  }
+}
+
 test "a sender isn't told of a miss when there was none" {
   var state = start_with(:handed_over("gym", minute(30)))
   state.notices.put(("olive", "told"), Notice {
