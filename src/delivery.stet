@@ -42,6 +42,7 @@ pub type Progress =
   | withdrawn(at: Moment)
 
 // `deadline` is the message's. `is_warned` means that it's at risk, and its sender has been told.
+// `authorized_until` is set if the deadline is changed after an interruption has been authorized.
 pub data Delivery {
   message: Text,
   recipient: Recipient,
@@ -49,24 +50,43 @@ pub data Delivery {
   urgency: Urgency,
   progress: Progress = :waiting,
   is_warned: Bool = false,
+  authorized_until: Moment? = none,
 }
 
 pub fn Delivery.is_open(self) -> Bool { @progress is :waiting | :collected(_) }
 
-// An interruption is authorized in order to meet a deadline, so that lapses once it has passed.
+// An interruption is authorized in order to meet a deadline, so that lapses once it has passed. A
+// later deadline doesn't put that off, since the principal hasn't agreed to it.
+pub fn Delivery.lapses_at(self) -> Moment {
+  claim result <= @deadline
+
+  if @authorized_until is some(until) { min(until, @deadline) } else { @deadline }
+}
+
 pub fn Delivery.may_interrupt(self, now: Moment) -> Bool {
-  claim result == (@urgency is :emergency or @urgency is :authorized(_) and now <= @deadline)
+  claim result == (@urgency is :emergency or @urgency is :authorized(_) and now <= @lapses_at())
 
   match @urgency {
     :emergency => true
-    :authorized(_) => now <= @deadline
+    :authorized(_) => now <= @lapses_at()
     :routine | :requested | :declined => false
   }
 }
 
 // Any warning was about the old deadline, so the new one gets its own.
 pub fn Delivery.with_deadline(self, deadline: Moment) -> Delivery {
-  Delivery { ..self, deadline, is_warned: false }
+  // It lets a test be interrupted at no time when it couldn't have been before.
+  claim every time: Moment {
+    if result.may_interrupt(time) { @may_interrupt(time) }
+  }
+
+  // Nor does it take away what was allowed, up to the new deadline.
+  claim every time: Moment {
+    if @may_interrupt(time) and time <= deadline { result.may_interrupt(time) }
+  }
+
+  authorized_until: Moment? = if @urgency is :authorized(_) { @lapses_at() } else { none }
+  Delivery { ..self, deadline, is_warned: false, authorized_until }
 }
 
 // Returns the room that has collected it and not yet settled it.

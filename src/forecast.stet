@@ -35,7 +35,9 @@ pub fn Forecast.expected_at(edit self, delivery: Delivery) -> Moment? {
 
 spec fn has_chance(week: Projection, delivery: Delivery, interrupts: Bool) -> Bool {
   errand = Errand { recipient: delivery.recipient, holder: delivery.holder(), interrupts }
-  first_chance(week, errand) is some(at) and at <= delivery.deadline
+  first_chance(week, errand) is some(at)
+    and at <= delivery.deadline
+    and (not interrupts or delivery.may_interrupt(at))
 }
 
 // Whether the recipient's stay has begun in a room that may be given the delivery.

@@ -18,7 +18,8 @@ pub fn add_routes(edit router: http.Router<Text>) {
 // The recipients whom a request or a decision covers.
 data Covered is Json { recipients: List<Recipient> }
 
-// Asks for just those deliveries that are at risk now, so that no other room is disturbed.
+// Asks for just those deliveries that are at risk now, so that no other room is disturbed. That
+// includes one whose authorization was for an earlier deadline.
 fn ask(office: Office, request: Request, id: Str) -> Response {
   database.write(request, office.caller, (state, tx) => {
     message = error.found(state.messages.get(id))
@@ -27,9 +28,13 @@ fn ask(office: Office, request: Request, id: Str) -> Response {
 
     var forecast = Forecast(state, tx.now), recipients = List<Recipient>()
     for (key, delivery) in state.deliveries.all_with_key(it => it.message, id).to_list() {
-      if delivery.may_interrupt(tx.now) or not forecast.is_at_risk(delivery) { continue }
+      if delivery.may_interrupt(message.deadline) or not forecast.is_at_risk(delivery) { continue }
       recipients.push(delivery.recipient)
-      state.deliveries.put(key, Delivery { ..delivery, urgency: :requested })
+      state.deliveries.put(key, Delivery {
+        ..delivery,
+        urgency: :requested,
+        authorized_until: none,
+      })
     }
 
     if recipients.is_empty() {

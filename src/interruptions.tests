@@ -123,6 +123,89 @@ test "an authorization lapses at the deadline" with scenarios {
   })
 }
 
+fn authorize(school: School, id: Str) {
+  expect ask_for(school.office, id).status() == 200
+  expect rule_on(school, school.principal, id, 0, "authorize").status() == 200
+}
+
+fn interruptions_in_gym(school: School) -> Int {
+  school.gym.get("/rooms/gym/bundle").int_at("interruptions")
+}
+
+test "an authorization lapses at the earliest deadline that its message has had since"
+    with scenarios {
+  with_school(school => {
+    id = message_at_risk(school)
+    authorize(school, id)
+    (first, second, last_minute, lapse) = each(
+      ("09:30", "09:30", "09:29", "09:30"),
+      ("09:45", "09:50", "09:29", "09:30"),
+      ("09:45", "09:20", "09:19", "09:20"),
+      ("09:20", "09:45", "09:19", "09:20"),
+    )
+
+    for deadline in [first, second] { school.change_deadline(id, deadline) }
+    wait_until(last_minute)
+    expect interruptions_in_gym(school) == 1
+    wait_until(lapse)
+    expect school.deliver("gym") == []
+  })
+}
+
+test "a new deadline doesn't bring back a lapsed authorization, but its sender may ask again"
+    with scenarios {
+  with_school(school => {
+    id = message_at_risk(school)
+    authorize(school, id)
+    wait_until("09:31")
+    warnings = school.notices("at_risk").size
+    school.change_deadline(id, "09:50")
+    expect school.deliver("gym") == []
+    expect school.outlook(id) == (some("10:00"), true)
+    wait_until("09:32")
+    expect school.notices("at_risk").size == warnings + 1
+
+    authorize(school, id)
+    wait_until("09:49")
+    expect school.deliver("gym") == ["Ann: Bus"]
+  })
+}
+
+test "a sender may ask again if an authorization will lapse before its pupil can be reached"
+    with scenarios {
+  with_school(school => {
+    school.plan("gym/math", "09:00", 120, ["cy"])
+    school.plan("gym/art", "09:45", 60, ["ann"])
+    school.start("gym/math")
+    id = school.send("Bus", "09:30", `"pupils":["ann"]`)
+    authorize(school, id)
+    expect scenes.refusal(ask_for(school.office, id)) == "409 not_needed"
+    school.change_deadline(id, "10:00")
+    expect school.outlook(id).1
+
+    authorize(school, id)
+    expect school.outlook(id) == (some("09:40"), false)
+    wait_until("09:40")
+    expect school.deliver("gym") == ["Ann: Bus"]
+  })
+}
+
+test "a request to interrupt outlasts a change of deadline" with scenarios {
+  with_school(school => {
+    id = message_at_risk(school)
+    expect ask_for(school.office, id).status() == 200
+    wait_until(each("09:10", "09:31"))
+    school.change_deadline(id, "09:50")
+    expect school.principal.get("/interruptions").text_at("requests.0.deadline")
+      == scenes.at("09:50")
+    expect school.deliver("gym") == []
+
+    expect rule_on(school, school.principal, id, 0, "authorize").status() == 200
+    wait_until("09:49")
+    expect school.deliver("gym") == ["Ann: Bus"]
+  })
+}
+
 test "the principal isn't asked about a withdrawn message that a room still holds" with scenarios {
   with_school(school => {
     school.plan("gym/math", "09:00", 60, ["ann"])

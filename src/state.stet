@@ -491,6 +491,15 @@ pub State is saved_state.Stored {
     )
     proved require kept_by_the_principal
 
+    not_extended = deliveries.all_changes(before.deliveries, (_, was, now) => {
+      (some(earlier), some(later)) = (was, now) else return true
+      (earlier.urgency, later.urgency) is not (:authorized(_), :authorized(_))
+        or later.lapses_at() <= earlier.lapses_at()
+    })
+
+    kept_not_extended = tx.keeps_rule("an authorization is never extended", not_extended)
+    proved require kept_not_extended
+
     // A message is watched for as long as its outcome is pending, so this covers every way out of
     // that.
     sender_told = messages.all_changes(before.messages, (id, was, now) => match (was, now) {

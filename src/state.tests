@@ -189,6 +189,15 @@ test "only the principal authorizes an interruption, at its sender's request" {
   expect allows_urgency(start_with(:waiting, :requested), "principal", :authorized("principal"))
 }
 
+test "an authorization is never extended" {
+  authorized = start_with(:waiting, :authorized("principal"))
+  expect allows(authorized, "olive", state => postpone(edit state))
+  expect not allows(authorized, "olive", state => {
+    postpone(edit state)
+    expect state.deliveries.update("m", it => { it.authorized_until = none })
+  })
+}
+
 test "a deadline is watched until it's met or its sender is told" {
   expect allows_outcome(start_with(:handed_over("gym", minute(30))), :met)
   expect not allows_outcome(start_with(:handed_over("gym", minute(31))), :met)
