@@ -226,6 +226,17 @@ fn check_in_future(deadline: Moment, now: Moment) {
   error.check(deadline > now, "the deadline has already passed", code: "deadline_passed")
 }
 
+// Deliveries whose deadlines have passed don't count.
+fn check_quota(state: State, added: Size, now: Moment) {
+  open_count = state.deliveries.all_by(it => it.open).from(now).count()
+  if open_count + added > max_open_deliveries {
+    fail error.conflict(
+      "at most {max_open_deliveries} deliveries can be on their way",
+      code: "too_many",
+    )
+  }
+}
+
 // The reply has no forecast, so that an emergency never waits for one.
 fn send(office: Office, request: Request, form: MessageForm) -> Response {
   database.write(request, office.caller, (state, tx) => {
@@ -235,13 +246,7 @@ fn send(office: Office, request: Request, form: MessageForm) -> Response {
     everyone = recipients(state, form)
     error.check(not everyone.is_empty(), "name a room, a group or a pupil", code: "no_recipients")
 
-    open_count = state.deliveries.all_by(it => it.open).from(tx.now).count()
-    if not is_emergency and open_count + everyone.size > max_open_deliveries {
-      fail error.conflict(
-        "at most {max_open_deliveries} deliveries can be on their way",
-        code: "too_many",
-      )
-    }
+    if not is_emergency { check_quota(state, everyone.size, tx.now) }
 
     id = tx.new_id()
     sender_name = (tx.members.get(tx.user_id) else panic("the caller has an account")).name
@@ -324,13 +329,18 @@ fn change_deadline(
       fail error.conflict("it has been withdrawn", code: "withdrawn")
     }
 
-    if still_to_reach(state, id).is_empty() {
+    open_count = still_to_reach(state, id).size
+    if open_count == 0 {
       fail error.conflict("every delivery of it has been handed over", code: "not_needed")
     }
 
     wanted = form.read().deadline
     check_in_future(wanted, tx.now)
     deadline = error.check_field("deadline", Time.of(wanted), "must be in the years 2000 to 2999")
+    if message.deadline < tx.now and not message.is_emergency {
+      check_quota(state, open_count, tx.now)
+    }
+
     if deadline != message.deadline { set_deadline(edit state, edit tx, id, deadline) }
     http.json_of(200, summary(id, state.message(id)))
   })

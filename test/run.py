@@ -58,6 +58,10 @@ def after(minutes):
     return (BEGAN + timedelta(minutes=minutes)).isoformat()
 
 
+def soon():
+    return (datetime.now(timezone.utc) + timedelta(seconds=5)).isoformat()
+
+
 def room(n):
     return f"room-{n % ROOMS:035}"
 
@@ -148,8 +152,7 @@ try:
     deliveries = timed("GET", f"/messages/{sent[2]}")["deliveries"]
     assert sum(it["status"] == "handed_over" for it in deliveries) == SEATS
 
-    soon = (datetime.now(timezone.utc) + timedelta(seconds=5)).isoformat()
-    timed("POST", "/messages", dict(form, deadline=soon, is_emergency=True), 201)
+    overdue = timed("POST", "/messages", dict(form, deadline=soon(), is_emergency=True), 201)["id"]
     wait_until_told("missed", PUPILS)
 
     # With nobody testing, every pupil is still in the room where they finished.
@@ -187,6 +190,24 @@ try:
     other = f"/rooms/{room(1)}/sections/s1-1"
     call("POST", f"{other}/start", {}, 204)
     timed("POST", f"{other}/move", dict(away, pupils=[pupil(SEATS + 7)]), 409 if SEATS == 500 else 200)
+
+    # The largest message is brought forward, and its miss is reported at the new deadline.
+    for message in call("GET", "/messages")["items"]:
+        if message["id"] != overdue:
+            call("POST", f"/messages/{message['id']}/withdrawal", status=204)
+    largest = call("POST", "/messages", dict(form, rooms=rooms), 201)["id"]
+    timed("POST", f"/messages/{largest}/deadline", {"deadline": soon()})
+    wait_until_told("missed", 2 * PUPILS + ROOMS)
+
+    # A message whose deadline has passed needs room in the quota again, unless it's an emergency.
+    sent = [call("POST", "/messages", form, 201)["id"] for _ in range(10)]
+    later = {"deadline": after(45)}
+    assert timed("POST", f"/messages/{largest}/deadline", later, 409)["error"] == "too_many"
+    timed("POST", f"/messages/{overdue}/deadline", later)
+    timed("POST", f"/messages/{sent[0]}/deadline", later)
+    for message in sent[:3]:
+        call("POST", f"/messages/{message}/withdrawal", status=204)
+    timed("POST", f"/messages/{largest}/deadline", later)
 
     server.terminate()
     assert server.wait(30) == 0, "the server didn't stop cleanly"
