@@ -59,6 +59,20 @@ test "whatever fails at a deadline, the sender is told once" with scenarios {
   })
 }
 
+test "whatever fails as a deadline is changed, the sender is told of just one miss" with scenarios {
+  set_time_limit(5m)
+  with_school(school => {
+    id = school.send("Lunch", "12:00", `"rooms":["gym"]`)
+    reply = simulate(() => school.try_deadline(id, "11:00"))
+    is_saved = school.office.get("/messages/{id}").text_at("deadline") == scenes.at("11:00")
+    expect is_saved or reply.end is not :status(200)
+    wait_until("11:00")
+    expect school.notices("missed").size == Int(is_saved)
+    wait_until("12:00")
+    expect school.notices("missed").size == 1
+  })
+}
+
 // The principal does everything in a race, since the shorter a scene is, the more orders of it are
 // tried.
 fn with_math_planned(scene: fn(School)) {
@@ -114,6 +128,24 @@ test "a bundle that races a start is collected before it, or is empty" with scen
 
     expect (once_started, ids_in(bundle).size) is ("collected", 1) | ("waiting", 0)
     expect school.status(id) == once_started
+  })
+}
+
+test "a change of deadline that races a handover doesn't bring the message back" with scenarios {
+  set_time_limit(5m)
+  with_math_planned(school => {
+    id = school.send("Lunch", "12:00", `"rooms":["gym"]`)
+    held = ids_in(school.collect("gym"))
+    lags = [each(lags_to_try), each(lags_to_try)]
+    statuses = simulate(only: [], () => tasks.map_index(2, n => {
+      scenarios.wait(lags[n])
+      if n == 0 { return school.settle("gym", "handed_over", held).status() }
+      school.try_deadline(id, "13:00").status()
+    }))
+
+    deadline = school.office.get("/messages/{id}").text_at("deadline")[11..16]
+    expect statuses[0] == 204 and (statuses[1], deadline) is (200, "13:00") | (409, "12:00")
+    expect school.status(id) == "handed_over" and school.deliver("gym") == []
   })
 }
 

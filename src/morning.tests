@@ -6,6 +6,8 @@ import ./scenes { School, hire, ids_in, wait_until, with_school }
 
 type Target = room(RoomId) | pupil(PupilId)
 
+type Shift = sooner | same | later
+
 type Action =
   | start(RoomId, PupilId)
   | finish(RoomId)
@@ -13,20 +15,23 @@ type Action =
   | collect(RoomId)
   | settle(RoomId, is_handed_over: Bool)
   | interrupt
+  | change_deadlines(Shift)
   | wait
   | add_sender_again
   | crash
 
 type Actions = List<Action> where it.size <= 24
 
-// A message with one recipient. Its times are minutes after 09:00.
+// A message with one recipient. Its times are minutes after 09:00. `misses` counts its earlier
+// deadlines that passed.
 type Sent {
   message: Text,
   delivery: Text,
   to: Target,
   deadline: Int,
   is_emergency: Bool,
-  is_authorized: Bool = false,
+  misses: Int = 0,
+  authorized_until: Int? = none,
   holder: RoomId? = none,
   handed_over_at: Int? = none,
 }
@@ -82,7 +87,7 @@ fn Morning.send(edit self, to: Target, is_emergency: Bool) {
 
 fn Morning.collect(edit self, room: RoomId) {
   due = @sent.filter(it => {
-    may_interrupt = it.is_emergency or it.is_authorized and @now < it.deadline
+    may_interrupt = it.is_emergency or it.authorized_until is some(until) and @now < until
     it.handed_over_at is none
       and (it.holder else room) == room
       and (may_interrupt or not @testing.has(room))
@@ -119,7 +124,32 @@ fn Morning.interrupt(edit self) {
     deliveries: List<Text> = [it.delivery]
     form = json.object().put("decision", "authorize").put("deliveries", deliveries).finish()
     expect @school.principal.post("/interruptions/{it.message}", form).status() == 200
-    it.is_authorized = true
+    it.authorized_until = it.deadline
+  }
+}
+
+// The sender tries to change every message's deadline.
+fn Morning.change_deadlines(edit self, shift: Shift) {
+  for edit it in @sent {
+    deadline = match shift {
+      :sooner => @now + 4
+      :same => it.deadline
+      :later => @now + 20
+    }
+
+    expected = if it.handed_over_at is not none {
+      409
+    } else if deadline <= @now {
+      400
+    } else {
+      200
+    }
+
+    expect @school.try_deadline(it.message, clock(deadline)).status() == expected
+    if expected != 200 { continue }
+    if it.deadline <= @now { it.misses += 1 }
+    it.deadline = deadline
+    it.authorized_until = it.authorized_until.map(until => min(until, deadline))
   }
 }
 
@@ -143,8 +173,11 @@ fn Morning.wait(edit self, minutes: Int) {
     expect can_go_out or warned.has(it.message)
   }
 
-  missed = @sent.filter(it => it.deadline <= (it.handed_over_at else @now))
-  expect told.sorted() == missed.map(it => copy it.message).sorted()
+  missed = @sent.flat_map(it => {
+    List.filled(it.misses + Int(it.deadline <= (it.handed_over_at else @now)), it.message)
+  })
+
+  expect told.sorted() == missed.sorted()
 }
 
 fn Morning.act(edit self, action: Action) {
@@ -155,6 +188,7 @@ fn Morning.act(edit self, action: Action) {
     :collect(room) => @collect(room)
     :settle(room, is_handed_over) => @settle(room, is_handed_over)
     :interrupt => @interrupt()
+    :change_deadlines(shift) => @change_deadlines(shift)
     :wait => @wait(8)
     :add_sender_again => {
       expect @school.principal.delete("/staff/olive").status() == 204
@@ -183,6 +217,6 @@ test "on any morning, each room gets just what's due, and each miss is reported 
     ]
     for action in opening + actions { morning.act(action) }
     for room in RoomId.all { morning.collect(room) }
-    morning.wait(15)
+    morning.wait(20)
   })
 }
