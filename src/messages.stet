@@ -300,6 +300,9 @@ fn withdraw(office: Office, request: Request, id: Str) -> Response {
 
 // The message is watched afresh, whatever became of its old deadline.
 fn set_deadline(edit state: State, edit tx: Tx, id: Str, deadline: Moment) {
+  claim state.messages.row(id)?.deadline == deadline
+  claim state.deliveries_are_due_at(id, deadline)
+
   message = state.message(id)
 
   // The timer may be late, and would never see the old deadline after this.
@@ -308,7 +311,14 @@ fn set_deadline(edit state: State, edit tx: Tx, id: Str, deadline: Moment) {
   }
 
   state.messages.put(id, Message { ..message, deadline, outcome: :pending })
-  for (key, delivery) in state.deliveries.all_with_key(it => it.message, id).to_list() {
+  deliveries = state.deliveries.all_with_key(it => it.message, id).to_list()
+  for done, (key, delivery) in deliveries {
+    invariant every other: Text {
+      if state.deliveries.row(other) is some(it) and it.message == id and it.deadline != deadline {
+        deliveries[done..].any(entry => entry.0 == other)
+      }
+    }
+
     state.deliveries.put(key, delivery.with_deadline(deadline))
   }
 }

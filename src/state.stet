@@ -154,7 +154,11 @@ pub fn State.is_pupil_testing(self, pupil: Str) -> Bool {
   false
 }
 
-fn State.deliveries_are_due_at(self, message: Str, deadline: Moment) -> Bool {
+pub fn State.deliveries_are_due_at(self, message: Str, deadline: Moment) -> Bool {
+  claim result == every id: Text {
+    if @deliveries.row(id) is some(it) and it.message == message { it.deadline == deadline }
+  }
+
   @deliveries.all_with_key(it => it.message, message).values().all(it => it.deadline == deadline)
 }
 
