@@ -508,12 +508,12 @@ pub State is saved_state.Stored {
     // that.
     sender_told = messages.all_changes(before.messages, (id, was, now) => match (was, now) {
       (none, some(new)) => new.outcome is :pending
-      (some(earlier), some(later)) if later.deadline != earlier.deadline => later.sender
-          == earlier.sender
-        and later.outcome is :pending
-        and (earlier.outcome is not :pending
-          or earlier.deadline > tx.now
-          or tells_of_any_miss(before, after, id, earlier.sender))
+      (some(earlier), some(later)) if later.deadline != earlier.deadline => {
+        is_overdue = earlier.outcome is :pending and earlier.deadline <= tx.now
+        later.sender == earlier.sender
+          and later.outcome is :pending
+          and (not is_overdue or tells_of_any_miss(before, after, id, earlier.sender))
+      }
       (some(earlier), some(later)) => later.sender == earlier.sender
         and (later.outcome == earlier.outcome or match later.outcome {
           :pending => false
