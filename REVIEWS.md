@@ -53,3 +53,61 @@ Others:
 - With 5,000 pupils in 200 rooms, and 50 sections each in shuffled classes, an emergency for every
   pupil took 12 to 15 seconds to reach the last room. A pause that was sent meanwhile waited up to 9
   seconds. With 2,000 pupils in 80 rooms and 20 sections each, it took under a second.
+
+## 2027-01-09, again, at bcf2987
+
+The code is as the last review found it, so its bug is still open. I looked elsewhere, and found one
+more bug, and no panic or lost data. I tried:
+- Removing sections that have run, and 160 random days of plans, starts, moves and removals, in
+  which each pupil's room, stays and forecast had to agree with each room's poll.
+- Data from three older builds (d012f58, 5be77b5 and 2800c3c), saved in the middle of a test, and
+  going back to those builds, which refuse to start.
+- A journal that's cut short, a linked data folder, two servers on one folder, and full memory.
+- Misspelled, null and doubled fields, keys replayed after a dismissal, and 41 logins to an account.
+- Halls of 500 in shuffled classes, 100 rooms polling at once, a bundle of 2,000 of the longest
+  messages, and pages of notices that each name 5,000 pupils.
+- A clock that's put back by an hour or a day. This was in scenario tests, and the rest was on the
+  built server.
+
+### Bug: removing a finished section loses its pupils, or sends their emergencies to an earlier room
+1. The gym starts an hour's Math for Ann and Bo, who has 50% extra. `"standard_time"` finishes Ann,
+   and Bo goes on.
+2. Ann sits a quiz in the lab, which then finishes. An emergency is sent for her, due in 10 minutes.
+   The lab is offered it, as it should be.
+3. Before the lab collects it, the office clears the quiz away with
+   `DELETE /rooms/lab/sections/quiz`, and gets 204.
+
+**The right answer:** the lab is still offered it, and the gym isn't. NOTES.md says that pupils
+"stay where they last tested, until 15 minutes after that section ends or another gets under way
+there", and its rule 3 that a message goes to the room where the pupil is. It makes no exception for
+a section that has been removed.
+
+**What it did:** `GET /pupils/ann` put her back in the gym. The lab's poll had `ready` 0. The gym's
+had `interruptions` 1, and its bundle had the emergency while Bo was testing. It was still expected
+now and wasn't at risk, and its sender got no notice.
+
+With no earlier section under way, the pupil is at once in no room. A message that the quiet room
+was being offered is then taken from it, and is at risk. A kept break is lost too: removing a
+section that had just finished, with `break_minutes` 20, brought the next one's `projected_start`
+forward by that much.
+
+### For the owner to decide
+I saw each of these. README.md and NOTES.md don't rule them out, but they could hurt someone.
+- A correction can be listed before what it corrects. "Take bus 12" was sent for a pupil, and then
+  "everyone takes bus 14" for their room, with the same deadline. The bundle had bus 14 first, and
+  it doesn't say when either was sent.
+- Starting Friday's section by mistake skips all of that room's earlier ones. They stay `skipped`
+  after it's finished, removed and planned again, so each has to be planned again too.
+- Routes that take no body ignore one. A withdrawal with `{"rooms":["lab"]}` gets 204 and withdraws
+  the message from the gym as well, and a pause that names one pupil is accepted as the whole
+  section's. Other routes refuse a field that they don't know.
+- Withdrawing a message that has been handed over gets 204, and it's listed as `is_withdrawn`. The
+  room is never told, and nothing in the reply says that it was too late.
+- A pupil who is moved from a paused section to an empty room has their clock running at once, while
+  their class's stays stopped.
+- Starting a section with everyone absent ends the stay of the class before it, though nobody is
+  testing there. They're then in no room.
+- Putting the machine's clock back changes the time of everyone who is testing. After an hour's step
+  back, pupils who had worked for 20 minutes showed their full time.
+- Messages are never removed, so memory fills in the end. An emergency from the office then gets
+  507, though the principal's is accepted. With a limit of 200 MB, that took 700,000 deliveries.
