@@ -1,14 +1,7 @@
 # Notes
 
 ## Open questions
-- **Does a later deadline extend an authorized interruption?** No, since the sender could then
-  interrupt a test that the principal never agreed to (rules 1 and 2). It stands until the deadline
-  that it was given for, even if it's no longer needed, and one that has lapsed stays so.
-- **Does a request to interrupt outlast a change of deadline?** It does, and the principal sees it
-  with the new deadline, even if the old one had passed with no decision.
-- **May a new deadline take the school past 50,000 waiting deliveries?** No. If the old one has
-  passed, its open deliveries count again, and the change gets 409 `too_many` as sending would. That
-  comes after the ticket's refusals, and never applies to an emergency.
+None.
 
 ## Rules that must always hold
 1. Nothing reaches a room while anyone there is still testing, except an emergency or an
@@ -92,6 +85,10 @@
 - An interruption covers just the deliveries that the principal names, and lapses at the earliest
   deadline that the message has had since then, though it still shows as `authorized`. The sender
   may ask again after a refusal, or if it lapses too soon for a new deadline.
+- A later deadline neither extends nor revives an authorization. It stands until the deadline that
+  it was given for, even if it's no longer needed.
+- A request to interrupt outlasts a change of deadline, and the principal sees it with the new one,
+  even if the old one had passed with no decision.
 - A decision leaves out any named delivery of its message that has been handed over, from its reply
   and its notice. If none is left, it gets 409 `not_requested` and sends no notice.
 - A bundle lists emergencies first, then interruptions, then the rest by deadline. What was
@@ -112,4 +109,5 @@
   and 20 proctors, and a pupil 50 sections, 20 groups and 300% extra time. A section has at most 500
   pupils, 600 minutes and a kept break of 120.
 - A message has at most 2,000 bytes, and a bundle 2,000 deliveries. At most 50,000 deliveries can be
-  waiting for their deadlines, but an emergency is never refused for that.
+  waiting for their deadlines, but an emergency is never refused for that. An overdue message's open
+  deliveries count again when it gets a new deadline, so that can get 409 `too_many` too.
