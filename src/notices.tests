@@ -1,6 +1,6 @@
 import server/scenarios { kill, start }
 import ./sample { minute }
-import ./scenes { ids_in, wait_until, with_school }
+import ./scenes { School, ids_in, set_clock, wait_until, with_school }
 
 test "at the deadline, the sender is told once who hasn't had the message" with scenarios {
   with_school(school => {
@@ -172,5 +172,66 @@ test "an emergency is at risk while a room that its pupil has left holds it" wit
     expect school.settle("lab", "returned", held).status() == 204
     expect not school.outlook(id).1
     expect school.deliver("gym") == ["Ann: Come now"]
+  })
+}
+
+// Ann has finished in the gym, where Bo tests until 10:30. The gym can't find her, and returns her
+// emergency at 10:06. Returns its id.
+fn lose_ann(school: School) -> Text {
+  school.plan("gym/math", "09:00", 60, ["ann", "bo"])
+  set_clock("09:00")
+  school.start("gym/math")
+  set_clock("10:00")
+  school.finish("gym/math", "standard_time")
+  set_clock("10:05")
+  id = school.send("Come now", "11:00", `"pupils":["ann"],"is_emergency":true`)
+  held = ids_in(school.collect("gym"))
+  expect school.outlook(id) == (some("10:05"), false) and school.shown(id, "returned_by") is none
+
+  set_clock("10:06")
+  expect school.settle("gym", "returned", held).status() == 204
+  expect school.outlook(id) == (some("10:06"), true) and school.shown(id, "returned_by") == "gym"
+  expect school.poll("gym", "interruptions") == 1
+  wait_until("10:07")
+  expect school.notices("at_risk") == [`Come now [{"pupil":"ann"}]`]
+  id
+}
+
+test "a returned emergency is at risk until it's handed over, even if it's collected again"
+    with scenarios {
+  with_school(school => {
+    id = lose_ann(school)
+    set_clock("10:08")
+    held = ids_in(school.collect("gym"))
+    scenarios.wait(12s)
+    expect school.outlook(id).1 and school.shown(id, "returned_by") == "gym"
+
+    set_clock("10:09")
+    expect school.settle("gym", "handed_over", held).status() == 204
+    expect not school.outlook(id).1 and school.shown(id, "returned_by") is none
+    scenarios.wait(12s)
+    expect school.notices("at_risk").size == 1
+  })
+}
+
+test "a returned emergency recovers when its pupil moves on, and no other return is a risk"
+    with scenarios {
+  with_school(school => {
+    school.plan("lab/quiz", "10:20", 10, ["ann"])
+    id = lose_ann(school)
+    set_clock("10:10")
+    kill()
+    start([])
+    expect school.outlook(id).1 and school.shown(id, "returned_by") == "gym"
+
+    wait_until("10:16")
+    expect school.poll("lab", "ready") == 1 and school.poll("gym", "ready") == 0
+    expect not school.outlook(id).1 and school.shown(id, "returned_by") is none
+
+    routine = school.send("Bus", "11:00", `"pupils":["ann"]`)
+    set_clock("10:17")
+    expect school.settle("lab", "returned", ids_in(school.collect("lab"))).status() == 204
+    expect not school.outlook(routine).1 and school.shown(routine, "returned_by") is none
+    expect school.outlook(id).1 and school.shown(id, "returned_by") == "lab"
   })
 }

@@ -143,6 +143,11 @@ pub fn School.status(self, message: Str) -> Text {
   @office.get("/messages/{message}").text_at("deliveries.0.status")
 }
 
+// Returns a text field of the message's first delivery, such as "urgency", if it has that.
+pub fn School.shown(self, message: Str, name: Str) -> Text? {
+  json.parse(@office.get("/messages/{message}").json_at("deliveries.0")).at(name).opt_text()
+}
+
 // Returns the minute, such as "09:30", at which the message's first delivery is expected, and
 // whether it's at risk.
 pub fn School.outlook(self, message: Str) -> (Text?, Bool) {
@@ -202,6 +207,11 @@ pub fn wait_until(time_of_day: Str) {
 
 pub fn School.proctor(self, room: Str) -> TestClient {
   if room == "gym" { @gym } else { @lab }
+}
+
+// Returns one of the counts that the room's device polls, such as "ready".
+pub fn School.poll(self, room: Str, count: Str) -> Int {
+  @proctor(room).get("/rooms/{room}/bundle").int_at(count)
 }
 
 pub fn School.collect(self, room: Str) -> Reply { @proctor(room).post("/rooms/{room}/bundle", "") }
