@@ -33,6 +33,7 @@ type Sent {
   misses: Int = 0,
   authorized_until: Int? = none,
   holder: RoomId? = none,
+  returned_by: RoomId? = none,
   handed_over_at: Int? = none,
 }
 
@@ -110,7 +111,7 @@ fn Morning.settle(edit self, room: RoomId, is_handed_over: Bool) {
     expect reply.status() == if it.holder == room { 204 } else { 409 }
     if it.holder != room { continue }
     it.holder = none
-    if is_handed_over { it.handed_over_at = @now }
+    if is_handed_over { it.handed_over_at = @now } else { it.returned_by = room }
   }
 }
 
@@ -167,10 +168,20 @@ fn Morning.wait(edit self, minutes: Int) {
     }
   }
 
+  // An emergency is safe only while a room that hasn't just failed to find its recipient can be
+  // given it.
   for it in @sent {
-    if not it.is_emergency or it.handed_over_at is not none or it.deadline <= @now { continue }
-    can_go_out = RoomId.all.any(room => (it.holder else room) == room and @is_in(it.to, room))
-    expect can_go_out or warned.has(it.message)
+    is_open_emergency = it.is_emergency and it.handed_over_at is none
+    is_missing = is_open_emergency and it.returned_by is some(room) and @is_in(it.to, room)
+    if is_open_emergency and it.deadline > @now {
+      can_go_out = RoomId.all.any(room => (it.holder else room) == room and @is_in(it.to, room))
+      is_safe = can_go_out and not is_missing
+      expect is_safe or warned.has(it.message)
+      expect @school.outlook(it.message).1 == not is_safe
+    }
+
+    expect @school.shown(it.message, "returned_by")
+      == if is_missing { it.returned_by?.name } else { none }
   }
 
   missed = @sent.flat_map(it => {
@@ -206,16 +217,23 @@ test "on any morning, each room gets just what's due, and each miss is reported 
 ) with scenarios {
   set_time_limit(5m)
   with_school(school => {
-    // It begins with a message that the lab holds for Ann, which few generated mornings would
-    // reach.
+    // It begins with a message and an emergency that the lab holds for Ann, which few generated
+    // mornings would reach.
     var morning = Morning { school }
     opening: List<Action> = [
       :start(:lab, :ann),
       :send(:pupil(:ann), false),
+      :send(:pupil(:ann), true),
       :finish(:lab),
       :collect(:lab),
     ]
     for action in opening + actions { morning.act(action) }
+    for room in RoomId.all {
+      morning.collect(room)
+      morning.settle(room, is_handed_over: false)
+    }
+
+    morning.wait(1)
     for room in RoomId.all { morning.collect(room) }
     morning.wait(20)
   })
