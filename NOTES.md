@@ -21,6 +21,7 @@ None.
 12. Calling standard time never finishes a pupil who came late or has moved.
 13. Only its sender changes a message's deadline.
 14. Changing a deadline never gives anyone the message a second time.
+15. If a room can't find the pupil for an emergency that's still due, its sender is warned.
 
 ## Other rules
 - Proctors record only what happens in a section, so between sections we go by the timetable. A
@@ -77,6 +78,9 @@ None.
 - An open emergency is at risk whenever its pupil is in no room, or in another than the one that
   holds it, however far off its deadline is. It never lapses, so it can interrupt a test long after
   its deadline unless it's withdrawn.
+- An open emergency is also at risk while its pupil or room is taken to be where it was last
+  returned, even once it's collected again, and even if the pupil left and came back. It's still
+  offered and expected there. Returning any other message puts nothing at risk.
 - A warning comes within about 10 seconds, or 30 if over 20,000 deliveries slip at once, and again
   if the delivery recovers and then slips.
 - A notice is all that tells a sender, and no mail is sent. If a sender is dismissed, nobody reads

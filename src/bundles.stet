@@ -201,6 +201,7 @@ fn settle(caller: SignedIn<Text>, request: Request, room: Id, form: SettleForm) 
 
     for id in form.returned {
       var delivery = held(state, room, id)
+      if delivery.urgency is :emergency { delivery.returned_by = room }
       delivery.progress = if state.message(delivery.message).is_withdrawn {
         :withdrawn(tx.now)
       } else {

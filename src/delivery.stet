@@ -43,6 +43,7 @@ pub type Progress =
 
 // `deadline` is the message's. `is_warned` means that it's at risk, and its sender has been told.
 // `authorized_until` is set if the deadline is changed after an interruption has been authorized.
+// `returned_by` is the room that last returned it, and only an emergency has that.
 pub data Delivery {
   message: Text,
   recipient: Recipient,
@@ -51,6 +52,7 @@ pub data Delivery {
   progress: Progress = :waiting,
   is_warned: Bool = false,
   authorized_until: Moment? = none,
+  returned_by: Text? = none,
 }
 
 pub fn Delivery.is_open(self) -> Bool { @progress is :waiting | :collected(_) }

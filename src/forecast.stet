@@ -48,21 +48,38 @@ spec fn can_go_out_now(week: Projection, delivery: Delivery) -> Bool {
   }
 }
 
+// Whether the recipient is now in the room that last returned the delivery.
+spec fn is_missing(week: Projection, delivery: Delivery) -> Bool {
+  errand = Errand { recipient: delivery.recipient, holder: delivery.returned_by, interrupts: true }
+  delivery.returned_by is not none and first_chance(week, errand) is some(at) and at <= week.now
+}
+
 // Whether the timetable has no break for the delivery by its deadline, and no interruption either,
-// or it's an emergency that can't go out now.
+// or it's an emergency that can't go out now or whose recipient couldn't be found.
 pub spec fn is_out_of_reach(week: Projection, delivery: Delivery) -> Bool {
   delivery.progress is :waiting | :collected(_) and match delivery.urgency {
-    :emergency => not has_chance(week, delivery, true) or not can_go_out_now(week, delivery)
+    :emergency => not has_chance(week, delivery, true)
+      or not can_go_out_now(week, delivery)
+      or is_missing(week, delivery)
     :authorized(_) => not has_chance(week, delivery, true) and not has_chance(week, delivery, false)
     :routine | :requested | :declined => not has_chance(week, delivery, false)
   }
 }
 
+// Returns the room that last returned an open emergency, while its recipient is taken to be there.
+pub fn Forecast.returned_by(edit self, delivery: Delivery) -> Text? {
+  if not delivery.is_open() { return none }
+  room = try delivery.returned_by
+  errand = Errand { recipient: delivery.recipient, holder: room, interrupts: true }
+  if @look_up(errand) is some(at) and at <= @week.now { room } else { none }
+}
+
 // Whether the delivery is still on its way, and isn't expected by its deadline. An emergency is
-// also at risk if it isn't expected now.
+// also at risk if it isn't expected now, or its recipient's room has returned it.
 pub fn Forecast.is_at_risk(edit self, delivery: Delivery) -> Bool {
   claim if is_out_of_reach(@week, delivery) { result }
 
+  if @returned_by(delivery) is not none { return true }
   needed_by = if delivery.urgency is :emergency {
     min(delivery.deadline, @week.now)
   } else {

@@ -172,7 +172,10 @@ fn Proctors.first_chance(edit self, recipient: Recipient) -> Moment? {
 
 type Target = room(RoomId) | pupil(PupilId)
 
-test "an emergency is at risk just when no room is offered it" (plans: Plans, events: List<Event>) {
+test "an emergency that nobody has returned is at risk just when no room is offered it" (
+  plans: Plans,
+  events: List<Event>,
+) {
   (morning, now) = sample.morning(plans, events)
   var state = morning
   for pupil in PupilId.all {
@@ -188,6 +191,26 @@ test "an emergency is at risk just when no room is offered it" (plans: Plans, ev
       var forecast = Forecast(state, now)
       expect forecast.is_at_risk(emergency)
         == RoomId.all.all(room => offer_for(state, room.name, now).ready.is_empty())
+    }
+  }
+}
+
+test "an emergency is shown as returned just while its pupil is in the room that returned it" (
+  plans: Plans,
+  events: List<Event>,
+) {
+  (state, now) = sample.morning(plans, events)
+  var forecast = Forecast(state, now)
+  for pupil in PupilId.all {
+    for room in RoomId.all {
+      emergency = Delivery {
+        ..delivery_for(:pupil(pupil.name)),
+        urgency: :emergency,
+        returned_by: room.name,
+      }
+
+      is_there = whereabouts.room_of(state, pupil.name, now) == room.name
+      expect forecast.returned_by(emergency) == if is_there { some(room.name) } else { none }
     }
   }
 }

@@ -31,6 +31,7 @@ data DeliveryView is Json {
   urgency: Text,
   expected_at: Moment?,
   is_at_risk: Bool,
+  returned_by: Text?,
   room: Text? = none,
   handed_over_at: Moment? = none,
 }
@@ -63,6 +64,7 @@ fn delivery_view(edit forecast: Forecast, id: Str, delivery: Delivery) -> Delive
     urgency: urgency_word(delivery.urgency),
     expected_at: forecast.expected_at(delivery),
     is_at_risk: forecast.is_at_risk(delivery),
+    returned_by: forecast.returned_by(delivery),
   }
 
   match delivery.progress {

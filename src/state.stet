@@ -476,6 +476,21 @@ pub State is saved_state.Stored {
       tx.keeps_rule("a delivery is with one room at a time, and is handed over once", once)
     proved require kept_once
 
+    return_recorded = deliveries.all_changes(before.deliveries, (_, was, now) => {
+      (some(earlier), some(later)) = (was, now) else return true
+      is_returned = earlier.progress is :collected(_) and later.progress is :waiting | :withdrawn(_)
+      later.returned_by
+        == if is_returned and earlier.urgency is :emergency {
+          earlier.holder()
+        } else {
+          earlier.returned_by
+        }
+    })
+
+    kept_return_recorded =
+      tx.keeps_rule("an emergency keeps the room that last returned it", return_recorded)
+    proved require kept_return_recorded
+
     by_the_principal = deliveries.all_changes(before.deliveries, (_, was, now) => {
       new = now else return true
       message = messages.get(new.message)

@@ -180,6 +180,17 @@ test "a delivery is with one room at a time, and is handed over once" {
   expect not allows_progress(start_with(done), "olive", :waiting)
 }
 
+test "an emergency keeps the room that last returned it" {
+  held = start_with(:collected("gym"), :emergency)
+  for returned_by in [some("gym"), some("lab"), none] {
+    expect allows(held, "gym", state => state.deliveries.put("m", Delivery {
+      ..state.delivery("m"),
+      progress: :waiting,
+      returned_by: returned_by.map(it => copy it),
+    })) == (returned_by == "gym")
+  }
+}
+
 test "only the principal authorizes an interruption, at its sender's request" {
   expect allows_urgency(start_with(), "olive", :requested)
   expect not allows_urgency(start_with(), "oscar", :requested)
