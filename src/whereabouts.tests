@@ -1,6 +1,6 @@
 import server/scenarios
 import ./sample { Event, Plans, PupilId, minute, plan, record }
-import ./scenes { School, wait_until, with_school }
+import ./scenes { School, set_clock, wait_until, with_school }
 
 const math: SectionKey = ("gym", "math")
 const art: SectionKey = ("gym", "art")
@@ -118,5 +118,73 @@ test "a pupil who is kept waiting moves on as soon as their next room finishes" 
     school.finish("lab/physics")
     expect school.room_of("ann") == "lab"
     expect school.office.get("/pupils/ann").text_at("stays.0.room") == "lab"
+  })
+}
+
+// Math is for Ann and Cy, who is absent. It finishes at 10:00.
+fn math_without_cy(school: School) {
+  school.plan("gym/math", "09:00", 60, ["ann", "cy"])
+  set_clock("09:00")
+  expect school.record("gym/math", "start", `{"absent":["cy"]}`).status() == 204
+  set_clock("10:00")
+  school.finish("gym/math")
+}
+
+fn seat_cy(school: School, time: Str) {
+  set_clock(time)
+  expect school.record_for("gym/math", "seat", ["cy"]).status() == 204
+}
+
+test "a make-up doesn't bring back a class that has left" with scenarios {
+  with_school(school => {
+    math_without_cy(school)
+    set_clock("10:20")
+    id = school.send("Come now", "12:00", `"pupils":["ann"],"is_emergency":true`)
+    expect school.outlook(id) == (none, true)
+
+    seat_cy(school, "10:25")
+    scenarios.start([])
+    expect school.room_of("ann") is none and school.poll("gym", "ready") == 0
+    expect school.outlook(id) == (none, true)
+
+    set_clock("11:25")
+    school.finish("gym/math")
+    set_clock("11:26")
+    expect school.room_of("cy") == "gym" and school.room_of("ann") is none
+    expect school.outlook(id) == (none, true)
+  })
+}
+
+test "a class that hasn't left yet stays through a make-up" with scenarios {
+  with_school(school => {
+    math_without_cy(school)
+    seat_cy(school, "10:10")
+    set_clock("10:20")
+    id = school.send("Come now", "12:00", `"pupils":["ann"],"is_emergency":true`)
+    expect school.room_of("ann") == "gym" and not school.outlook(id).1
+    expect school.deliver("gym") == ["Ann: Come now"]
+  })
+}
+
+test "once a room has moved on, a reopening brings back only the pupils that it names"
+    with scenarios {
+  with_school(school => {
+    school.plan("gym/math", "09:00", 60, ["ann", "bo"])
+    school.plan("gym/art", "10:02", 3, ["cy"])
+    for (section, start, end) in [("gym/math", "09:00", "10:00"), ("gym/art", "10:02", "10:05")] {
+      set_clock(start)
+      school.start(section)
+      set_clock(end)
+      school.finish(section)
+    }
+
+    set_clock("10:06")
+    expect school.record_for("gym/math", "reopen", ["bo"]).status() == 204
+    expect ["ann", "bo", "cy"].map(it => school.room_of(it)) == [none, some("gym"), none]
+
+    // Ann comes back when she's named, and then stays like anyone who finishes early.
+    expect school.record_for("gym/math", "reopen", ["ann"]).status() == 204
+    school.finish("gym/math", "standard_time")
+    expect school.room_of("ann") == "gym"
   })
 }
