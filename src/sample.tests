@@ -80,53 +80,63 @@ pub type Event =
 
 pub type Plans = List<Planned> where 1 <= it.size <= 6
 
-// Returns the school after those events, and the time by then. An event's number picks a section,
-// and an event that the server would refuse is skipped.
+pub fn Planned.add_to(self, edit state: State, id: Str) {
+  plan(
+    edit state,
+    (@room.name, id),
+    @start * 3,
+    @minutes + 1,
+    [@first.name, @second.name],
+    @break_minutes % 8,
+  )
+}
+
+// Returns the school after those events, and the time by then.
 pub fn morning(plans: Plans, events: [Event]) -> (State, Moment) {
   var state = school(), now = minute(0)
-  for n, it in plans {
-    plan(
-      edit state,
-      (it.room.name, "{n}"),
-      it.start * 3,
-      it.minutes + 1,
-      [it.first.name, it.second.name],
-      it.break_minutes % 8,
-    )
-  }
-
+  for n, it in plans { it.add_to(edit state, "{n}") }
   for step, event in events {
-    keys = state.sections.all().keys()
-    match event {
-      :start(n, absent) => admit(edit state, keys[n % keys.size], section => {
-        section.start(if absent is some(pupil) { [pupil.name] } else { [] }, now) catch _ {}
-      })
-      :pause(n) => record(edit state, keys[n % keys.size], section => {
-        section.pause(now) catch _ {}
-      })
-      :resume(n) => record(edit state, keys[n % keys.size], section => {
-        section.resume(now) catch _ {}
-      })
-      :finish(n, pupil) => record(edit state, keys[n % keys.size], section => {
-        section.finish([pupil.name], now) catch _ {}
-      })
-      :seat(n, pupil) => admit(edit state, keys[n % keys.size], section => {
-        section.seat_late([pupil.name], now) catch _ {}
-      })
-      :reopen(n, pupil) => admit(edit state, keys[n % keys.size], section => {
-        section.reopen([pupil.name], now) catch _ {}
-      })
-      :move(pupil, room) => if keys.first_where(key => state.section(key).is_testing(pupil.name))
-          is some(key) {
-        _ = moves.move_pupils(edit state, key, [pupil.name], room.name, "m{step}", now) catch _ {
-          continue
-        }
-      }
-      :wait(minutes) => now += 1m * minutes
-    }
+    now += event.length()
+    event.happen(edit state, state.sections.all().keys(), step, now)
   }
 
   (state, now)
+}
+
+pub fn Event.length(self) -> Duration {
+  if self is :wait(minutes) { 1m * minutes } else { 0s }
+}
+
+// An event's number picks one of those sections, and an event that the server would refuse is
+// skipped.
+pub fn Event.happen(self, edit state: State, keys: [SectionKey], step: Int, now: Moment) {
+  match self {
+    :start(n, absent) => admit(edit state, keys[n % keys.size], section => {
+      section.start(if absent is some(pupil) { [pupil.name] } else { [] }, now) catch _ {}
+    })
+    :pause(n) => record(edit state, keys[n % keys.size], section => {
+      section.pause(now) catch _ {}
+    })
+    :resume(n) => record(edit state, keys[n % keys.size], section => {
+      section.resume(now) catch _ {}
+    })
+    :finish(n, pupil) => record(edit state, keys[n % keys.size], section => {
+      section.finish([pupil.name], now) catch _ {}
+    })
+    :seat(n, pupil) => admit(edit state, keys[n % keys.size], section => {
+      section.seat_late([pupil.name], now) catch _ {}
+    })
+    :reopen(n, pupil) => admit(edit state, keys[n % keys.size], section => {
+      section.reopen([pupil.name], now) catch _ {}
+    })
+    :move(pupil, room) => if keys.first_where(key => state.section(key).is_testing(pupil.name))
+        is some(key) {
+      _ = moves.move_pupils(edit state, key, [pupil.name], room.name, "m{step}", now) catch _ {
+        return
+      }
+    }
+    :wait(_) => {}
+  }
 }
 
 // Records an event that sets pupils testing, unless they or the room are busy.

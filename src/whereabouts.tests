@@ -79,6 +79,61 @@ test "a pupil's stays begin where they are now, and never overlap" (
   for n in 1..found.size { expect found[n - 1].until <= found[n].from }
 }
 
+// A caretaker who watches the doors, and never lets anyone back in unless they're to test.
+// `staying` has the section that each pupil last tested in, until they leave its room.
+type Caretaker { staying: Map<Text, SectionKey> = Map(), begun: Set<SectionKey> = Set() }
+
+fn Caretaker.look(edit self, state: State, now: Moment) {
+  for (key, section) in state.sections.all().to_list() {
+    if section.phase is :planned { continue }
+    if section.phase.is_under_way() or not @begun.has(key) {
+      @staying.retain((_, it) => it == key or it.0 != key.0)
+    }
+
+    @begun.add(key)
+    for pupil, seat in section.seats {
+      if seat is :testing { @staying[pupil] = key }
+    }
+
+    if section.phase is :finished(end) and now - end >= 15m {
+      @staying.retain((_, it) => it != key)
+    }
+  }
+}
+
+// Leaves out the sections that haven't started, so that nobody is called to one.
+fn with_nothing_to_come(take state: State) -> State {
+  for (key, section) in state.sections.all().to_list() {
+    if section.phase is :planned { state.sections.remove(key) }
+  }
+
+  state
+}
+
+test "a pupil stays until their stay is over, and comes back only to test" (
+  plans: Plans,
+  events: List<Event>,
+) {
+  (planned, start) = sample.morning(plans, [])
+  var state = planned, now = start, caretaker = Caretaker {}
+
+  // Few generated mornings would get as far as a finished section by themselves.
+  opening: List<Event> = [:start(0, none)] + PupilId.all.map(it => Event.finish(0, it))
+  for step, event in opening + events {
+    now += max(event.length(), 1ms)  // Requests are recorded one after another.
+    event.happen(edit state, state.sections.all().keys(), step, now)
+    caretaker.look(state, now)
+
+    so_far = with_nothing_to_come(copy state)
+    week = projection.project(so_far, now)
+    for pupil in PupilId.all {
+      seen_in = caretaker.staying.get(pupil.name)?.0
+      expect room_of(so_far, pupil.name, now) == seen_in
+      expect stays(week, pupil.name).first()?.room == seen_in
+    }
+  }
+}
+
 // It's 10:02. Ann finished in the gym at 10:00 and is due in the lab, where Cy tests until 11:30.
 fn lab_running_late(school: School) {
   school.plan("gym/math", "09:00", 60, ["ann"])
