@@ -31,8 +31,9 @@ None.
   still testing. Before that they stay where they last tested, until 15 minutes after that section
   ends or another gets under way there, even by a move. Otherwise they're in no room, and even an
   emergency waits for them.
-- When a finished section runs again, those who last tested in it are taken to be in its room again,
-  like anyone who finishes early.
+- If a section runs again once that stay is over, only the pupils who are seated or reopened come
+  back. The others don't return while it runs, or when it finishes again. If it runs again sooner,
+  they stay, like anyone who finishes early.
 - While a pupil's next room is testing another class, they stay where they last tested, for as long
   as they would with nowhere else to be. After that, or if they came from no room, they wait at the
   next one. If it's quiet between two classes they're there, and go back when the second starts.

@@ -9,6 +9,7 @@ import ./access
 import ./names { Id }
 import ./section { Refusal, Section }
 import ./state { SectionKey, State, database }
+import ./whereabouts
 
 pub fn add_routes(edit router: http.Router<Text>) {
   router.write("POST /rooms/:room/sections/:section/start", start)
@@ -148,6 +149,7 @@ fn seat_late(
   database.write(request, caller, (state, tx) => {
     var sitting = own_section(state, tx, room, section)
     pupils = Set.of(form.pupils).keys()
+    whereabouts.end_stays(state, room, edit sitting, tx.now)
     sitting.seat_late(pupils, tx.now) catch refusal { fail explain(refusal) }
     require_room(state, (room, section))
     require_free(state, pupils)
@@ -166,6 +168,7 @@ fn reopen(
   database.write(request, caller, (state, tx) => {
     var sitting = own_section(state, tx, room, section)
     pupils = Set.of(form.pupils).keys()
+    whereabouts.end_stays(state, room, edit sitting, tx.now)
     sitting.reopen(pupils, tx.now) catch refusal { fail explain(refusal) }
     require_room(state, (room, section))
     require_free(state, pupils)

@@ -38,7 +38,14 @@ type RoomTrack {
 }
 
 // A pupil's part in one section. `done` is when they finish, and `end` is when everyone has.
-pub data Visit { room: Text, planned_start: Moment, done: Moment, end: Moment }
+// `is_gone` means that it ran again once their stay was over.
+pub data Visit {
+  room: Text,
+  planned_start: Moment,
+  done: Moment,
+  end: Moment,
+  is_gone: Bool = false,
+}
 
 // `latest` is the section that the pupil is testing in, or else the last that they finished.
 pub data Itinerary { latest: Visit? = none, upcoming: List<Visit> = [] }
@@ -129,7 +136,13 @@ fn Projection.place_started(edit self, key: SectionKey, section: Section) {
   for (id, done) in finishes {
     edit pupil = @pupil(id)
     if pupil.itinerary.latest is some(other) and other.done > done { continue }
-    pupil.itinerary.latest = Visit { room: key.0, planned_start: section.plan.start, done, end }
+    pupil.itinerary.latest = Visit {
+      room: key.0,
+      planned_start: section.plan.start,
+      done,
+      end,
+      is_gone: section.gone.has(id),
+    }
   }
 
   edit room = @room(key.0)

@@ -3,6 +3,7 @@ import ./delivery { Delivery, Message, Recipient }
 import ./moves
 import ./section { BreakMinutes, Minutes, Plan, Section }
 import ./state { Pupil, Room, SectionKey, State }
+import ./whereabouts
 
 pub fn minute(n: Int) -> Moment { Moment.from_seconds(1_803_891_600) + 1m * n }
 
@@ -111,7 +112,7 @@ pub fn Event.length(self) -> Duration {
 // skipped.
 pub fn Event.happen(self, edit state: State, keys: [SectionKey], step: Int, now: Moment) {
   match self {
-    :start(n, absent) => admit(edit state, keys[n % keys.size], section => {
+    :start(n, absent) => admit(edit state, keys[n % keys.size], now, section => {
       section.start(if absent is some(pupil) { [pupil.name] } else { [] }, now) catch _ {}
     })
     :pause(n) => record(edit state, keys[n % keys.size], section => {
@@ -123,10 +124,10 @@ pub fn Event.happen(self, edit state: State, keys: [SectionKey], step: Int, now:
     :finish(n, pupil) => record(edit state, keys[n % keys.size], section => {
       section.finish([pupil.name], now) catch _ {}
     })
-    :seat(n, pupil) => admit(edit state, keys[n % keys.size], section => {
+    :seat(n, pupil) => admit(edit state, keys[n % keys.size], now, section => {
       section.seat_late([pupil.name], now) catch _ {}
     })
-    :reopen(n, pupil) => admit(edit state, keys[n % keys.size], section => {
+    :reopen(n, pupil) => admit(edit state, keys[n % keys.size], now, section => {
       section.reopen([pupil.name], now) catch _ {}
     })
     :move(pupil, room) => if keys.first_where(key => state.section(key).is_testing(pupil.name))
@@ -140,10 +141,12 @@ pub fn Event.happen(self, edit state: State, keys: [SectionKey], step: Int, now:
 }
 
 // Records an event that sets pupils testing, unless they or the room are busy.
-fn admit(edit state: State, key: SectionKey, event: fn(edit Section)) {
+fn admit(edit state: State, key: SectionKey, now: Moment, event: fn(edit Section)) {
   before = state.section(key)
   var section = copy before
+  whereabouts.end_stays(state, key.0, edit section, now)
   event(edit section)
+  if section.seats == before.seats { return }  // It was refused.
   is_anyone_busy = section.seats.any((pupil, seat) => {
     seat is :testing and not before.is_testing(pupil) and state.is_pupil_testing(pupil)
   })

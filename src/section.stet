@@ -60,6 +60,8 @@ pub type Section {
   // Those who have a seat only because they moved here.
   pub readonly guests: Set<Text> = Set(),
   pub readonly is_opened_by_move: Bool = false,
+  // Those who had finished, and whose stay was over when it ran again.
+  pub readonly gone: Set<Text> = Set(),
 }
   // A section is under way for just as long as anyone is testing, extra time included.
   claim @phase.is_under_way() == any _, seat in @seats { seat is :testing }
@@ -125,6 +127,7 @@ pub spec fn Section.differs_only_in_seats(self, other: Section) -> Bool {
     and identical(@own_clocks, other.own_clocks)
     and identical(@guests, other.guests)
     and @is_opened_by_move == other.is_opened_by_move
+    and identical(@gone, other.gone)
 }
 
 pub fn Section.release(edit self, pupils: Set<Text>) {
@@ -222,6 +225,17 @@ pub fn Section.finish(edit self, pupils: [Text], now: Moment) {
   @set_seats(pupils, :finished(now), now)
 }
 
+// Records that everyone who has finished has left the room.
+pub fn Section.see_off(edit self) {
+  claim every pupil: Text {
+    @gone.has(pupil) == ((old @gone).has(pupil) or @seats.get(pupil) is some(:finished(_)))
+  }
+
+  for pupil, seat in @seats {
+    if seat is :finished(_) { @gone.add(pupil) }
+  }
+}
+
 // A pupil's clock isn't stopped by their finish, so there's nothing to put back.
 pub fn Section.reopen(edit self, pupils: [Text], now: Moment) {
   claim succeeds
@@ -229,10 +243,18 @@ pub fn Section.reopen(edit self, pupils: [Text], now: Moment) {
       and every pupil in pupils { (old @seats).get(pupil) is some(:finished(_)) })
   claim if succeeds { sets_seats(old self, self, pupils, :testing) }
 
+  // Just those who are named come back.
+  claim if succeeds {
+    every pupil: Text {
+      @gone.has(pupil) == ((old @gone).has(pupil) and not pupils.has(pupil))
+    }
+  }
+
   if pupils.is_empty() or not pupils.all(pupil => @seats.get(pupil) is some(:finished(_))) {
     fail Refusal.not_finished
   }
 
+  for pupil in pupils { _ = @gone.swap_remove(pupil) }
   @set_seats(pupils, :testing, now)
 }
 

@@ -256,6 +256,23 @@ spec fn gives_own_clocks(before: State, after: State) -> Bool {
   }
 }
 
+// Whether those who have finished a section are marked as gone just when it runs again after their
+// stay is over, and are left so.
+spec fn brings_nobody_back(before: State, after: State, now: Moment) -> Bool {
+  every pupil: Text {
+    every key: SectionKey {
+      if before.sections.row(key) is some(was)
+          and after.sections.row(key) is some(it)
+          and was.seats.get(pupil) is some(:finished(_))
+          and it.seats.get(pupil) is some(:finished(_)) {
+        it.gone.has(pupil)
+          == (was.gone.has(pupil)
+            or it.phase != was.phase and whereabouts.is_stay_over(before, key.0, was.phase, now))
+      }
+    }
+  }
+}
+
 spec fn collects_where_recipients_are(before: State, after: State, now: Moment) -> Bool {
   every id: Text {
     if after.deliveries.row(id) is some(delivery)
@@ -555,6 +572,7 @@ pub State is saved_state.Stored {
     // These would be too slow to check as the server runs, so they're only proved.
     if not tx.skips_proof {
       proved require collects_where_recipients_are(before, after, tx.now)
+      proved require brings_nobody_back(before, after, tx.now)
       proved require marks_warned_only_with_a_notice(before, after)
       proved require tells_of_withdrawals(before, after, tx.user_id)
       proved require tells_nothing_stale(before, after)

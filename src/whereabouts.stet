@@ -3,7 +3,7 @@
 import json { Json }
 import ./delivery { Recipient }
 import ./projection { Projection, Span, Visit }
-import ./section { Phase }
+import ./section { Phase, Section }
 import ./skipping { is_due_at, next_due }
 import ./state { SectionKey, State }
 
@@ -22,21 +22,22 @@ spec fn is_called_to(state: State, key: SectionKey, pupil: Str, now: Moment) -> 
     and now >= section.plan.start - 5m
 }
 
-// Whether the pupil is sitting that section, has finished it while others haven't, or is called to
-// it.
+// Whether the pupil is sitting that section, has finished it and stayed while others haven't, or is
+// called to it.
 spec fn is_there_for(state: State, key: SectionKey, pupil: Str, now: Moment) -> Bool {
   state.sections.row(key) is some(section) and match section.seats.get(pupil) {
     some(:testing) => true
-    some(:finished(_)) => section.phase is not :finished(_)
+    some(:finished(_)) => section.phase is not :finished(_) and not section.gone.has(pupil)
     some(:expected) => is_called_to(state, key, pupil, now)
     some(:absent | :released | :moved) | none => false
   }
 }
 
-// Whether the pupil sat that section, and it ended less than 15 minutes ago.
+// Whether the pupil sat that section and stayed, and it ended less than 15 minutes ago.
 spec fn has_just_sat(state: State, key: SectionKey, pupil: Str, now: Moment) -> Bool {
   state.sections.row(key) is some(section)
     and section.seats.get(pupil) is some(:finished(_))
+    and not section.gone.has(pupil)
     and section.phase is :finished(end)
     and now - end < 15m
 }
@@ -50,6 +51,7 @@ spec fn is_free(state: State, pupil: Str) -> Bool {
 spec fn could_stay_after(state: State, key: SectionKey, pupil: Str, now: Moment) -> Bool {
   state.sections.row(key) is some(section)
     and section.seats.get(pupil) is some(:finished(done))
+    and not section.gone.has(pupil)
     and (every other: SectionKey {
       if other != key
           and state.sections.row(other) is some(it)
@@ -57,11 +59,19 @@ spec fn could_stay_after(state: State, key: SectionKey, pupil: Str, now: Moment)
         at < done
       }
     })
-    and if section.phase is :finished(end) {
-      now - end < 15m and not state.has_anyone_testing(key.0) and every id: Text {
-        if state.sections.row((key.0, id)) is some(it) and it.phase is :finished(at) { at <= end }
-      }
-    }
+    and not is_stay_over(state, key.0, section.phase, now)
+}
+
+// Whether a section of that room in that phase has been finished for 15 minutes, or another has got
+// under way there.
+pub spec fn is_stay_over(state: State, room: Str, phase: Phase, now: Moment) -> Bool {
+  phase is :finished(end) and (now - end >= 15m or has_tested_since(state, room, end))
+}
+
+spec fn has_tested_since(state: State, room: Str, end: Moment) -> Bool {
+  state.has_anyone_testing(room) or any id: Text {
+    state.sections.row((room, id)) is some(it) and it.phase is :finished(at) and at > end
+  }
 }
 
 // Whether the pupil is called to that section, and is due at no other that's planned as early.
@@ -74,6 +84,10 @@ spec fn is_called_first_to(state: State, key: SectionKey, pupil: Str, now: Momen
       }
     }
 }
+
+// A pupil finished a section at `done`. `phase` is the section's, and `is_gone` means that it ran
+// again once their stay was over.
+data Finish { room: Text, done: Moment, phase: Phase, is_gone: Bool }
 
 // Returns the room that the pupil is in now, if any. This needs no projection, so it's cheap.
 pub fn room_of(state: State, pupil: Str, now: Moment) -> Text? {
@@ -116,7 +130,7 @@ pub fn room_of(state: State, pupil: Str, now: Moment) -> Text? {
     }
   }
 
-  var last: (Moment, Text, Phase)? = none
+  var last: Finish? = none
   for row in state.sections.all_with_key(it => it.pupil, pupil) {
     invariant every key: SectionKey {
       if state.is_testing_at(key, pupil) { _rest.rows_left().has(key) }
@@ -126,32 +140,36 @@ pub fn room_of(state: State, pupil: Str, now: Moment) -> Text? {
       if state.sections.row(key) is some(it)
           and it.seats.get(pupil) is some(:finished(at))
           and not _rest.rows_left().has(key) {
-        last is some((done, _, _)) and done >= at
+        last is some(finish) and finish.done >= at
       }
     }
 
-    invariant if last is some((done, room, phase)) {
+    invariant if last is some(finish) {
       any id: Text {
-        state.sections.row((room, id)) is some(it)
-          and it.seats.get(pupil) == some(:finished(done))
-          and it.phase == phase
+        state.sections.row((finish.room, id)) is some(it)
+          and it.seats.get(pupil) == some(:finished(finish.done))
+          and it.phase == finish.phase
+          and it.gone.has(pupil) == finish.is_gone
       }
     }
 
     room = row.key().0
     prove state.sections.row((room, row.key().1)) is some(section) and section.seats.has(pupil)
-    (seat, phase) = row.read(section => (section.seats.get(pupil), section.phase))
+    (seat, phase, is_gone) =
+      row.read(section => (section.seats.get(pupil), section.phase, section.gone.has(pupil)))
     match seat else panic("the index lists only those with a seat") {
       :testing => return room
-      :finished(at) => if not (last is some((done, _, _)) and done > at) {
-        last = (at, room, phase)
+      :finished(at) => if not (last is some(finish) and finish.done > at) {
+        last = Finish { room, done: at, phase, is_gone }
       }
       :expected | :absent | :released | :moved => {}
     }
   }
 
-  came_from: Text? = if last is some((_, room, phase)) and can_linger(state, room, phase, now) {
-    room
+  came_from: Text? = if last is some(finish)
+      and not finish.is_gone
+      and can_linger(state, finish.room, finish.phase, now) {
+    finish.room
   } else {
     none
   }
@@ -163,18 +181,20 @@ pub fn room_of(state: State, pupil: Str, now: Moment) -> Text? {
 
 // Whether a pupil who has finished a section that's now in this phase may still be in its room.
 fn can_linger(state: State, room: Str, phase: Phase, now: Moment) -> Bool {
+  claim result == not is_stay_over(state, room, phase, now)
+
   :finished(end) = phase else return true
   now - end < lingering and not has_moved_on(state, room, end)
 }
 
+// Call this before a section runs again, since it then no longer shows that its class had left.
+pub fn end_stays(state: State, room: Str, edit section: Section, now: Moment) {
+  if not can_linger(state, room, section.phase, now) { section.see_off() }
+}
+
 // Whether the room has had another section under way since the one that finished at `end`.
 fn has_moved_on(state: State, room: Str, end: Moment) -> Bool {
-  claim if state.has_anyone_testing(room) { result }
-  claim if result and not state.has_anyone_testing(room) {
-    any id: Text {
-      state.sections.row((room, id)) is some(it) and it.phase is :finished(at) and at > end
-    }
-  }
+  claim result == has_tested_since(state, room, end)
 
   if state.is_testing_in(room) { return true }
   for row in state.sections.all().under(room) {
@@ -202,7 +222,7 @@ pub data Stay is Json { room: Text, from: Moment, until: Moment }
 pub fn stays(week: Projection, pupil: Str) -> List<Stay> {
   itinerary = week.itinerary(pupil)
   var found = List<Stay>(), free_at = week.now
-  if itinerary.latest is some(visit) {
+  if itinerary.latest is some(visit) and not visit.is_gone {
     found.push(Stay { room: visit.room, from: week.now, until: gone_by(week, visit) })
     free_at = max(free_at, visit.done)
   }
