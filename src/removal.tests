@@ -1,0 +1,80 @@
+// The office removes a section that has finished.
+import server/scenarios
+import ./scenes { School, set_clock, with_school }
+
+fn School.run(self, path: Str, start: Str, end: Str) {
+  set_clock(start)
+  @start(path)
+  set_clock(end)
+  @finish(path)
+}
+
+fn School.remove(self, path: Str) {
+  expect @office.delete("/rooms/{path.replace("/", "/sections/")}").status() == 204
+}
+
+test "a removed section's pupils stay in its room, and its break is kept" with scenarios {
+  with_school(school => {
+    school.plan("gym/math", "09:00", 60, ["ann", "bo"])
+    school.plan("lab/quiz", "09:35", 10, ["ann"], break_minutes: 20)
+    school.plan("lab/art", "09:50", 30, ["cy"])
+    set_clock("09:00")
+    school.start("gym/math")
+    set_clock("09:30")
+    expect school.record("gym/math", "finish", `{"who":{"pupils":["ann"]}}`).status() == 204
+    school.run("lab/quiz", "09:35", "09:45")
+    expect school.field("lab/art", "projected_start") == "10:05"
+
+    set_clock("09:46")
+    id = school.send("Come now", "10:20", `"pupils":["ann"],"is_emergency":true`)
+    set_clock("09:47")
+    school.remove("lab/quiz")
+    for _ in 0..2 {
+      expect school.lab.get("/rooms/lab").int_at("sections.size") == 1
+      expect school.field("lab/art", "projected_start") == "10:05"
+      expect school.room_of("ann") == "lab" and not school.outlook(id).1
+      expect school.poll("lab", "ready") == 1 and school.poll("gym", "ready") == 0
+      scenarios.power_loss()
+      scenarios.start([])
+    }
+
+    set_clock("10:01")
+    expect school.room_of("bo") == "gym" and school.room_of("ann") is none
+    expect school.poll("lab", "ready") == 0 and school.poll("gym", "ready") == 0
+    expect school.outlook(id).1
+  })
+}
+
+test "removing a section doesn't bring back the class before it" with scenarios {
+  with_school(school => {
+    expect school.office.put("/pupils/ed", `{"name":"Ed"}`).status() == 200
+    school.plan("gym/math", "09:00", 60, ["ann"])
+    school.plan("gym/art", "10:02", 30, ["ed"])
+    school.run("gym/math", "09:00", "10:00")
+    school.run("gym/art", "10:02", "10:05")
+    set_clock("10:06")
+    school.remove("gym/art")
+
+    set_clock("10:07")
+    expect school.room_of("ann") is none and school.room_of("ed") == "gym"
+    set_clock("10:21")
+    expect school.room_of("ed") is none
+  })
+}
+
+test "removing a finished section frees its id, and its place in the limits" with scenarios {
+  with_school(school => {
+    for n in 0..99 {
+      school.plan("gym/s{n}", "12:00", 1, [if n < 49 { "ann" } else { "bo" }])
+    }
+
+    school.plan("gym/math", "09:00", 60, ["ann"])
+    school.run("gym/math", "09:00", "10:00")
+    school.remove("gym/math")
+    expect school.office.delete("/rooms/gym/sections/math").status() == 404
+    expect school.record_for("gym/math", "reopen", ["ann"]).status() == 404
+
+    school.plan("gym/math", "11:00", 60, ["ann"])
+    expect school.seats("gym/math") == "ann expected" and school.room_of("ann") == "gym"
+  })
+}
