@@ -1,6 +1,12 @@
 // The office removes a section that has finished.
 import server/scenarios
+import ./offers { offer_for }
+import ./projection { project }
+import ./sample { Event, Few, Planned, Plans, PupilId, RoomId }
 import ./scenes { School, set_clock, with_school }
+import ./skipping { remove_section }
+import ./state { State }
+import ./whereabouts { room_of, stays }
 
 fn School.run(self, path: Str, start: Str, end: Str) {
   set_clock(start)
@@ -77,4 +83,64 @@ test "removing a finished section frees its id, and its place in the limits" wit
     school.plan("gym/math", "11:00", 60, ["ann"])
     expect school.seats("gym/math") == "ann expected" and school.room_of("ann") == "gym"
   })
+}
+
+// A number picks one of the sections that are still listed.
+type Step = record(Event) | plan(Planned) | run(Few) | remove(Few)
+
+fn Step.events(self) -> List<Event> {
+  match self {
+    :record(event) => [event]
+    :run(n) => [Event.start(n, none)] + PupilId.all.map(it => Event.finish(n, it))
+    :plan(_) | :remove(_) => []
+  }
+}
+
+// A forecast depends only on the stays, the breaks and which rooms are testing.
+fn expect_same_week(kept: State, cleared: State, now: Moment) {
+  (week, cleared_week) = (project(kept, now), project(cleared, now))
+  expect cleared_week.starts == week.starts
+  for room in RoomId.all.map(it => it.name) {
+    expect cleared_week.breaks(room) == week.breaks(room)
+    expect cleared_week.is_testing_in(room) == week.is_testing_in(room)
+    expect offer_for(cleared, room, now) == offer_for(kept, room, now)
+  }
+
+  for pupil in PupilId.all.map(it => it.name) {
+    expect room_of(cleared, pupil, now) == room_of(kept, pupil, now)
+    expect stays(cleared_week, pupil) == stays(week, pupil)
+  }
+}
+
+test "a school that removes its finished sections has the same week as one that keeps them" (
+  plans: Plans,
+  steps: List<Step>,
+) {
+  (school, start) = sample.morning(plans, [])
+  var kept = school, now = start, count = 0
+  for pupil in PupilId.all { sample.send(edit kept, pupil.name, :pupil(pupil.name), 600) }
+  var cleared = copy kept
+
+  for step in steps {
+    count += 1
+    if step is :plan(it) {
+      it.add_to(edit kept, "p{count}")
+      it.add_to(edit cleared, "p{count}")
+    }
+
+    listed = cleared.sections.all().keys()
+    if listed.is_empty() { continue }
+    for event in step.events() {
+      now += max(event.length(), 1ms)  // Requests are recorded one after another.
+      event.happen(edit kept, listed, count, now)
+      event.happen(edit cleared, listed, count, now)
+    }
+
+    finished = listed.filter(key => cleared.section(key).phase is :finished(_))
+    if step is :remove(n) and not finished.is_empty() {
+      remove_section(edit cleared, finished[n % finished.size])
+    }
+
+    for later in [0m, 14m, 15m] { expect_same_week(kept, cleared, now + later) }
+  }
 }
