@@ -1,7 +1,11 @@
 # Notes
 
 ## Open questions
-None.
+- **Should removing a section that was started by mistake undo its skipping?** For now it doesn't,
+  since everything has to be as if it were still there, then and later. So once Friday's section has
+  been started, whatever is planned for before it, in its room or for its pupils, is `skipped` until
+  it's started. Removing Friday's and planning the others again used to mend that, and now nothing
+  does. If its year was mistyped, that lasts until that year.
 
 ## Rules that must always hold
 1. Nothing reaches a room while anyone there is still testing, except an emergency or an
@@ -22,6 +26,7 @@ None.
 13. Only its sender changes a message's deadline.
 14. Changing a deadline never gives anyone the message a second time.
 15. If a room can't find the pupil for an emergency that's still due, its sender is warned.
+16. Removing a finished section never changes where anyone is.
 
 ## Other rules
 - Proctors record only what happens in a section, so between sections we go by the timetable. A
@@ -46,8 +51,9 @@ None.
   Of two sections planned for the same time, neither is the later.
 - A move makes no difference to who is due at any section. The pupil has still started the one that
   they began, and not the one that they join. A room hasn't started one that a move opened.
-- Removing a section that has run makes nobody due again at one that it passed over. Planning that
-  one again does, unless a later one that has started is still there.
+- Removing a finished section frees its id and its place in the limits. Stays, forecasts and
+  projected starts go on as if it were still there, so its break is kept, and it still passes over
+  earlier sections, even ones that are planned afterward.
 - A seat shows as `expected` until its section starts, even if its pupil is no longer due. A start
   sets them testing too, unless they're listed as absent.
 - A pause isn't a break. The papers are still open, so a paused room is still testing. A pause ends

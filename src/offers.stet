@@ -100,7 +100,7 @@ fn seated_in(state: State, room: Str) -> Set<Text> {
     if state.has_seat_in(room, pupil) { result.has(pupil) }
   }
 
-  var seated = Set<Text>()
+  var seated = Set.of(state.pupil_traces.all_with_key(it => it.room, room).keys())
   for row in state.sections.all().under(room) {
     invariant every id: Text {
       if state.sections.row((room, id)) is some(section) and not _rest.rows_left().has((room, id)) {

@@ -1,5 +1,6 @@
 // Works out how the rest of the week will go, from what the proctors have recorded so far. Nothing
 // here is stored, since a paused or overdue room slips with every minute.
+import ./removal { LastSat, PupilTrace, RoomTrace }
 import ./section { Section, allowance }
 import ./state { ExtraPercent, SectionKey, State }
 
@@ -38,17 +39,10 @@ type RoomTrack {
 }
 
 // A pupil's part in one section. `done` is when they finish, and `end` is when everyone has.
-// `is_gone` means that it ran again once their stay was over.
-pub data Visit {
-  room: Text,
-  planned_start: Moment,
-  done: Moment,
-  end: Moment,
-  is_gone: Bool = false,
-}
+pub data Visit { room: Text, planned_start: Moment, done: Moment, end: Moment }
 
 // `latest` is the section that the pupil is testing in, or else the last that they finished.
-pub data Itinerary { latest: Visit? = none, upcoming: List<Visit> = [] }
+pub data Itinerary { latest: LastSat? = none, upcoming: List<Visit> = [] }
 
 // `started_through` is like a room's, for the sections that the pupil has started.
 type PupilTrack {
@@ -79,6 +73,8 @@ pub fn project(state: State, now: Moment) -> Projection {
     }
   }
 
+  for row in state.room_traces.all() { projection.place_room_trace(row.key(), row.value()) }
+  for row in state.pupil_traces.all() { projection.place_pupil_trace(row.key(), row.value()) }
   for row in state.sections.all() {
     row.read(section => {
       if section.phase is :planned {
@@ -105,6 +101,24 @@ fn Projection.room(self, id: Str) -> edit RoomTrack {
 
 fn Projection.pupil(self, id: Str) -> edit PupilTrack {
   @pupils.get(id) else panic("pupils are never removed")
+}
+
+// A trace is placed before any section.
+fn Projection.place_room_trace(edit self, id: Str, trace: RoomTrace) {
+  now = @now
+  edit room = @room(id)
+  room.started_through = trace.started_through
+  room.ready_at = max(now, trace.kept_break.until(now))
+  if trace.end is some(end) { room.sittings.push(Span { from: now, until: min(end, now) }) }
+}
+
+fn Projection.place_pupil_trace(edit self, id: Str, trace: PupilTrace) {
+  now = @now
+  edit pupil = @pupil(id)
+  pupil.started_through = trace.started_through
+  pupil.ready_at = max(now, trace.kept_break.until(now))
+  pupil.itinerary.latest =
+    trace.last.map(it => LastSat { ..it, done: min(it.done, now), end: min(it.end, now) })
 }
 
 fn Projection.place_started(edit self, key: SectionKey, section: Section) {
@@ -136,13 +150,7 @@ fn Projection.place_started(edit self, key: SectionKey, section: Section) {
   for (id, done) in finishes {
     edit pupil = @pupil(id)
     if pupil.itinerary.latest is some(other) and other.done > done { continue }
-    pupil.itinerary.latest = Visit {
-      room: key.0,
-      planned_start: section.plan.start,
-      done,
-      end,
-      is_gone: section.gone.has(id),
-    }
+    pupil.itinerary.latest = LastSat { room: key.0, done, end, is_gone: section.gone.has(id) }
   }
 
   edit room = @room(key.0)

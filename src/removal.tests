@@ -4,8 +4,6 @@ import ./offers { offer_for }
 import ./projection { project }
 import ./sample { Event, Few, Planned, Plans, PupilId, RoomId }
 import ./scenes { School, set_clock, with_school }
-import ./skipping { remove_section }
-import ./state { State }
 import ./whereabouts { room_of, stays }
 
 fn School.run(self, path: Str, start: Str, end: Str) {
@@ -65,6 +63,30 @@ test "removing a section doesn't bring back the class before it" with scenarios 
     expect school.room_of("ann") is none and school.room_of("ed") == "gym"
     set_clock("10:21")
     expect school.room_of("ed") is none
+  })
+}
+
+test "a removed section still passes over an earlier one that's planned afterward" with scenarios {
+  with_school(school => {
+    school.plan("gym/math", "09:30", 10, ["ann"])
+    school.run("gym/math", "09:30", "09:40")
+    school.remove("gym/math")
+    (path, pupil) = each(("gym/art", "cy"), ("lab/art", "ann"))
+    for (start, status) in [("09:29", "skipped"), ("09:30", "planned")] {
+      school.plan(path, start, 10, [pupil])
+      expect school.field(path, "status") == status
+    }
+  })
+}
+
+test "a removed section's break is no longer than it was, if the clock is put back" with scenarios {
+  with_school(school => {
+    school.plan("gym/math", "09:00", 60, ["ann"], break_minutes: 20)
+    school.plan("gym/art", "09:10", 30, ["cy"])
+    school.run("gym/math", "11:00", "12:00")
+    school.remove("gym/math")
+    set_clock("10:00")
+    expect school.field("gym/art", "projected_start") == "10:20"
   })
 }
 

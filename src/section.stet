@@ -15,7 +15,8 @@ pub fn allowance(minutes: Minutes, extra_percent: ExtraPercent) -> Duration {
   1m * minutes * (100 + extra_percent) / 100
 }
 
-// One that's `released` was expected until a later section started, and that one has been removed.
+// Only older data has one that's `released`. It was expected until a later section started, and
+// that one has been removed.
 pub type Seat = expected | testing | finished(Moment) | absent | released | moved
 
 // A running section holds the time at which it would have started if it had never been paused. A
@@ -118,29 +119,6 @@ pub fn Section.paper(self, pupil: Str, now: Moment) -> Paper {
   run = @time_run(now)
   own = @own_clocks.get(pupil) else return @plan.paper(run)
   Paper { minutes: own.minutes, break_minutes: own.break_minutes, worked: max(run + own.lead, 0s) }
-}
-
-pub spec fn Section.differs_only_in_seats(self, other: Section) -> Bool {
-  @plan == other.plan
-    and @phase == other.phase
-    and @ran_since == other.ran_since
-    and identical(@own_clocks, other.own_clocks)
-    and identical(@guests, other.guests)
-    and @is_opened_by_move == other.is_opened_by_move
-    and identical(@gone, other.gone)
-}
-
-pub fn Section.release(edit self, pupils: Set<Text>) {
-  claim @differs_only_in_seats(old self)
-  claim every pupil: Text {
-    was = (old @seats).get(pupil)
-    @seats.get(pupil)
-      == if was is some(:expected) and pupils.has(pupil) { some(:released) } else { was }
-  }
-
-  for pupil, edit seat in @seats {
-    if seat is :expected and pupils.has(pupil) { seat = :released }
-  }
 }
 
 pub fn Section.start(edit self, absent: [Text], now: Moment) {

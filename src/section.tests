@@ -1,4 +1,6 @@
+import ./projection
 import ./sample { minute }
+import ./whereabouts
 
 // Builds a section as the last version saved it, with none of the newer fields.
 fn saved_earlier(ann: Seat, bo: Seat, phase: Phase) -> Section {
@@ -28,4 +30,11 @@ test "one that had finished is taken to have run from its planned start, or its 
     expect section.paper("ann", minute(65)).worked == worked
     expect section.paper("bo", minute(66)).worked == 1m
   }
+}
+
+test "nobody is due at a seat that older data had released" {
+  var state = sample.school()
+  state.sections.put(("gym", "math"), saved_earlier(:released, :expected, :planned))
+  expect ["ann", "bo"].map(it => whereabouts.room_of(state, it, minute(0))) == [none, some("gym")]
+  expect whereabouts.stays(projection.project(state, minute(0)), "ann") == []
 }

@@ -5,8 +5,8 @@ import server/http { Request, Response }
 import server/verbs { Verbs }
 import ./access { Office }
 import ./names { Id, Name, Time }
+import ./removal
 import ./section { BreakMinutes, Minutes, Plan, Section }
-import ./skipping
 import ./state { SectionKey, State, database }
 
 const max_sections = 10_000
@@ -85,7 +85,7 @@ fn remove(office: Office, request: Request, room: Id, section: Id) -> Response {
       fail error.conflict("it's under way", code: "under_way")
     }
 
-    skipping.remove_section(edit state, (room, section))
+    removal.remove_section(edit state, (room, section))
     http.empty(204)
   })
 }

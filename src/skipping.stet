@@ -14,10 +14,12 @@ spec fn pupil_began(section: Section, pupil: Str) -> Bool {
 }
 
 // Whether the pupil has yet to sit that section, and neither they nor its room have started one
-// that was planned for later.
+// that was planned for later, even one that has been removed.
 pub spec fn is_due_at(state: State, key: SectionKey, pupil: Str) -> Bool {
   state.sections.row(key) is some(section)
     and section.seats.get(pupil) is some(:expected)
+    and section.plan.start >= state.room_trace(key.0).started_through
+    and section.plan.start >= state.pupil_trace(pupil).started_through
     and every other: SectionKey {
       if state.sections.row(other) is some(later) and later.plan.start > section.plan.start {
         not pupil_began(later, pupil) and not (other.0 == key.0 and room_began(later))
@@ -27,16 +29,17 @@ pub spec fn is_due_at(state: State, key: SectionKey, pupil: Str) -> Bool {
 
 // Whether the room has started a section that was planned for after `start`.
 fn has_passed_over(state: State, room: Str, start: Moment) -> Bool {
-  claim result == any id: Text {
-    state.sections.row((room, id)) is some(it) and room_began(it) and it.plan.start > start
-  }
+  claim result
+    == (state.room_trace(room).started_through > start or any id: Text {
+      state.sections.row((room, id)) is some(it) and room_began(it) and it.plan.start > start
+    })
 
   for row in state.sections.all_with_key(it => it.started_in, room) {
     prove row.key() == (room, row.key().1)
     if row.read(section => section.plan.start > start) { return true }
   }
 
-  false
+  state.room_trace(room).started_through > start
 }
 
 // Returns each section that expects the pupil, with its planned start, unless they've started one
@@ -59,6 +62,7 @@ fn still_to_sit(state: State, pupil: Str) -> List<(Moment, SectionKey)> {
       }
     }
 
+    invariant every (start, key) in expected { expects(state, key, pupil, start) }
     invariant every start in started {
       any key: SectionKey {
         state.sections.row(key) is some(it) and pupil_began(it, pupil) and it.plan.start == start
@@ -72,7 +76,8 @@ fn still_to_sit(state: State, pupil: Str) -> List<(Moment, SectionKey)> {
     if has_started { started.push(start) }
   }
 
-  latest = started.max() else return expected
+  traced = state.pupil_trace(pupil).started_through
+  latest = max(started.max() else traced, traced)
   expected.retain(((start, _)) => start >= latest)
   expected
 }
@@ -84,7 +89,7 @@ spec fn expects(state: State, key: SectionKey, pupil: Str, start: Moment) -> Boo
 }
 
 spec fn has_sat_later(state: State, pupil: Str, start: Moment) -> Bool {
-  any key: SectionKey {
+  state.pupil_trace(pupil).started_through > start or any key: SectionKey {
     state.sections.row(key) is some(it) and pupil_began(it, pupil) and it.plan.start > start
   }
 }
@@ -108,71 +113,4 @@ pub fn next_due(state: State, pupil: Str) -> (Moment, SectionKey)? {
   }
 
   none
-}
-
-// Whether the pupil is expected at `earlier`, and is no longer due there because of `later`.
-spec fn is_passed_over(earlier: Section, later: Section, is_same_room: Bool, pupil: Str) -> Bool {
-  earlier.seats.get(pupil) is some(:expected)
-    and later.plan.start > earlier.plan.start
-    and (pupil_began(later, pupil) or is_same_room and room_began(later))
-}
-
-fn passed_over(earlier: Section, later: Section, is_same_room: Bool) -> Set<Text> {
-  claim every pupil: Text {
-    result.has(pupil) == is_passed_over(earlier, later, is_same_room, pupil)
-  }
-
-  if later.plan.start <= earlier.plan.start { return Set() }
-  is_by_room = is_same_room and later.was_started()
-  Set.of(earlier.seats.keys().filter(pupil => {
-    earlier.seats.get(pupil) is some(:expected) and (is_by_room or later.was_started_by(pupil))
-  }))
-}
-
-// Whether `after` is `before` with just the seats that `later` passed over released.
-spec fn is_released(before: Section?, after: Section?, later: Section, is_same_room: Bool) -> Bool {
-  before is some(was)
-    and after is some(it)
-    and it.differs_only_in_seats(was)
-    and every pupil: Text {
-      it.seats.get(pupil)
-        == if is_passed_over(was, later, is_same_room, pupil) {
-          some(:released)
-        } else {
-          was.seats.get(pupil)
-        }
-    }
-}
-
-// A section that has started is the only record of the seats that it passed over, so this releases
-// those.
-pub fn remove_section(edit state: State, key: SectionKey) {
-  // It makes no difference to who is due at any other.
-  claim every other: SectionKey {
-    every pupil: Text {
-      is_due_at(state, other, pupil) == (other != key and is_due_at(old state, other, pupil))
-    }
-  }
-
-  removed = state.sections.get(key) else return
-  state.sections.remove(key)
-  others = state.sections.all().keys()
-  for done, other in others {
-    invariant state.sections.row(key) is none
-    invariant every it: SectionKey {
-      if others[..done].has(it) {
-        is_released((old state).sections.row(it), state.sections.row(it), removed, it.0 == key.0)
-      } else {
-        it == key or identical(state.sections.row(it), (old state).sections.row(it))
-      }
-    }
-
-    pupils = state.sections.read(other, it => passed_over(it, removed, other.0 == key.0))
-      else panic("it was just listed")
-    if pupils.is_empty() { continue }
-
-    // `State.rules` lets the office change only the sections of a room that exists.
-    if not state.rooms.has(other.0) { panic("rooms are never removed") }
-    _ = state.sections.update(other, it => it.release(pupils))
-  }
 }

@@ -1,5 +1,6 @@
 import server/scenarios
 import ./projection { project }
+import ./removal { remove_section }
 import ./sample { Event, Plans, PupilId, RoomId }
 import ./scenes { School, at, wait_until, with_school }
 import ./section { Section }
@@ -72,7 +73,7 @@ test "clearing away a finished section doesn't send anyone back to one that it p
     expect school.office.delete("/rooms/gym/sections/math").status() == 204
     scenarios.start([])
 
-    expect ["ann", "bo", "cy"].map(it => school.room_of(it)) == [none, some("lab"), none]
+    expect ["ann", "bo", "cy"].map(it => school.room_of(it)) == [some("gym"), some("lab"), none]
     expect school.gym.get("/rooms/gym").text_at("sections.0.status") == "skipped"
     expect school.lab.get("/rooms/lab").json_at("sections.0.seats") == before
 
@@ -82,12 +83,13 @@ test "clearing away a finished section doesn't send anyone back to one that it p
   })
 }
 
-// Expects the week to go as if a pupil had no seat where they're no longer due.
-fn expect_only_due_seats_count(state: State, now: Moment) {
+// Expects the week to go as if a pupil had no seat where they're no longer due. `whole` is the
+// same school with no section removed.
+fn expect_only_due_seats_count(state: State, whole: State, now: Moment) {
   var tidied = copy state
   for (key, section) in state.sections.all().to_list() {
     if section.phase is not :planned { continue }
-    due = sample.still_due(state, key)
+    due = sample.still_due(whole, key)
     tidied.sections.remove(key)
     if not due.is_empty() { tidied.sections.put(key, Section(section.plan, due)) }
   }
@@ -106,10 +108,10 @@ test "the week goes as if a pupil had no seat where they're no longer due" (
   events: List<Event>,
 ) {
   (state, now) = sample.morning(plans, events)
-  expect_only_due_seats_count(state, now)
+  expect_only_due_seats_count(state, state, now)
   for key in state.sections.all().keys() {
     var after = copy state
     remove_section(edit after, key)
-    expect_only_due_seats_count(after, now)
+    expect_only_due_seats_count(after, state, now)
   }
 }

@@ -4,6 +4,7 @@ import server/store
 import ./access { Role }
 import ./delivery { Delivery, Message, Notice, Recipient }
 import ./names { Id, Name }
+import ./removal { PupilTrace, RoomTrace }
 import ./section { Section }
 import ./whereabouts
 
@@ -48,6 +49,15 @@ pub SectionIndexes is store.Indexes<SectionKey, Section> {
   }
 }
 
+// `room` is where the pupil last finished a section that has been removed.
+pub data TraceIndexes { room: store.Index<Text> }
+
+pub TraceIndexes is store.Indexes<Text, PupilTrace> {
+  fn add_keys(edit self, _pupil: Text, trace: PupilTrace) {
+    if trace.last is some(last) { @room.add(last.room) }
+  }
+}
+
 pub data MessageIndexes { deadline: store.Due }
 
 pub MessageIndexes is store.Indexes<Text, Message> {
@@ -82,6 +92,8 @@ pub type State {
   pub rooms: store.Table<Text, Room> = store.Table(),
   pub pupils: store.Table<Text, Pupil, store.InMemory, PupilIndexes> = store.Table(),
   pub sections: store.Table<SectionKey, Section, store.InMemory, SectionIndexes> = store.Table(),
+  pub room_traces: store.Table<Text, RoomTrace> = store.Table(),
+  pub pupil_traces: store.Table<Text, PupilTrace, store.InMemory, TraceIndexes> = store.Table(),
   pub messages: store.Table<Text, Message, store.InMemory, MessageIndexes> = store.Table(),
   pub deliveries: store.Table<Text, Delivery, store.InMemory, DeliveryIndexes> = store.Table(),
   pub notices: store.Table<(Text, Text), Notice> = store.Table(),  // by sender and id
@@ -97,6 +109,12 @@ pub fn State.pupil(self, id: Str) -> Pupil {
 // For a key that was found or saved in the same change.
 pub fn State.section(self, key: SectionKey) -> Section {
   @sections.get(key) else panic("it was just there")
+}
+
+pub fn State.room_trace(self, room: Str) -> RoomTrace { @room_traces.get(room) else RoomTrace {} }
+
+pub fn State.pupil_trace(self, pupil: Str) -> PupilTrace {
+  @pupil_traces.get(pupil) else PupilTrace {}
 }
 
 // For an id that an index or another row holds.
@@ -200,8 +218,9 @@ pub spec fn State.is_testing_at(self, key: SectionKey, pupil: Str) -> Bool {
   @sections.row(key) is some(section) and section.seats.get(pupil) is some(:testing)
 }
 
+// That includes their seat in the last of the removed sections that they finished.
 pub spec fn State.has_seat_in(self, room: Str, pupil: Str) -> Bool {
-  any id: Text {
+  @pupil_trace(pupil).last is some(last) and last.room == room or any id: Text {
     @sections.row((room, id)) is some(section) and section.seats.has(pupil)
   }
 }
@@ -362,12 +381,15 @@ pub State is saved_state.Stored {
 
   fn rules(before: State, after: State, edit tx: Tx) {
     // A new table won't compile until it's listed here.
-    State { rooms, pupils, sections, messages, deliveries, notices } = after
+    State { rooms, pupils, sections, room_traces, pupil_traces, messages, deliveries, notices } =
+      after
 
     keeps_roster = rooms.all_changes(before.rooms, (_, _, _) => false)
       and pupils.all_changes(before.pupils, (_, _, _) => false)
+      and room_traces.all_changes(before.room_traces, (_, _, _) => false)
+      and pupil_traces.all_changes(before.pupil_traces, (_, _, _) => false)
     kept_roster = tx.keeps_rule(
-      "only the office changes rooms and pupils",
+      "only the office changes rooms, pupils and their traces",
       keeps_roster or tx.role >= Role.office.rank,
     )
     proved require kept_roster

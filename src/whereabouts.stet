@@ -2,7 +2,7 @@
 // sections a pupil is taken to follow the timetable.
 import json { Json }
 import ./delivery { Recipient }
-import ./projection { Projection, Span, Visit }
+import ./projection { Projection, Span }
 import ./section { Phase, Section }
 import ./skipping { is_due_at, next_due }
 import ./state { SectionKey, State }
@@ -42,6 +42,14 @@ spec fn has_just_sat(state: State, key: SectionKey, pupil: Str, now: Moment) -> 
     and now - end < 15m
 }
 
+// The same, for a section of that room that has been removed.
+spec fn has_just_sat_removed(state: State, room: Str, pupil: Str, now: Moment) -> Bool {
+  state.pupil_trace(pupil).last is some(last)
+    and last.room == room
+    and not last.is_gone
+    and now - last.end < 15m
+}
+
 spec fn is_free(state: State, pupil: Str) -> Bool {
   every key: SectionKey { not state.is_testing_at(key, pupil) }
 }
@@ -59,7 +67,21 @@ spec fn could_stay_after(state: State, key: SectionKey, pupil: Str, now: Moment)
         at < done
       }
     })
+    and not (state.pupil_trace(pupil).last is some(last) and last.done >= done)
     and not is_stay_over(state, key.0, section.phase, now)
+}
+
+// The same, for a section of that room that has been removed.
+spec fn could_stay_after_removed(state: State, room: Str, pupil: Str, now: Moment) -> Bool {
+  state.pupil_trace(pupil).last is some(last)
+    and last.room == room
+    and not last.is_gone
+    and (every other: SectionKey {
+      if state.sections.row(other) is some(it) and it.seats.get(pupil) is some(:finished(at)) {
+        at < last.done
+      }
+    })
+    and not is_stay_over(state, room, :finished(last.end), now)
 }
 
 // Whether a section of that room in that phase has been finished for 15 minutes, or another has got
@@ -68,10 +90,12 @@ pub spec fn is_stay_over(state: State, room: Str, phase: Phase, now: Moment) -> 
   phase is :finished(end) and (now - end >= 15m or has_tested_since(state, room, end))
 }
 
-spec fn has_tested_since(state: State, room: Str, end: Moment) -> Bool {
-  state.has_anyone_testing(room) or any id: Text {
-    state.sections.row((room, id)) is some(it) and it.phase is :finished(at) and at > end
-  }
+pub spec fn has_tested_since(state: State, room: Str, end: Moment) -> Bool {
+  state.has_anyone_testing(room)
+    or state.room_trace(room).end is some(last) and last > end
+    or any id: Text {
+      state.sections.row((room, id)) is some(it) and it.phase is :finished(at) and at > end
+    }
 }
 
 // Whether the pupil is called to that section, and is due at no other that's planned as early.
@@ -106,7 +130,7 @@ pub fn room_of(state: State, pupil: Str, now: Moment) -> Text? {
 
   // Nobody waits for a section that they or its room have passed over.
   claim if result is some(room) {
-    any id: Text {
+    has_just_sat_removed(state, room, pupil, now) or any id: Text {
       is_there_for(state, (room, id), pupil, now) or has_just_sat(state, (room, id), pupil, now)
     }
   }
@@ -121,6 +145,12 @@ pub fn room_of(state: State, pupil: Str, now: Moment) -> Text? {
     }
   }
 
+  claim every from: Text {
+    if could_stay_after_removed(state, from, pupil, now) and is_free(state, pupil) {
+      result is some(room) and (room == from or not state.has_anyone_testing(room))
+    }
+  }
+
   // They don't stay behind once their next room is quiet.
   claim every key: SectionKey {
     if is_called_first_to(state, key, pupil, now)
@@ -130,7 +160,14 @@ pub fn room_of(state: State, pupil: Str, now: Moment) -> Text? {
     }
   }
 
-  var last: Finish? = none
+  traced = state.pupil_trace(pupil).last.map(it => Finish {
+    room: it.room,
+    done: it.done,
+    phase: :finished(it.end),
+    is_gone: it.is_gone,
+  })
+
+  var last = copy traced
   for row in state.sections.all_with_key(it => it.pupil, pupil) {
     invariant every key: SectionKey {
       if state.is_testing_at(key, pupil) { _rest.rows_left().has(key) }
@@ -144,14 +181,14 @@ pub fn room_of(state: State, pupil: Str, now: Moment) -> Text? {
       }
     }
 
-    invariant if last is some(finish) {
-      any id: Text {
+    invariant if traced is some(it) { last is some(finish) and finish.done >= it.done }
+    invariant last == traced
+      or last is some(finish) and any id: Text {
         state.sections.row((finish.room, id)) is some(it)
           and it.seats.get(pupil) == some(:finished(finish.done))
           and it.phase == finish.phase
           and it.gone.has(pupil) == finish.is_gone
       }
-    }
 
     room = row.key().0
     prove state.sections.row((room, row.key().1)) is some(section) and section.seats.has(pupil)
@@ -206,7 +243,7 @@ fn has_moved_on(state: State, room: Str, end: Moment) -> Bool {
     }
   }
 
-  false
+  state.room_trace(room).end is some(last) and last > end
 }
 
 pub spec fn is_in(state: State, recipient: Recipient, room: Str, now: Moment) -> Bool {
@@ -223,7 +260,12 @@ pub fn stays(week: Projection, pupil: Str) -> List<Stay> {
   itinerary = week.itinerary(pupil)
   var found = List<Stay>(), free_at = week.now
   if itinerary.latest is some(visit) and not visit.is_gone {
-    found.push(Stay { room: visit.room, from: week.now, until: gone_by(week, visit) })
+    found.push(Stay {
+      room: visit.room,
+      from: week.now,
+      until: gone_by(week, visit.room, visit.end),
+    })
+
     free_at = max(free_at, visit.done)
   }
 
@@ -243,7 +285,7 @@ pub fn stays(week: Projection, pupil: Str) -> List<Stay> {
       }
     }
 
-    found.push(Stay { room: visit.room, from, until: gone_by(week, visit) })
+    found.push(Stay { room: visit.room, from, until: gone_by(week, visit.room, visit.end) })
     free_at = visit.done
   }
 
@@ -251,9 +293,9 @@ pub fn stays(week: Projection, pupil: Str) -> List<Stay> {
   joined(found)
 }
 
-// Returns when a pupil with nowhere else to be leaves the room of that section.
-fn gone_by(week: Projection, visit: Visit) -> Moment {
-  min(visit.end + lingering, week.next_start(visit.room, visit.end))
+// Returns when a pupil with nowhere else to be leaves the room, after a section that ends at `end`.
+fn gone_by(week: Projection, room: Str, end: Moment) -> Moment {
+  min(end + lingering, week.next_start(room, end))
 }
 
 // Makes one stay of those that follow on in the same room, so that a break isn't cut in two.
