@@ -1,5 +1,5 @@
 import server/scenarios { Reply, TestClient }
-import ./scenes { School, wait_until, with_school }
+import ./scenes { School, set_clock, wait_until, with_school }
 
 // The gym tests until 10:00 and the lab until 09:20. Returns a message for both that's due at
 // 09:30.
@@ -270,5 +270,107 @@ test "an interruption that another room holds isn't expected where its pupil is"
 
     expect school.status(id) == "collected"
     expect school.outlook(id) == (none, true)
+  })
+}
+
+// Ann tests in the gym, and the lab holds a message for her. An interruption is authorized until
+// 09:20, and at 09:02 its sender puts the deadline off to 09:30 and asks again. Returns its id.
+fn ask_again(school: School) -> Text {
+  school.plan("lab/quiz", "08:30", 20, ["ann"])
+  school.plan("gym/math", "09:00", 60, ["ann", "bo"])
+  set_clock("08:30")
+  school.start("lab/quiz")
+  set_clock("08:50")
+  school.finish("lab/quiz")
+  set_clock("08:51")
+  id = school.send("Bus", "09:20", `"pupils":["ann"]`)
+  expect scenes.ids_in(school.collect("lab")).size == 1
+  set_clock("09:00")
+  school.start("gym/math")
+
+  set_clock("09:01")
+  authorize(school, id)
+  set_clock("09:02")
+  school.change_deadline(id, "09:30")
+  expect ask_for(school.office, id).status() == 200
+  expect school.shown(id, "urgency") == "authorized"
+  expect school.principal.get("/interruptions").text_at("requests.0.message") == id
+  id
+}
+
+fn return_from_lab(school: School, id: Str) {
+  set_clock("09:05")
+  delivery = school.office.get("/messages/{id}").text_at("deliveries.0.id")
+  expect school.settle("lab", "returned", [delivery]).status() == 204
+}
+
+test "asking again leaves an authorization in force until it lapses" with scenarios {
+  with_school(school => {
+    id = ask_again(school)
+    return_from_lab(school, id)
+    scenarios.start([])
+    expect interruptions_in_gym(school) == 1 and school.outlook(id) == (some("09:05"), false)
+
+    // The principal is told when it would arrive if they declined.
+    pending = school.principal.get("/interruptions")
+    expect pending.text_at("requests.0.waiting.0.expected_at").starts_with("2027-03-01T10:30")
+
+    set_clock("09:21")
+    expect interruptions_in_gym(school) == 0 and school.shown(id, "urgency") == "requested"
+    set_clock("09:22")
+    expect rule_on(school, school.principal, id, 0, "authorize").status() == 200
+    expect interruptions_in_gym(school) == 1 and school.shown(id, "urgency") == "authorized"
+    expect school.principal.get("/interruptions").int_at("requests.size") == 0
+  })
+}
+
+test "a decision on the new request replaces the earlier authorization" with scenarios {
+  with_school(school => {
+    (decision, urgency, interruptions) =
+      each(("decline", "declined", 0), ("authorize", "authorized", 1))
+    id = ask_again(school)
+    set_clock("09:03")
+    expect rule_on(school, school.principal, id, 0, decision).status() == 200
+    return_from_lab(school, id)
+    for time in ["09:05", "09:29"] {
+      set_clock(time)
+      expect interruptions_in_gym(school) == interruptions
+        and school.shown(id, "urgency") == urgency
+    }
+  })
+}
+
+test "a delivery that was handed over under an authorization goes on showing it" with scenarios {
+  with_school(school => {
+    id = ask_again(school)
+    if each(false, true) {
+      expect rule_on(school, school.principal, id, 0, "authorize").status() == 200
+    }
+
+    return_from_lab(school, id)
+    expect school.deliver("gym") == ["Ann: Bus"]
+    expect school.principal.get("/interruptions").int_at("requests.size") == 0
+    set_clock("09:45")
+    expect school.shown(id, "urgency") == "authorized"
+  })
+}
+
+test "an authorization that has lapsed shows as that, until its sender asks again" with scenarios {
+  with_school(school => {
+    school.plan("gym/math", "09:00", 60, ["ann", "bo"])
+    school.start("gym/math")
+    set_clock("09:10")
+    id = school.send("Bus", "09:20", `"rooms":["gym"]`)
+    authorize(school, id)
+    set_clock("09:15")
+    school.change_deadline(id, "09:30")
+    set_clock("09:19")
+    expect school.shown(id, "urgency") == "authorized"
+
+    set_clock("09:21")
+    expect school.shown(id, "urgency") == "lapsed" and school.outlook(id).1
+    expect school.poll("gym", "ready") == 0
+    expect ask_for(school.office, id).status() == 200
+    expect school.shown(id, "urgency") == "requested" and school.poll("gym", "ready") == 0
   })
 }
