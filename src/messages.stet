@@ -57,6 +57,11 @@ table urgency_word(urgency: Urgency) -> Str {
 }
 
 fn delivery_view(edit forecast: Forecast, id: Str, delivery: Delivery) -> DeliveryView {
+  // What a sender reads as authorized is just what may interrupt a test now.
+  claim if delivery.is_open() and delivery.urgency is not :emergency {
+    (result.urgency == "authorized") == delivery.may_interrupt(forecast.week.now)
+  }
+
   plain = DeliveryView {
     id,
     to: delivery.recipient,

@@ -15,6 +15,8 @@ type Action =
   | collect(RoomId)
   | settle(RoomId, is_handed_over: Bool)
   | interrupt
+  | ask
+  | decide(is_authorized: Bool)
   | change_deadlines(Shift)
   | wait
   | add_sender_again
@@ -31,6 +33,8 @@ type Sent {
   deadline: Int,
   is_emergency: Bool,
   misses: Int = 0,
+  is_asked: Bool = false,
+  is_declined: Bool = false,
   authorized_until: Int? = none,
   holder: RoomId? = none,
   returned_by: RoomId? = none,
@@ -88,7 +92,7 @@ fn Morning.send(edit self, to: Target, is_emergency: Bool) {
 
 fn Morning.collect(edit self, room: RoomId) {
   due = @sent.filter(it => {
-    may_interrupt = it.is_emergency or it.authorized_until is some(until) and @now < until
+    may_interrupt = it.urgency(@now) is "emergency" | "authorized"
     it.handed_over_at is none
       and (it.holder else room) == room
       and (may_interrupt or not @testing.has(room))
@@ -115,18 +119,39 @@ fn Morning.settle(edit self, room: RoomId, is_handed_over: Bool) {
   }
 }
 
-// The sender asks about every message, and the principal authorizes all that they're asked.
-fn Morning.interrupt(edit self) {
+// The sender asks about every message.
+fn Morning.ask(edit self) {
   for edit it in @sent {
     status = @school.office.post("/messages/{it.message}/interruption", "").status()
     expect status is 200 | 409
-    if status == 409 { continue }
+    if status == 200 { it.is_asked = true }
+  }
+}
+
+// The principal decides every request that's on their list.
+fn Morning.decide(edit self, is_authorized: Bool) {
+  listed = @school.principal.get("/interruptions")
+  for edit it in @sent {
+    is_waiting = it.is_asked and it.handed_over_at is none and @now < it.deadline
+    expect listed.contains(it.delivery) == is_waiting
+    if not is_waiting { continue }
 
     deliveries: List<Text> = [it.delivery]
-    form = json.object().put("decision", "authorize").put("deliveries", deliveries).finish()
+    decision = if is_authorized { "authorize" } else { "decline" }
+    form = json.object().put("decision", decision).put("deliveries", deliveries).finish()
     expect @school.principal.post("/interruptions/{it.message}", form).status() == 200
-    it.authorized_until = it.deadline
+    it.is_asked = false
+    it.is_declined = not is_authorized
+    it.authorized_until = if is_authorized { it.deadline } else { none }
   }
+}
+
+fn Sent.urgency(self, now: Int) -> Str {
+  if @is_emergency { return "emergency" }
+  if @authorized_until is some(until) and now < until { return "authorized" }
+  if @is_asked { return "requested" }
+  if @is_declined { return "declined" }
+  if @authorized_until is none { "routine" } else { "lapsed" }
 }
 
 // The sender tries to change every message's deadline.
@@ -184,6 +209,12 @@ fn Morning.wait(edit self, minutes: Int) {
       == if is_missing { it.returned_by?.name } else { none }
   }
 
+  for it in @sent {
+    if it.handed_over_at is none {
+      expect @school.shown(it.message, "urgency") == it.urgency(@now)
+    }
+  }
+
   missed = @sent.flat_map(it => {
     List.filled(it.misses + Int(it.deadline <= (it.handed_over_at else @now)), it.message)
   })
@@ -198,7 +229,12 @@ fn Morning.act(edit self, action: Action) {
     :send(to, is_emergency) => @send(to, is_emergency)
     :collect(room) => @collect(room)
     :settle(room, is_handed_over) => @settle(room, is_handed_over)
-    :interrupt => @interrupt()
+    :interrupt => {
+      @ask()
+      @decide(is_authorized: true)
+    }
+    :ask => @ask()
+    :decide(is_authorized) => @decide(is_authorized)
     :change_deadlines(shift) => @change_deadlines(shift)
     :wait => @wait(8)
     :add_sender_again => {

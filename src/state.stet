@@ -558,6 +558,18 @@ pub State is saved_state.Stored {
     kept_not_extended = tx.keeps_rule("an authorization is never extended", not_extended)
     proved require kept_not_extended
 
+    not_taken_away = deliveries.all_changes(before.deliveries, (_, was, now) => {
+      (some(earlier), some(later)) = (was, now) else return true
+      until = min(earlier.lapses_at(), later.deadline)
+      not earlier.may_interrupt(until) or later.may_interrupt(until) or later.urgency is :declined
+    })
+
+    kept_not_taken_away = tx.keeps_rule(
+      "only a refusal or an earlier deadline cuts an authorization short",
+      not_taken_away,
+    )
+    proved require kept_not_taken_away
+
     // A message is watched for as long as its outcome is pending, so this covers every way out of
     // that.
     sender_told = messages.all_changes(before.messages, (id, was, now) => match (was, now) {

@@ -213,6 +213,21 @@ test "an authorization is never extended" {
   })
 }
 
+test "only a refusal or an earlier deadline cuts an authorization short" {
+  authorized = start_with(:waiting, :authorized("principal"))
+  for (user_id, urgency, may) in [
+    ("olive", Urgency.requested, false),
+    ("olive", Urgency.declined, false),
+    ("principal", Urgency.declined, true),
+  ] {
+    expect allows_urgency(authorized, user_id, urgency) == may
+  }
+
+  expect not allows(authorized, "olive", state => {
+    expect state.deliveries.update("m", it => { it.authorized_until = minute(29) })
+  })
+}
+
 test "a deadline is watched until it's met or its sender is told" {
   expect allows_outcome(start_with(:handed_over("gym", minute(30))), :met)
   expect not allows_outcome(start_with(:handed_over("gym", minute(31))), :met)
