@@ -27,6 +27,7 @@
 14. Changing a deadline never gives anyone the message a second time.
 15. If a room can't find the pupil for an emergency that's still due, its sender is warned.
 16. Removing a finished section never changes where anyone is.
+17. Asking for an interruption never takes away one that's authorized.
 
 ## Other rules
 - Proctors record only what happens in a section, so between sections we go by the timetable. A
@@ -94,8 +95,10 @@
   their notices or can ask to interrupt for them until they're added to the office again, though the
   office can still see how each message stands. As a proctor, they can do neither.
 - An interruption covers just the deliveries that the principal names, and lapses at the earliest
-  deadline that the message has had since then, though it still shows as `authorized`. The sender
-  may ask again after a refusal, or if it lapses too soon for a new deadline.
+  deadline that the message has had since then. The sender may ask again after a refusal, or if it
+  lapses too soon for a new deadline. The principal is shown when it would arrive if they declined.
+- A delivery that has been handed over or withdrawn never shows as `lapsed`. If a new request was
+  waiting then, it keeps the `urgency` that it showed.
 - A later deadline neither extends nor revives an authorization. It stands until the deadline that
   it was given for, even if it's no longer needed.
 - A request to interrupt outlasts a change of deadline, and the principal sees it with the new one,

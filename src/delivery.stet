@@ -29,9 +29,15 @@ pub fn Recipient.key(self) -> (Text, Text) {
   }
 }
 
-// The three in the middle are the steps of asking the principal for an interruption. An
-// authorization has the id of the account that gave it.
-pub type Urgency = routine | requested | declined | authorized(Text) | emergency
+// The four in the middle are the steps of asking the principal for an interruption. An
+// authorization has the id of the account that gave it. `asked_again` is an authorization, in force
+// until it lapses, with a new request beside it.
+pub type Urgency = routine | requested | declined | authorized(Text) | asked_again(Text) | emergency
+
+pub fn Urgency.awaits_decision(self) -> Bool { self is :requested | :asked_again(_) }
+
+// It may have lapsed.
+pub fn Urgency.has_authorization(self) -> Bool { self is :authorized(_) | :asked_again(_) }
 
 // A proctor collects a delivery in a bundle, and then says whether they handed it over. In between
 // only their room has it, so no other can hand it over too.
@@ -66,11 +72,13 @@ pub fn Delivery.lapses_at(self) -> Moment {
 }
 
 pub fn Delivery.may_interrupt(self, now: Moment) -> Bool {
-  claim result == (@urgency is :emergency or @urgency is :authorized(_) and now <= @lapses_at())
+  claim result
+    == (@urgency is :emergency
+      or @urgency is :authorized(_) | :asked_again(_) and now <= @lapses_at())
 
   match @urgency {
     :emergency => true
-    :authorized(_) => now <= @lapses_at()
+    :authorized(_) | :asked_again(_) => now <= @lapses_at()
     :routine | :requested | :declined => false
   }
 }
@@ -87,8 +95,18 @@ pub fn Delivery.with_deadline(self, deadline: Moment) -> Delivery {
     if @may_interrupt(time) and time <= deadline { result.may_interrupt(time) }
   }
 
-  authorized_until: Moment? = if @urgency is :authorized(_) { @lapses_at() } else { none }
+  authorized_until: Moment? = if @urgency.has_authorization() { @lapses_at() } else { none }
   Delivery { ..self, deadline, is_warned: false, authorized_until }
+}
+
+pub fn Delivery.with_request(self) -> Delivery {
+  claim result.urgency.awaits_decision()
+
+  if @urgency is :authorized(by) | :asked_again(by) {
+    return Delivery { ..self, urgency: :asked_again(by) }
+  }
+
+  Delivery { ..self, urgency: :requested }
 }
 
 // Returns the room that has collected it and not yet settled it.

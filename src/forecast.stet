@@ -61,7 +61,8 @@ pub spec fn is_out_of_reach(week: Projection, delivery: Delivery) -> Bool {
     :emergency => not has_chance(week, delivery, true)
       or not can_go_out_now(week, delivery)
       or is_missing(week, delivery)
-    :authorized(_) => not has_chance(week, delivery, true) and not has_chance(week, delivery, false)
+    :authorized(_) | :asked_again(_) =>
+      not has_chance(week, delivery, true) and not has_chance(week, delivery, false)
     :routine | :requested | :declined => not has_chance(week, delivery, false)
   }
 }

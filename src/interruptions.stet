@@ -30,11 +30,7 @@ fn ask(office: Office, request: Request, id: Str) -> Response {
     for (key, delivery) in state.deliveries.all_with_key(it => it.message, id).to_list() {
       if delivery.may_interrupt(message.deadline) or not forecast.is_at_risk(delivery) { continue }
       recipients.push(delivery.recipient)
-      state.deliveries.put(key, Delivery {
-        ..delivery,
-        urgency: :requested,
-        authorized_until: none,
-      })
+      state.deliveries.put(key, delivery.with_request())
     }
 
     if recipients.is_empty() {
@@ -93,7 +89,7 @@ fn list(_: Principal, request: Request) -> PendingList {
       pending.waiting.push(Wait {
         delivery: row.key(),
         to: delivery.recipient,
-        expected_at: forecast.expected_at(delivery),
+        expected_at: forecast.expected_at(Delivery { ..delivery, urgency: :declined }),
         held_by: delivery.holder(),
       })
     }
@@ -119,7 +115,7 @@ fn decide(caller: Principal, request: Request, id: Str, form: DecisionForm) -> R
     for key in form.deliveries {
       delivery = error.found(state.deliveries.get(key))
       if delivery.message == id and delivery.progress is :handed_over(_, _) { continue }
-      if delivery.message != id or delivery.urgency is not :requested {
+      if delivery.message != id or not delivery.urgency.awaits_decision() {
         fail error.conflict(
           "one of those deliveries isn't waiting for a decision",
           code: "not_requested",
@@ -127,7 +123,7 @@ fn decide(caller: Principal, request: Request, id: Str, form: DecisionForm) -> R
       }
 
       recipients.push(delivery.recipient)
-      state.deliveries.put(key, Delivery { ..delivery, urgency })
+      state.deliveries.put(key, Delivery { ..delivery, urgency, authorized_until: none })
     }
 
     if recipients.is_empty() {

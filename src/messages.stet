@@ -48,12 +48,23 @@ data MessageView is Json {
   deliveries: List<DeliveryView>? = none,
 }
 
-table urgency_word(urgency: Urgency) -> Str {
-  :routine       => "routine"
-  :requested     => "requested"
-  :declined      => "declined"
-  :authorized(_) => "authorized"
-  :emergency     => "emergency"
+table urgency_word(urgency: Urgency, is_in_force: Bool) -> Str {
+  :routine                          | _     => "routine"
+  :requested                        | _     => "requested"
+  :declined                         | _     => "declined"
+  :authorized(_) or :asked_again(_) | true  => "authorized"
+  :authorized(_)                    | false => "lapsed"
+  :asked_again(_)                   | false => "requested"
+  :emergency                        | _     => "emergency"
+}
+
+// Nothing lapses once a delivery is closed.
+fn shown_urgency(delivery: Delivery, now: Moment) -> Str {
+  urgency_word(delivery.urgency, match delivery.progress {
+    :waiting | :collected(_) => delivery.may_interrupt(now)
+    :handed_over(_, at) | :withdrawn(at) =>
+      delivery.urgency is :authorized(_) or delivery.may_interrupt(at)
+  })
 }
 
 fn delivery_view(edit forecast: Forecast, id: Str, delivery: Delivery) -> DeliveryView {
@@ -66,7 +77,7 @@ fn delivery_view(edit forecast: Forecast, id: Str, delivery: Delivery) -> Delive
     id,
     to: delivery.recipient,
     status: "waiting",
-    urgency: urgency_word(delivery.urgency),
+    urgency: shown_urgency(delivery, forecast.week.now),
     expected_at: forecast.expected_at(delivery),
     is_at_risk: forecast.is_at_risk(delivery),
     returned_by: forecast.returned_by(delivery),

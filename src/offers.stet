@@ -62,7 +62,7 @@ pub fn offer_for(state: State, room: Str, now: Moment) -> Offer {
 
   // Nobody who is testing is disturbed without cause.
   claim if state.has_anyone_testing(room) {
-    every _, it in result.ready { it.urgency is :emergency | :authorized(_) }
+    every _, it in result.ready { it.urgency is :emergency | :authorized(_) | :asked_again(_) }
   }
 
   claim if state.has_anyone_testing(room) {

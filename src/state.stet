@@ -82,7 +82,10 @@ pub DeliveryIndexes is store.Indexes<Text, Delivery> {
     @message.add(delivery.message)
     @addressee.add_unique((delivery.message, kind, id))  // Nobody gets two copies of one message.
     if delivery.is_open() { @open.add(delivery.deadline) }
-    if delivery.is_open() and delivery.urgency is :requested { @requested.add(delivery.deadline) }
+    if delivery.is_open() and delivery.urgency.awaits_decision() {
+      @requested.add(delivery.deadline)
+    }
+
     if delivery.is_open() { @open_for.add((kind, id)) }
     if delivery.progress is :collected(room) { @held.add(room) }
   }
@@ -539,7 +542,9 @@ pub State is saved_state.Stored {
         :emergency => was is none and message?.is_emergency == true
         :requested => message?.sender == tx.user_id
         :declined => is_principal
-        :authorized(by) => is_principal and by == tx.user_id and was?.urgency is some(:requested)
+        :authorized(by) =>
+          is_principal and by == tx.user_id and was?.urgency is some(:requested | :asked_again(_))
+        :asked_again(by) => message?.sender == tx.user_id and was?.urgency == some(:authorized(by))
       }
     })
 
@@ -551,11 +556,14 @@ pub State is saved_state.Stored {
 
     not_extended = deliveries.all_changes(before.deliveries, (_, was, now) => {
       (some(earlier), some(later)) = (was, now) else return true
-      (earlier.urgency, later.urgency) is not (:authorized(_), :authorized(_))
+      is_decided_again = (earlier.urgency, later.urgency) is (:asked_again(_), :authorized(_))
+      not (earlier.urgency.has_authorization() and later.urgency.has_authorization())
+        or is_decided_again
         or later.lapses_at() <= earlier.lapses_at()
     })
 
-    kept_not_extended = tx.keeps_rule("an authorization is never extended", not_extended)
+    kept_not_extended =
+      tx.keeps_rule("an authorization is never extended without a new decision", not_extended)
     proved require kept_not_extended
 
     not_taken_away = deliveries.all_changes(before.deliveries, (_, was, now) => {

@@ -204,8 +204,18 @@ test "only the principal authorizes an interruption, at its sender's request" {
   expect allows_urgency(start_with(:waiting, :requested), "principal", :authorized("principal"))
 }
 
-test "an authorization is never extended" {
-  authorized = start_with(:waiting, :authorized("principal"))
+test "only its sender asks again, and only about an authorization that they have" {
+  again: Urgency = :asked_again("principal")
+  expect allows_urgency(start_with(:waiting, :authorized("principal")), "olive", again)
+  expect not allows_urgency(start_with(:waiting, :authorized("principal")), "oscar", again)
+  expect not allows_urgency(start_with(:waiting, :requested), "olive", again)
+  expect not allows_urgency(start_with(:waiting, again), "olive", :authorized("principal"))
+  expect allows_urgency(start_with(:waiting, again), "principal", :authorized("principal"))
+}
+
+test "an authorization is never extended without a new decision" {
+  authorized =
+    start_with(:waiting, each(Urgency.authorized("principal"), :asked_again("principal")))
   expect allows(authorized, "olive", state => postpone(edit state))
   expect not allows(authorized, "olive", state => {
     postpone(edit state)
