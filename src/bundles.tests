@@ -2,7 +2,7 @@ import tasks
 import server/scenarios
 import ./delivery { Urgency }
 import ./sample { minute }
-import ./scenes { ids_in, wait_until, with_school }
+import ./scenes { ids_in, set_clock, wait_until, with_school }
 
 test "messages wait through a pause and extra time, and come as one bundle" with scenarios {
   with_school(school => {
@@ -181,5 +181,44 @@ test "a room that has started another section isn't interrupted for a pupil from
     expect school.deliver("gym") == []
     scenarios.wait(12s)
     expect school.notices("at_risk") == [`Come now [{"pupil":"ann"}]`]
+  })
+}
+
+test "a correction is listed after what it corrects, and each says when it was sent"
+    with scenarios {
+  with_school(school => {
+    school.plan("gym/math", "09:00", 60, ["ann"])
+    school.start("gym/math")
+    set_clock("10:00")
+    school.finish("gym/math")
+    for (time, text, deadline, to) in [
+      ("10:01", "Take bus 12", "11:00", `"pupils":["ann"]`),
+      ("10:02", "Everyone takes bus 14", "11:00", `"rooms":["gym"]`),
+      ("10:03", "Chess", "10:30", `"rooms":["gym"]`),
+    ] {
+      set_clock(time)
+      _ = school.send(text, deadline, to)
+    }
+
+    set_clock("10:04")
+    for _ in 0..2 {
+      bundle = school.collect("gym")
+      expect [0, 1, 2].map(n => bundle.text_at("messages.{n}.text"))
+        == ["Chess", "Take bus 12", "Everyone takes bus 14"]
+      expect [0, 1, 2].map(n => copy bundle.text_at("messages.{n}.sent_at")[11..16])
+        == ["10:03", "10:01", "10:02"]
+      scenarios.start([])
+    }
+  })
+}
+
+test "a correction comes second even if the clock was put back before it was sent" with scenarios {
+  with_school(school => {
+    school.plan("gym/math", "09:00", 60, ["ann"])
+    set_clock("09:30")
+    _ = school.send("Take bus 12", "11:00", `"pupils":["ann"]`)
+    set_clock("09:20")
+    _ = school.send("Everyone takes bus 14", "11:00", `"rooms":["gym"]`)
+    expect school.deliver("gym") == ["Ann: Take bus 12", "Gym: Everyone takes bus 14"]
   })
 }
