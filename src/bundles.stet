@@ -69,6 +69,16 @@ spec fn rank(delivery: Delivery, now: Moment) -> Int {
   if delivery.urgency is :emergency { 0 } else if delivery.may_interrupt(now) { 1 } else { 2 }
 }
 
+// Messages' ids are in the order in which they were sent, even if the clock was put back.
+spec fn goes_before(one: Delivery, other: Delivery, now: Moment) -> Bool {
+  if rank(one, now) != rank(other, now) { return rank(one, now) < rank(other, now) }
+  if one.deadline != other.deadline {
+    one.deadline < other.deadline
+  } else {
+    one.message < other.message
+  }
+}
+
 fn most_urgent(ready: Map<Text, Delivery>, now: Moment, limit: Size) -> List<Entry> {
   claim result.size == min(ready.size, limit)
   claim result.all_distinct(it => it.key)
@@ -76,6 +86,10 @@ fn most_urgent(ready: Map<Text, Delivery>, now: Moment, limit: Size) -> List<Ent
   claim every id, delivery in ready {
     result.any(it => it.key == id)
       or result.size == limit and every it in result { rank(it.value, now) <= rank(delivery, now) }
+  }
+
+  claim every at, it in result {
+    every earlier in result[..at] { not goes_before(it.value, earlier.value, now) }
   }
 
   var entries = ready.entry_list()

@@ -1,7 +1,7 @@
 import tasks
 import server/scenarios
 import ./delivery { Urgency }
-import ./sample { minute }
+import ./sample { PupilId, minute }
 import ./scenes { ids_in, set_clock, wait_until, with_school }
 
 test "messages wait through a pause and extra time, and come as one bundle" with scenarios {
@@ -221,4 +221,37 @@ test "a correction comes second even if the clock was put back before it was sen
     _ = school.send("Everyone takes bus 14", "11:00", `"rooms":["gym"]`)
     expect school.deliver("gym") == ["Ann: Take bus 12", "Gym: Everyone takes bus 14"]
   })
+}
+
+// A message with one delivery, for the gym unless it's for a pupil.
+data Sent { pupil: PupilId?, is_due_soon: Bool, is_emergency: Bool, is_collected: Bool }
+
+test "whoever they're for, messages that tie are listed in the order in which they were sent" (
+  messages: List<Sent>,
+) {
+  var state = sample.school()
+  sample.plan(edit state, ("gym", "math"), 0, 60, ["cy", "ann", "bo"])
+  for n, it in messages {
+    id = n.zero_pad(6)
+    sample.send(
+      edit state,
+      id,
+      if it.pupil is some(pupil) { :pupil(pupil.name) } else { :room("gym") },
+      if it.is_due_soon { 30 } else { 60 },
+    )
+    expect state.deliveries.update(id, delivery => {
+      if it.is_emergency { delivery.urgency = :emergency }
+      if it.is_collected { delivery.progress = :collected("gym") }
+    })
+  }
+
+  var expected = List<Text>()
+  for kind in [(true, true), (true, false), (false, true), (false, false)] {
+    for n, it in messages {
+      if (it.is_emergency, it.is_due_soon) == kind { expected.push(n.zero_pad(6)) }
+    }
+  }
+
+  bundle = take_bundle(edit state, "gym", minute(0))
+  expect bundle.messages.map(it => copy it.deliveries[0].id) == expected
 }

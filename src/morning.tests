@@ -99,9 +99,11 @@ fn Morning.collect(edit self, room: RoomId) {
       and @is_in(it.to, room)
   })
 
-  ids = due.map(it => copy it.delivery)
+  // Those that tie are left in the order in which they were sent.
+  in_order = due.sorted_by(it => (not it.is_emergency, it.urgency(@now) != "authorized", it.deadline))
+  ids = in_order.map(it => copy it.delivery)
   expect @school.proctor(room.name).get("/rooms/{room.name}/bundle").int_at("ready") == ids.size
-  expect ids_in(@school.collect(room.name)).sorted() == ids.sorted()
+  expect ids_in(@school.collect(room.name)) == ids
   for edit it in @sent {
     if ids.has(it.delivery) { it.holder = room }
   }
