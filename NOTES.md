@@ -105,9 +105,10 @@
   even if the old one had passed with no decision.
 - A decision leaves out any named delivery of its message that has been handed over, from its reply
   and its notice. If none is left, it gets 409 `not_requested` and sends no notice.
-- A bundle lists emergencies first, then interruptions, then the rest by deadline. What was
-  collected and not settled comes again, marked `is_repeat`. If its pupil has left, it's listed in
-  `to_settle` instead, with no text, and during testing only if it may interrupt.
+- A bundle lists emergencies first, then interruptions, then the rest, each by deadline. Messages
+  that tie are in the order in which they were sent, even if the clock was put back between them.
+- What was collected and not settled comes again, marked `is_repeat`. If its pupil has left, it's
+  listed in `to_settle` instead, with no text, and during testing only if it may interrupt.
 - What a room has collected stays with it until its proctor or the office settles it, since offering
   it in the next room could hand it over twice. That goes for an emergency or an authorized
   interruption too. Its sender is warned if it's at risk.

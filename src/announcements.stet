@@ -10,6 +10,7 @@ pub data Item is Json { id: Text, to: Recipient, name: Text, is_repeat: Bool }
 pub data Announcement is Json {
   text: Text,
   sender: Text,
+  sent_at: Moment,
   deadline: Moment,
   is_emergency: Bool,
   is_late: Bool,
@@ -29,6 +30,7 @@ fn announcement(state: State, message_id: Str, group: [Entry], now: Moment) -> A
   Announcement {
     text: message.text,
     sender: message.sender_name,
+    sent_at: message.sent_at,
     deadline: message.deadline,
     is_emergency: message.is_emergency,
     is_late: now > message.deadline,
@@ -83,6 +85,7 @@ spec fn announces(state: State, shown: Announcement, id: Text, now: Moment) -> B
     and state.messages.row(delivery.message) is some(sent)
     and shown.text == sent.text
     and shown.sender == sent.sender_name
+    and shown.sent_at == sent.sent_at
     and shown.deadline == sent.deadline
     and shown.is_emergency == sent.is_emergency
     and shown.is_withdrawn == sent.is_withdrawn

@@ -94,7 +94,12 @@ fn most_urgent(ready: Map<Text, Delivery>, now: Moment, limit: Size) -> List<Ent
 
   var entries = ready.entry_list()
   entries.sort_by(
-    it => (it.value.urgency is not :emergency, not it.value.may_interrupt(now), it.value.deadline)
+    it => (
+      it.value.urgency is not :emergency,
+      not it.value.may_interrupt(now),
+      it.value.deadline,
+      it.value.message[..],
+    )
   )
   entries.truncate(limit)
   entries

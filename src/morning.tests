@@ -100,7 +100,8 @@ fn Morning.collect(edit self, room: RoomId) {
   })
 
   // Those that tie are left in the order in which they were sent.
-  in_order = due.sorted_by(it => (not it.is_emergency, it.urgency(@now) != "authorized", it.deadline))
+  in_order =
+    due.sorted_by(it => (not it.is_emergency, it.urgency(@now) != "authorized", it.deadline))
   ids = in_order.map(it => copy it.delivery)
   expect @school.proctor(room.name).get("/rooms/{room.name}/bundle").int_at("ready") == ids.size
   expect ids_in(@school.collect(room.name)) == ids
