@@ -8,7 +8,7 @@ import ./names { Id }
 import ./section { Section, sets_seats }
 import ./sections
 import ./skipping { is_due_at }
-import ./state { SectionKey, State, database }
+import ./state { SectionKey, State, brings_nobody_back, database }
 
 pub fn add_routes(edit router: http.Router<Text>) {
   router.write("POST /rooms/:room/sections/:section/move", move)
@@ -82,6 +82,9 @@ pub fn move_pupils(
       }
     }
   }
+
+  // Nobody who has left either room comes back to it.
+  claim if succeeds { brings_nobody_back(old state, state, now) }
 
   var left = state.section(from)
   papers = left.leave(pupils, now)

@@ -81,6 +81,8 @@ pub type Refusal =
   | already_seated
 
 pub fn Section.new(plan: Plan, pupils: [Text]) -> Section {
+  claim every _, seat in result.seats { seat is :expected }
+
   var seats = Map<Text, Seat>()
   for pupil in pupils { seats[pupil] = :expected }
   Section { plan, seats }
@@ -209,6 +211,10 @@ pub fn Section.see_off(edit self) {
     @gone.has(pupil) == ((old @gone).has(pupil) or @seats.get(pupil) is some(:finished(_)))
   }
 
+  claim every pupil: Text {
+    every then: Moment { @paper(pupil, then) == (old self).paper(pupil, then) }
+  }
+
   for pupil, seat in @seats {
     if seat is :finished(_) { @gone.add(pupil) }
   }
@@ -220,6 +226,8 @@ pub fn Section.reopen(edit self, pupils: [Text], now: Moment) {
     == (not pupils.is_empty()
       and every pupil in pupils { (old @seats).get(pupil) is some(:finished(_)) })
   claim if succeeds { sets_seats(old self, self, pupils, :testing) }
+
+  claim every pupil: Text { @paper(pupil, now) == (old self).paper(pupil, now) }
 
   // Just those who are named come back.
   claim if succeeds {

@@ -280,7 +280,7 @@ spec fn gives_own_clocks(before: State, after: State) -> Bool {
 
 // Whether those who have finished a section are marked as gone just when it runs again after their
 // stay is over, and are left so.
-spec fn brings_nobody_back(before: State, after: State, now: Moment) -> Bool {
+pub spec fn brings_nobody_back(before: State, after: State, now: Moment) -> Bool {
   every pupil: Text {
     every key: SectionKey {
       if before.sections.row(key) is some(was)
