@@ -162,6 +162,20 @@ try:
     urgent = timed("POST", "/messages", dict(form, is_emergency=True), 201)["id"]
     assert not any(it["is_at_risk"] for it in timed("GET", f"/messages/{urgent}")["deliveries"])
 
+    # A room can't find any of its class, so their emergencies are at risk there.
+    bundle = call("POST", f"/rooms/{room(1)}/bundle")
+    ids = [it["id"] for message in bundle["messages"] for it in message["deliveries"]]
+    timed("POST", f"/rooms/{room(1)}/handovers", {"returned": ids}, 204)
+    deliveries = timed("GET", f"/messages/{urgent}")["deliveries"]
+    assert [it.get("returned_by") for it in deliveries if it["is_at_risk"]] == [room(1)] * SEATS
+
+    # Removing every other room's finished section changes none of that.
+    for n in range(1, classes):
+        (timed if n == 1 else call)("DELETE", f"/rooms/{room(n)}/sections/s0-{n}", status=204)
+    again = timed("GET", f"/messages/{urgent}")["deliveries"]
+    assert [it["is_at_risk"] for it in again] == [it["is_at_risk"] for it in deliveries]
+    assert timed("GET", f"/rooms/{room(1)}/bundle")["ready"] == len(ids) + bundle["left"]
+
     # Running the first room's last section skips its others, and they stay skipped without it.
     last = f"{first_room}/sections/s{SECTIONS_PER_PUPIL - 1}-0"
     timed("POST", f"{last}/start", {}, 204)
