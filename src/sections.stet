@@ -85,6 +85,8 @@ fn remove(office: Office, request: Request, room: Id, section: Id) -> Response {
       fail error.conflict("it's under way", code: "under_way")
     }
 
+    // Its traces may take more room than it did, but there's only one for each room and pupil.
+    tx.allow_when_full()
     removal.remove_section(edit state, (room, section))
     http.empty(204)
   })
