@@ -6,17 +6,6 @@ import ./sample { Event, Few, Planned, Plans, PupilId, RoomId }
 import ./scenes { School, set_clock, with_school }
 import ./whereabouts { room_of, stays }
 
-fn School.run(self, path: Str, start: Str, end: Str) {
-  set_clock(start)
-  @start(path)
-  set_clock(end)
-  @finish(path)
-}
-
-fn School.remove(self, path: Str) {
-  expect @office.delete("/rooms/{path.replace("/", "/sections/")}").status() == 204
-}
-
 test "a removed section's pupils stay in its room, and its break is kept" with scenarios {
   with_school(school => {
     school.plan("gym/math", "09:00", 60, ["ann", "bo"])

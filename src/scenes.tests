@@ -4,9 +4,9 @@ import time
 import server/scenarios { Reply, TestClient, anonymous, as_user, checkpoint }
 import ./main
 
-pub fn with_server(scene: fn()) {
+pub fn with_server(scene: fn(), files: [(Str, [u8])] = []) {
   settings: List<Text> = ["PRINCIPAL_NAME=principal", "PRINCIPAL_PASSWORD=principal password"]
-  scenarios.run(main.main, settings: settings, scene)
+  scenarios.run(main.main, settings: settings, files: files, scene)
 }
 
 pub fn log_in(name: Str) -> TestClient {
@@ -69,10 +69,18 @@ pub fn School.plan(
   expect @office.put("/rooms/{path.replace("/", "/sections/")}", form).status() == 204
 }
 
-// Plans an hour's section for 09:00 on the day before the scene's.
-pub fn School.plan_yesterday(self, path: Str, pupils: List<Text>) {
-  form = section_form("09:00", 60, pupils).replace("2027-03-01", "2027-02-28")
+// Plans an hour's section for 09:00 on another day, such as "2027-03-05".
+pub fn School.plan_on(self, day: Str, path: Str, pupils: List<Text>, break_minutes: Int = 0) {
+  form = section_form("09:00", 60, pupils, break_minutes).replace("2027-03-01", day)
   expect @office.put("/rooms/{path.replace("/", "/sections/")}", form).status() == 204
+}
+
+pub fn School.plan_yesterday(self, path: Str, pupils: List<Text>) {
+  @plan_on("2027-02-28", path, pupils)
+}
+
+pub fn School.remove(self, path: Str) {
+  expect @office.delete("/rooms/{path.replace("/", "/sections/")}").status() == 204
 }
 
 // Has the room's own proctor record an event, such as "pause".
@@ -84,6 +92,13 @@ pub fn School.start(self, path: Str) { expect @record(path, "start").status() ==
 
 pub fn School.finish(self, path: Str, who: Str = "everyone") {
   expect @record(path, "finish", json.object().put("who", who).finish()).status() == 204
+}
+
+pub fn School.run(self, path: Str, start: Str, end: Str) {
+  set_clock(start)
+  @start(path)
+  set_clock(end)
+  @finish(path)
 }
 
 // Records an event that takes a list of pupils, such as "reopen".
