@@ -4,6 +4,8 @@ import ./offers { offer_for }
 import ./projection { project }
 import ./sample { Event, Few, Planned, Plans, PupilId, RoomId }
 import ./scenes { School, set_clock, with_school }
+import ./sections
+import ./skipping { next_due }
 import ./whereabouts { room_of, stays }
 
 test "a removed section's pupils stay in its room, and its break is kept" with scenarios {
@@ -153,5 +155,81 @@ test "a school that removes its finished sections has the same week as one that 
     }
 
     for later in [0m, 14m, 15m] { expect_same_week(kept, cleared, now + later) }
+  }
+}
+
+// A number picks one of the sections that haven't started, to be planned again as it is. A mistake
+// is planned, run and removed, with nothing in between.
+type Turn = step(Step) | plan_again(Few) | mistake(Planned)
+
+// Writes down who is due whenever a section is planned, and crosses them off once a listed one has
+// passed it over. Nothing else brings anyone back, and the clerk never hears of what's removed.
+type Clerk {
+  state: State = sample.school(),
+  now: Moment = sample.minute(0),
+  due: Map<SectionKey, List<Text>> = Map(),
+}
+
+fn Clerk.note_plan(edit self, key: SectionKey) { @due[key] = @state.section(key).seats.keys() }
+
+fn Clerk.check(edit self) {
+  @due.retain((key, _) => @state.sections.get(key)?.phase == some(:planned))
+  for key, edit pupils in @due {
+    left = sample.still_due(@state, key)
+    pupils.retain(pupil => left.has(pupil))
+  }
+
+  week = project(@state, @now)
+  for key, pupils in @due { expect week.starts.has(key) == not pupils.is_empty() }
+  for pupil in PupilId.all.map(it => it.name) {
+    var to_sit = List<(Moment, SectionKey)>()
+    for key, pupils in @due {
+      if pupils.has(pupil) { to_sit.push((@state.section(key).plan.start, key)) }
+    }
+
+    to_sit.sort()
+    expect next_due(@state, pupil) == to_sit.first()
+    expect week.itinerary(pupil).upcoming.map(it => (it.planned_start, it.room))
+      == to_sit.map(((start, key)) => (start, key.0))
+  }
+}
+
+// The step's number picks one of `keys`.
+fn Clerk.follow(edit self, step: Step, keys: [SectionKey], count: Int) {
+  if step is :plan(it) {
+    it.add_to(edit @state, "p{count}")
+    @note_plan((it.room.name, "p{count}"))
+  } else if not keys.is_empty() {
+    for event in step.events() {
+      @now += event.length()
+      event.happen(edit @state, keys, count, @now)
+    }
+
+    if step is :remove(n) and not @state.section(keys[n % keys.size]).phase.is_under_way() {
+      remove_section(edit @state, keys[n % keys.size])
+    }
+  }
+
+  @check()
+}
+
+test "a pupil is due from when a section is planned until a listed one passes it over" (
+  turns: List<Turn>,
+) {
+  var clerk = Clerk {}
+  for count, turn in turns {
+    match turn {
+      :step(step) => clerk.follow(step, clerk.state.sections.all().keys(), count)
+      :mistake(it) => for step in [Step.plan(it), :run(0), :remove(0)] {
+        clerk.follow(step, [(it.room.name, "p{count}")], count)
+      }
+      :plan_again(n) => if not clerk.due.is_empty() {
+        key = clerk.due.keys()[n % clerk.due.size]
+        section = clerk.state.section(key)
+        sections.save_plan(edit clerk.state, key, section.plan, section.seats.keys())
+        clerk.note_plan(key)
+        clerk.check()
+      }
+    }
   }
 }

@@ -2,6 +2,7 @@
 import ./delivery { Delivery, Message, Recipient }
 import ./moves
 import ./section { BreakMinutes, Minutes, Plan, Section }
+import ./sections
 import ./state { Pupil, Room, SectionKey, State }
 import ./whereabouts
 
@@ -26,10 +27,8 @@ pub fn plan(
   pupils: List<Text>,
   break_minutes: BreakMinutes = 0,
 ) {
-  state.sections.put(
-    key,
-    Section(Plan { title: "A test", start: minute(start), minutes, break_minutes }, pupils),
-  )
+  planned = Plan { title: "A test", start: minute(start), minutes, break_minutes }
+  sections.save_plan(edit state, key, planned, pupils)
 }
 
 pub fn record(edit state: State, key: SectionKey, event: fn(edit Section)) {

@@ -82,6 +82,7 @@ pub type Refusal =
 
 pub fn Section.new(plan: Plan, pupils: [Text]) -> Section {
   claim every _, seat in result.seats { seat is :expected }
+  claim every pupil in pupils { result.seats.has(pupil) }
 
   var seats = Map<Text, Seat>()
   for pupil in pupils { seats[pupil] = :expected }

@@ -7,6 +7,7 @@ import ./access { Office }
 import ./names { Id, Name, Time }
 import ./removal
 import ./section { BreakMinutes, Minutes, Plan, Section }
+import ./skipping { is_due_at, listed_passes_over }
 import ./state { SectionKey, State, database }
 
 const max_sections = 10_000
@@ -48,13 +49,19 @@ fn plan(office: Office, request: Request, room: Id, section: Id, form: PlanForm)
 
     PlanForm { title, start, minutes, pupils, .. } = form
     break_minutes = form.break_minutes else saved?.plan.break_minutes else 0
-    state.sections.put(
-      (room, section),
-      Section(Plan { title, start, minutes, break_minutes }, pupils),
-    )
+    save_plan(edit state, (room, section), Plan { title, start, minutes, break_minutes }, pupils)
     check_quotas(state, (room, section))
     http.empty(204)
   })
+}
+
+pub fn save_plan(edit state: State, key: SectionKey, planned: Plan, pupils: [Text]) {
+  // Whatever has been removed, only a section that's still listed keeps anyone from being due.
+  claim every pupil in pupils {
+    is_due_at(state, key, pupil) == not listed_passes_over(state, key.0, pupil, planned.start)
+  }
+
+  state.sections.put(key, Section(planned, pupils))
 }
 
 // For a section that has just been saved. These bound the work of projecting the whole school.

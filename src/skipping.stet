@@ -13,6 +13,16 @@ spec fn pupil_began(section: Section, pupil: Str) -> Bool {
     and not section.guests.has(pupil)
 }
 
+// Whether the room or the pupil has started a section that was planned for after `start`, and is
+// still listed.
+pub spec fn listed_passes_over(state: State, room: Str, pupil: Str, start: Moment) -> Bool {
+  any key: SectionKey {
+    state.sections.row(key) is some(later)
+      and later.plan.start > start
+      and (pupil_began(later, pupil) or key.0 == room and room_began(later))
+  }
+}
+
 // Whether the pupil has yet to sit that section, and neither they nor its room have started one
 // that was planned for later, even one that has been removed.
 pub spec fn is_due_at(state: State, key: SectionKey, pupil: Str) -> Bool {
@@ -20,11 +30,7 @@ pub spec fn is_due_at(state: State, key: SectionKey, pupil: Str) -> Bool {
     and section.seats.get(pupil) is some(:expected)
     and section.plan.start >= state.room_trace(key.0).started_through
     and section.plan.start >= state.pupil_trace(pupil).started_through
-    and every other: SectionKey {
-      if state.sections.row(other) is some(later) and later.plan.start > section.plan.start {
-        not pupil_began(later, pupil) and not (other.0 == key.0 and room_began(later))
-      }
-    }
+    and not listed_passes_over(state, key.0, pupil, section.plan.start)
 }
 
 // Whether the room has started a section that was planned for after `start`.
