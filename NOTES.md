@@ -1,11 +1,7 @@
 # Notes
 
 ## Open questions
-- **Should removing a section that was started by mistake undo its skipping?** For now it doesn't,
-  since everything has to be as if it were still there, then and later. So once Friday's section has
-  been started, whatever is planned for before it, in its room or for its pupils, is `skipped` until
-  it's started. Removing Friday's and planning the others again used to mend that, and now nothing
-  does. If its year was mistyped, that lasts until that year.
+None.
 
 ## Rules that must always hold
 1. Nothing reaches a room while anyone there is still testing, except an emergency or an
@@ -18,7 +14,7 @@
 6. A proctor sees and records things only for their own rooms.
 7. Whatever the service has acknowledged survives a crash.
 8. Nobody is taken to be waiting for a section once they, or its room, have started one planned for
-   later.
+   later. The exception is a section that's planned, or planned again, after that one is removed.
 9. If no room can be given an emergency whose deadline is still to come, its sender is warned.
 10. The school always has a principal who hasn't been dismissed.
 11. A move or an undone finish never gives a pupil time, or takes any away.
@@ -28,6 +24,7 @@
 15. If a room can't find the pupil for an emergency that's still due, its sender is warned.
 16. Removing a finished section never changes where anyone is.
 17. Asking for an interruption never takes away one that's authorized.
+18. A removed section never passes over one that's planned, or planned again, after its removal.
 
 ## Other rules
 - Proctors record only what happens in a section, so between sections we go by the timetable. A
@@ -53,8 +50,11 @@
 - A move makes no difference to who is due at any section. The pupil has still started the one that
   they began, and not the one that they join. A room hasn't started one that a move opened.
 - Removing a finished section frees its id and its place in the limits. Stays, forecasts and
-  projected starts go on as if it were still there, so its break is kept, and it still passes over
-  earlier sections, even ones that are planned afterward.
+  projected starts go on as if it were still there. Its stays and kept break count even for sections
+  that are planned afterward.
+- A removal makes nobody due again. Each section that it had passed over stays so until that one is
+  planned again, even unchanged, and a refused plan doesn't count. A started section that's still
+  listed passes over earlier ones, whenever they were planned.
 - A seat shows as `expected` until its section starts, even if its pupil is no longer due. A start
   sets them testing too, unless they're listed as absent.
 - A pause isn't a break. The papers are still open, so a paused room is still testing. A pause ends

@@ -1,4 +1,5 @@
 // A section is started on the wrong day, and the office puts that right.
+import tasks
 import server/scenarios
 import ./scenes { School, log_in, section_form, set_clock, with_school, with_server }
 
@@ -200,5 +201,37 @@ test "a plan comes after a removal even if the clock was put back between them" 
     set_clock(each("07:00", "08:32"))
     school.plan_math()
     expect school.statuses() == "planned skipped"
+  })
+}
+
+test "a plan that's refused for a limit puts nothing right" with scenarios {
+  with_monday(school => {
+    for n in 0..50 { school.plan("lab/s{n}", "15:00", 1, ["ed"]) }
+    school.make_mistake()
+    too_many = section_form("09:00", 60, ["ann", "bo", "ed"])
+    expect school.office.put("/rooms/gym/sections/math", too_many).status() == 409
+    set_clock("08:56")
+    expect school.statuses() == "skipped skipped" and school.places() == "nowhere nowhere"
+  })
+}
+
+test "a plan that races a removal is either put right or left skipped, for everyone"
+    with scenarios {
+  with_monday(school => {
+    school.run_too_soon()
+    set_clock("08:56")
+    simulate(only: [], () => {
+      _ = tasks.map_index(3, n => match n {
+        0 => school.remove("gym/wrong")
+        1 => school.plan_math()
+        else => school.plan("lab/art", "14:00", 60, ["cy"])
+      })
+    })
+
+    expect ["planned skipped: gym gym", "skipped skipped: nowhere nowhere"].has(
+      "{school.statuses()}: {school.places()}"
+    )
+    school.plan_math()
+    expect school.statuses() == "planned skipped" and school.places() == "gym gym"
   })
 }

@@ -57,16 +57,19 @@ test "removing a section doesn't bring back the class before it" with scenarios 
   })
 }
 
-test "a removed section still passes over an earlier one that's planned afterward" with scenarios {
+test "a removed section passes over an earlier one only if that was planned before its removal"
+    with scenarios {
   with_school(school => {
     school.plan("gym/math", "09:30", 10, ["ann"])
     school.run("gym/math", "09:30", "09:40")
-    school.remove("gym/math")
     (path, pupil) = each(("gym/art", "cy"), ("lab/art", "ann"))
-    for (start, status) in [("09:29", "skipped"), ("09:30", "planned")] {
-      school.plan(path, start, 10, [pupil])
-      expect school.field(path, "status") == status
-    }
+    (start, status) = each(("09:29", "skipped"), ("09:30", "planned"))
+    school.plan(path, start, 10, [pupil])
+    school.remove("gym/math")
+    expect school.field(path, "status") == status
+
+    school.plan(path, start, 10, [pupil])
+    expect school.field(path, "status") == "planned"
   })
 }
 
@@ -125,6 +128,19 @@ fn expect_same_week(kept: State, cleared: State, now: Moment) {
   }
 }
 
+// Puts a new plan off until no removed section would pass it over, since only a kept one does that.
+fn not_passed_over(drawn: Planned, kept: State, cleared: State) -> Planned {
+  var planned = copy drawn
+  for (key, it) in kept.sections.all().to_list() {
+    is_shared = key.0 == drawn.room.name and it.was_started()
+      or [drawn.first, drawn.second].any(pupil => it.was_started_by(pupil.name))
+    if cleared.sections.has(key) or not is_shared { continue }
+    while sample.minute(planned.start * 3) < it.plan.start { planned.start += 1 }
+  }
+
+  planned
+}
+
 test "a school that removes its finished sections has the same week as one that keeps them" (
   plans: Plans,
   steps: List<Step>,
@@ -136,7 +152,8 @@ test "a school that removes its finished sections has the same week as one that 
 
   for step in steps {
     count += 1
-    if step is :plan(it) {
+    if step is :plan(drawn) {
+      it = not_passed_over(drawn, kept, cleared)
       it.add_to(edit kept, "p{count}")
       it.add_to(edit cleared, "p{count}")
     }

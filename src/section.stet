@@ -15,8 +15,7 @@ pub fn allowance(minutes: Minutes, extra_percent: ExtraPercent) -> Duration {
   1m * minutes * (100 + extra_percent) / 100
 }
 
-// Only older data has one that's `released`. It was expected until a later section started, and
-// that one has been removed.
+// One that's `released` was expected until a later section started, and that one has been removed.
 pub type Seat = expected | testing | finished(Moment) | absent | released | moved
 
 // A running section holds the time at which it would have started if it had never been paused. A
@@ -83,6 +82,7 @@ pub type Refusal =
 pub fn Section.new(plan: Plan, pupils: [Text]) -> Section {
   claim every _, seat in result.seats { seat is :expected }
   claim every pupil in pupils { result.seats.has(pupil) }
+  claim result.plan == plan and result.phase is :planned
 
   var seats = Map<Text, Seat>()
   for pupil in pupils { seats[pupil] = :expected }
@@ -122,6 +122,33 @@ pub fn Section.paper(self, pupil: Str, now: Moment) -> Paper {
   run = @time_run(now)
   own = @own_clocks.get(pupil) else return @plan.paper(run)
   Paper { minutes: own.minutes, break_minutes: own.break_minutes, worked: max(run + own.lead, 0s) }
+}
+
+// Whether `after` is `before`, except that some expected seats may have been released.
+pub spec fn only_releases(before: Section, after: Section) -> Bool {
+  after.plan == before.plan
+    and after.phase == before.phase
+    and after.ran_since == before.ran_since
+    and identical(after.own_clocks, before.own_clocks)
+    and identical(after.guests, before.guests)
+    and after.is_opened_by_move == before.is_opened_by_move
+    and identical(after.gone, before.gone)
+    and every pupil: Text {
+      after.seats.get(pupil) == before.seats.get(pupil)
+        or before.seats.get(pupil) is some(:expected) and after.seats.get(pupil) is some(:released)
+    }
+}
+
+pub fn Section.release(edit self, pupils: Set<Text>) {
+  claim only_releases(old self, self)
+  claim every pupil: Text {
+    (@seats.get(pupil) is some(:expected))
+      == ((old @seats).get(pupil) is some(:expected) and not pupils.has(pupil))
+  }
+
+  for pupil, edit seat in @seats {
+    if seat is :expected and pupils.has(pupil) { seat = :released }
+  }
 }
 
 pub fn Section.start(edit self, absent: [Text], now: Moment) {

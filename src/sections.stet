@@ -7,7 +7,7 @@ import ./access { Office }
 import ./names { Id, Name, Time }
 import ./removal
 import ./section { BreakMinutes, Minutes, Plan, Section }
-import ./skipping { is_due_at, listed_passes_over }
+import ./skipping { has_begun, is_due_at, listed_passes_over }
 import ./state { SectionKey, State, database }
 
 const max_sections = 10_000
@@ -49,7 +49,24 @@ fn plan(office: Office, request: Request, room: Id, section: Id, form: PlanForm)
 
     PlanForm { title, start, minutes, pupils, .. } = form
     break_minutes = form.break_minutes else saved?.plan.break_minutes else 0
+    spec before = state
+    prove every pupil: Text { not before.is_testing_at((room, section), pupil) }
     save_plan(edit state, (room, section), Plan { title, start, minutes, break_minutes }, pupils)
+    prove every key: SectionKey {
+      every pupil: Text {
+        state.is_testing_at(key, pupil) == before.is_testing_at(key, pupil)
+      }
+    }
+
+    prove every key: SectionKey {
+      if before.sections.row(key) is some(was) {
+        every pupil, seat in was.seats {
+          seat is not :testing
+            or state.sections.row(key) is some(it) and it.seats.get(pupil) == some(:testing)
+        }
+      }
+    }
+
     check_quotas(state, (room, section))
     http.empty(204)
   })
@@ -61,6 +78,16 @@ pub fn save_plan(edit state: State, key: SectionKey, planned: Plan, pupils: [Tex
     is_due_at(state, key, pupil) == not listed_passes_over(state, key.0, pupil, planned.start)
   }
 
+  // It makes no difference to who is due at any other, unless it replaces one that has begun.
+  claim if not ((old state).sections.row(key) is some(it) and has_begun(it)) {
+    every other: SectionKey {
+      every pupil: Text {
+        other == key or is_due_at(state, other, pupil) == is_due_at(old state, other, pupil)
+      }
+    }
+  }
+
+  removal.make_way(edit state, key.0, pupils, planned.start)
   state.sections.put(key, Section(planned, pupils))
 }
 

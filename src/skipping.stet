@@ -13,6 +13,10 @@ spec fn pupil_began(section: Section, pupil: Str) -> Bool {
     and not section.guests.has(pupil)
 }
 
+pub spec fn has_begun(section: Section) -> Bool {
+  room_began(section) or any pupil: Text { pupil_began(section, pupil) }
+}
+
 // Whether the room or the pupil has started a section that was planned for after `start`, and is
 // still listed.
 pub spec fn listed_passes_over(state: State, room: Str, pupil: Str, start: Moment) -> Bool {
@@ -23,13 +27,16 @@ pub spec fn listed_passes_over(state: State, room: Str, pupil: Str, start: Momen
   }
 }
 
-// Whether the pupil has yet to sit that section, and neither they nor its room have started one
-// that was planned for later, even one that has been removed.
+// The same, for a removed section whose start is still in their trace.
+pub spec fn trace_passes_over(state: State, room: Str, pupil: Str, start: Moment) -> Bool {
+  state.room_trace(room).started_through > start or state.pupil_trace(pupil).started_through > start
+}
+
+// Whether the pupil has yet to sit that section, and no other has passed it over.
 pub spec fn is_due_at(state: State, key: SectionKey, pupil: Str) -> Bool {
   state.sections.row(key) is some(section)
     and section.seats.get(pupil) is some(:expected)
-    and section.plan.start >= state.room_trace(key.0).started_through
-    and section.plan.start >= state.pupil_trace(pupil).started_through
+    and not trace_passes_over(state, key.0, pupil, section.plan.start)
     and not listed_passes_over(state, key.0, pupil, section.plan.start)
 }
 
