@@ -89,6 +89,8 @@ None.
 - An open emergency is also at risk while its pupil or room is taken to be where it was last
   returned, even once it's collected again, and even if the pupil left and came back. It's still
   offered and expected there. Returning any other message puts nothing at risk.
+- A returned emergency's warning comes with the usual review. If its pupil is taken to be in another
+  room that's offered it by then, there's no notice.
 - A warning comes within about 10 seconds, or 30 if over 20,000 deliveries slip at once, and again
   if the delivery recovers and then slips.
 - A notice is all that tells a sender, and no mail is sent. If a sender is dismissed, nobody reads
