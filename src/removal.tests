@@ -250,3 +250,15 @@ test "a pupil is due from when a section is planned until a listed one passes it
     }
   }
 }
+
+test "no removal adds a row for a pupil, since memory may be full" (
+  plans: Plans,
+  events: List<Event>,
+) {
+  (state, _) = sample.morning(plans, events)
+  for key in state.sections.all().keys() {
+    var after = copy state
+    remove_section(edit after, key)
+    expect after.pupil_traces.size() == state.pupil_traces.size()
+  }
+}
