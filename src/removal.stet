@@ -52,6 +52,21 @@ fn PupilTrace.add(edit self, room: Str, section: Section, pupil: Str) {
   @last = LastSat { room, done, end, is_gone: section.gone.has(pupil) }
 }
 
+// Makes sure that each pupil who is about to get a seat in that section has a trace, since memory
+// may be full when it's removed. One who already has that seat in older data is left without, or
+// planning it again would need room too.
+pub fn reserve_traces(edit state: State, key: SectionKey, pupils: [Text]) {
+  claim every pupil: Text { state.pupil_trace(pupil) == (old state).pupil_trace(pupil) }
+
+  for pupil in pupils {
+    invariant every it: Text { state.pupil_trace(it) == (old state).pupil_trace(it) }
+
+    if state.pupil_traces.has(pupil) { continue }
+    is_seated = state.sections.read(key, it => it.seats.has(pupil)) else false
+    if not is_seated { state.pupil_traces.put(pupil, PupilTrace {}) }
+  }
+}
+
 pub fn remove_section(edit state: State, key: SectionKey) {
   // It makes no difference to who is due at any other.
   claim every other: SectionKey {

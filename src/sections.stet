@@ -87,6 +87,7 @@ pub fn save_plan(edit state: State, key: SectionKey, planned: Plan, pupils: [Tex
     }
   }
 
+  removal.reserve_traces(edit state, key, pupils)
   removal.make_way(edit state, key.0, pupils, planned.start)
   state.sections.put(key, Section(planned, pupils))
 }
@@ -119,7 +120,7 @@ fn remove(office: Office, request: Request, room: Id, section: Id) -> Response {
       fail error.conflict("it's under way", code: "under_way")
     }
 
-    // Its traces may take more room than it did, but there's only one for each room and pupil.
+    // This lets it grow by a few KB, which is enough for its room's trace. Its pupils have theirs.
     tx.allow_when_full()
     removal.remove_section(edit state, (room, section))
     http.empty(204)

@@ -66,7 +66,7 @@ test "a proctor changes only their own room's sections and deliveries" {
       == is_office
     expect allows(start_with(), user_id, state => state.room_traces.put("lab", RoomTrace {}))
       == is_office
-    expect allows(start_with(), user_id, state => state.pupil_traces.put("ann", PupilTrace {}))
+    expect allows(start_with(), user_id, state => state.pupil_traces.put("bo", PupilTrace {}))
       == is_office
     expect allows_progress(start_with(:collected("gym")), user_id, :waiting) == is_office
   }
