@@ -87,6 +87,7 @@ def set_up_school():
 
     for n in range(min(classes, ROOMS)):
         call("POST", f"/rooms/{room(n)}/sections/s0-{n}/start", {}, 204)
+    return sections
 
 
 def count_told(kind):
@@ -122,7 +123,7 @@ token = None
 server = start()
 try:
     token = call("POST", "/login", {"name": "principal", "password": PASSWORD})["token"]
-    set_up_school()
+    plans = set_up_school()
     first_room = f"/rooms/{room(0)}"
     for path in ["/rooms", "/pupils?limit=200", first_room, f"/pupils/{pupil(0)}"]:
         timed("GET", path)
@@ -183,6 +184,11 @@ try:
     timed("DELETE", last, status=204)
     statuses = [it["status"] for it in timed("GET", first_room)["sections"]]
     assert statuses == ["finished"] + ["skipped"] * (SECTIONS_PER_PUPIL - 2)
+
+    # Planning one of them again brings back just that one.
+    timed("PUT", *plans[3 * classes], 204)
+    statuses[3] = "planned"
+    assert [it["status"] for it in timed("GET", first_room)["sections"]] == statuses
 
     # A whole class comes late, is finished by mistake, and moves, which takes a new seat each.
     late = f"{first_room}/sections/s1-0"
