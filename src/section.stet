@@ -81,7 +81,7 @@ pub type Refusal =
 
 pub fn Section.new(plan: Plan, pupils: [Text]) -> Section {
   claim every _, seat in result.seats { seat is :expected }
-  claim every pupil in pupils { result.seats.has(pupil) }
+  claim every pupil: Text { result.seats.has(pupil) == pupils.has(pupil) }
   claim result.plan == plan and result.phase is :planned
 
   var seats = Map<Text, Seat>()

@@ -7,7 +7,7 @@ import ./access { Office }
 import ./names { Id, Name, Time }
 import ./removal
 import ./section { BreakMinutes, Minutes, Plan, Section }
-import ./skipping { has_begun, is_due_at, listed_passes_over }
+import ./skipping { has_begun, is_due_at, listed_passes_over, spares_new_plans }
 import ./state { SectionKey, State, database }
 
 const max_sections = 10_000
@@ -86,6 +86,8 @@ pub fn save_plan(edit state: State, key: SectionKey, planned: Plan, pupils: [Tex
       }
     }
   }
+
+  claim spares_new_plans(old state, state)
 
   removal.reserve_traces(edit state, key, pupils)
   removal.make_way(edit state, key.0, pupils, planned.start)

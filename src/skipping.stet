@@ -40,6 +40,23 @@ pub spec fn is_due_at(state: State, key: SectionKey, pupil: Str) -> Bool {
     and not listed_passes_over(state, key.0, pupil, section.plan.start)
 }
 
+// Whether a removed section passes over only seats that had the same plan before, and weren't due.
+pub spec fn spares_new_plans(before: State, after: State) -> Bool {
+  every key: SectionKey {
+    every pupil: Text {
+      if after.sections.row(key) is some(it)
+          and (it.seats.get(pupil) is some(:released)
+            or it.seats.get(pupil) is some(:expected)
+              and trace_passes_over(after, key.0, pupil, it.plan.start)) {
+        before.sections.row(key) is some(was)
+          and was.plan == it.plan
+          and was.seats.has(pupil)
+          and not is_due_at(before, key, pupil)
+      }
+    }
+  }
+}
+
 // Whether the room has started a section that was planned for after `start`.
 fn has_passed_over(state: State, room: Str, start: Moment) -> Bool {
   claim result

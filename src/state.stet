@@ -6,6 +6,7 @@ import ./delivery { Delivery, Message, Notice, Recipient }
 import ./names { Id, Name }
 import ./removal { PupilTrace, RoomTrace }
 import ./section { Section }
+import ./skipping
 import ./whereabouts
 
 // `proctors` has the ids of their accounts.
@@ -615,6 +616,7 @@ pub State is saved_state.Stored {
     if not tx.skips_proof {
       proved require collects_where_recipients_are(before, after, tx.now)
       proved require brings_nobody_back(before, after, tx.now)
+      proved require skipping.spares_new_plans(before, after)
       proved require marks_warned_only_with_a_notice(before, after)
       proved require tells_of_withdrawals(before, after, tx.user_id)
       proved require tells_nothing_stale(before, after)
