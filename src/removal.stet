@@ -59,8 +59,6 @@ pub fn reserve_traces(edit state: State, key: SectionKey, pupils: [Text]) {
   claim every pupil: Text { state.pupil_trace(pupil) == (old state).pupil_trace(pupil) }
 
   for pupil in pupils {
-    invariant every it: Text { state.pupil_trace(it) == (old state).pupil_trace(it) }
-
     if state.pupil_traces.has(pupil) { continue }
     is_seated = state.sections.read(key, it => it.seats.has(pupil)) else false
     if not is_seated { state.pupil_traces.put(pupil, PupilTrace {}) }

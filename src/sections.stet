@@ -49,6 +49,8 @@ fn plan(office: Office, request: Request, room: Id, section: Id, form: PlanForm)
 
     PlanForm { title, start, minutes, pupils, .. } = form
     break_minutes = form.break_minutes else saved?.plan.break_minutes else 0
+
+    // These steps show `State.rules` that whoever was testing still is.
     spec before = state
     prove every pupil: Text { not before.is_testing_at((room, section), pupil) }
     save_plan(edit state, (room, section), Plan { title, start, minutes, break_minutes }, pupils)
