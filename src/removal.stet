@@ -1,9 +1,10 @@
 // What's left of sections once they're removed. One that has run goes on placing its pupils,
-// keeping its break and passing over earlier ones. Only the latest of each of those counts, so a
-// room or a pupil has one trace, however many of their sections are removed.
+// keeping its break and passing over earlier ones that were planned before its removal. Only the
+// latest of each of those counts, so a room or a pupil has one trace, however many of their
+// sections are removed.
 import ./names { Time }
 import ./section { BreakMinutes, Section, only_releases }
-import ./skipping { is_due_at, listed_passes_over, trace_passes_over }
+import ./skipping { is_due_at, trace_passes_over }
 import ./state { SectionKey, State }
 import ./whereabouts { has_tested_since }
 
