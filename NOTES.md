@@ -57,6 +57,8 @@ None.
   listed passes over earlier ones, whenever they were planned.
 - A section can be removed even when memory is full. If it was planned by an older build, that can
   still get 507 when about 50 of its pupils have never had one removed, nor a new one since.
+  Planning a skipped one again then can get 507 too, if its pupils' other sections are most of a
+  very large school's.
 - A seat shows as `expected` until its section starts, even if its pupil is no longer due. A start
   sets them testing too, unless they're listed as absent.
 - A pause isn't a break. The papers are still open, so a paused room is still testing. A pause ends
